@@ -1,0 +1,31 @@
+// Combinations of genes as bit patterns, and the effects that score them.
+
+pub const max_genes = 20
+
+pub type GeneCount = Int where 1 <= it <= max_genes
+
+// A gene's position in the model, which is also its bit in a Genotype.
+pub type Gene = Int where 0 <= it < max_genes
+
+// A combination of genes, with a bit set for each one that's on.
+pub type Genotype = Int where 0 <= it < 1 << max_genes
+
+// Adds `amount` to each genotype in which the genes in `mask` are as they are in `wanted`.
+pub data Effect { amount: Int, mask: Genotype, wanted: Genotype } where wanted & mask == wanted
+
+pub fn Effect.applies_to(self, genotype: Genotype) -> Bool { genotype & @mask == @wanted }
+
+// Adds an amount, without its sign, to a total of such amounts. While that total fits in an Int, so
+// does every score, and every difference between two scores.
+pub fn add_magnitude(total: Int, amount: Int) -> Int? {
+  if amount < 0 { total.checked_sub(amount) } else { total.checked_add(amount) }
+}
+
+pub fn scores_fit(effects: [Effect]) -> Bool {
+  var total = 0
+  for effect in effects {
+    total = add_magnitude(total, effect.amount) else return false
+  }
+
+  true
+}

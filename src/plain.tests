@@ -1,0 +1,39 @@
+// Slow and obvious versions of the rules, and generated models, for the other tests to share.
+// Nothing here calls the code that it's compared with.
+import random
+import ./genes { Effect, GeneCount }
+
+pub fn is_on(genotype: Int, gene: Int) -> Bool { genotype / 2.pow(gene) % 2 == 1 }
+
+pub fn score(gene_count: Int, effects: [Effect], genotype: Int) -> Int {
+  var total = 0
+  for effect in effects {
+    var applies = true
+    for gene in 0..gene_count {
+      if is_on(effect.mask, gene) and is_on(genotype, gene) != is_on(effect.wanted, gene) {
+        applies = false
+      }
+    }
+
+    if applies { total += effect.amount }
+  }
+
+  total
+}
+
+pub fn scores(gene_count: Int, effects: [Effect]) -> List<Int> {
+  List.filled_by(2.pow(gene_count), genotype => score(gene_count, effects, genotype))
+}
+
+// Each effect mentions up to four genes, and its amount is at most `largest` either way.
+pub fn random_effects(seed: u64, gene_count: GeneCount, count: Int, largest: Int) -> List<Effect> {
+  var rng = random.new(seed), effects = List<Effect>()
+  for _ in 0..count {
+    var mask = 0
+    for _ in 0..rng.below(5) { mask |= 1 << rng.below(gene_count) }
+    wanted = mask & rng.below(1 << gene_count)
+    effects.push(Effect { amount: rng.below(2 * largest + 1) - largest, mask, wanted })
+  }
+
+  effects
+}
