@@ -37,3 +37,23 @@ pub fn random_effects(seed: u64, gene_count: GeneCount, count: Int, largest: Int
 
   effects
 }
+
+// Writes a model whose genes are named g0, g1 and so on.
+pub fn model_text(gene_count: Int, effects: [Effect]) -> Text {
+  "genes {List.filled_by(gene_count, gene => "g{gene}").join(" ")}\n{effect_lines(gene_count, effects)}"
+}
+
+pub fn effect_lines(gene_count: Int, effects: [Effect]) -> Text {
+  var text = ""
+  for effect in effects {
+    var terms = List<Text>()
+    for gene in 0..gene_count {
+      if not is_on(effect.mask, gene) { continue }
+      terms.push(if is_on(effect.wanted, gene) { "g{gene}" } else { "not g{gene}" })
+    }
+
+    text.add("{effect.amount} {if terms.is_empty() { "always" } else { terms.join(" and ") }}\n")
+  }
+
+  text
+}

@@ -1,0 +1,172 @@
+// Reads the file in which a student describes genes, their effects and the environments.
+//
+//     genes pump wall
+//     100 always
+//     -3 pump
+//
+//     environment antibiotic
+//     +8 pump and not wall
+import unicode
+import ./genes { Effect, Gene, add_magnitude, max_genes }
+
+pub type GeneNames = List<Text> where 1 <= it.size <= max_genes
+
+pub data Environment { name: Text, effects: List<Effect> }
+
+pub type Model {
+  pub readonly genes: GeneNames,
+  shared: List<Effect>,             // These apply in every environment.
+  environments: List<Environment>,  // Each holds only its own effects.
+} where environments.size >= 1
+
+pub data Mistake { line_number: Int, problem: Problem }
+
+pub type Problem =
+  | no_genes
+  | late_genes
+  | too_many_genes
+  | unnamed_environment
+  | bad_name(Text)
+  | repeated_name(Text)
+  | unknown_gene(Text)
+  | bad_amount(Text)
+  | bad_condition
+  | too_large
+
+pub fn Problem.message(self) -> Text {
+  match self {
+    :no_genes => "expected the names of the genes, as in \"genes pump wall\""
+    :late_genes => "all of the genes have to be named before any effect or environment"
+    :too_many_genes => "a model can have at most {max_genes} genes"
+    :unnamed_environment => "expected one name, as in \"environment dry_season\""
+    :bad_name(name) => "\"{name}\" can't be a name: start with a letter, use only letters, "
+      + "digits, _ and -, and avoid the words {reserved_words.join(", ")}"
+    :repeated_name(name) => "\"{name}\" is named twice"
+    :unknown_gene(name) => "there's no gene named \"{name}\""
+    :bad_amount(word) => "expected \"genes\", \"environment\" or a whole number such as +5, "
+      + "but found \"{word}\" (for fractions, multiply every effect by 10 or 100)"
+    :bad_condition => "expected a condition such as \"always\", \"pump\" or \"pump and not wall\""
+    :too_large => "an environment's effects, without their signs, "
+      + "can add up to at most {Int.max_value().with_commas()}"
+  }
+}
+
+const reserved_words: List<Text> = ["always", "and", "none", "not"]
+
+pub fn Model.parse(text: Str) -> Model {
+  var draft = Draft {}
+  for index, line in text.lines() {
+    (before_comment, _) = line.cut('#')
+    draft.add_line(unicode.words(before_comment)) catch problem {
+      fail Mistake { line_number: index + 1, problem }
+    }
+  }
+
+  if draft.genes.is_empty() { fail Mistake { line_number: 1, problem: :no_genes } }
+  if draft.environments.is_empty() {
+    draft.environments.push(Environment { name: "default", effects: [] })
+  }
+
+  Model { genes: draft.genes, shared: draft.shared, environments: draft.environments }
+}
+
+pub fn Model.environment_names(self) -> List<Text> { @environments.map(e => e.name) }
+
+// Returns the environment of that name, or else the first, with all the effects that apply in it.
+pub fn Model.environment(self, name: Str?) -> Environment? {
+  index = if name is some(wanted) { try @environments.find_where(e => e.name == wanted) } else { 0 }
+  Environment { name: @environments[index].name, effects: @shared + @environments[index].effects }
+}
+
+// What has been read so far.
+type Draft {
+  genes: List<Text> = [],
+  shared: List<Effect> = [],
+  environments: List<Environment> = [],
+  environment_names: Set<Text> = Set(),
+  shared_magnitude: Int = 0,
+  magnitude: Int = 0,  // of the shared effects and the latest environment's together
+} where genes.size <= max_genes
+
+fn Draft.add_line(edit self, words: [Str]) {
+  first = words.first() else return
+  if first == "genes" { return @add_genes(words[1..]) }
+  if @genes.is_empty() { fail Problem.no_genes }
+  if first == "environment" { return @add_environment(words[1..]) }
+  @add_effect(parse_effect(first, words[1..], @genes))
+}
+
+fn Draft.add_genes(edit self, names: [Str]) {
+  if not @shared.is_empty() or not @environments.is_empty() { fail Problem.late_genes }
+  if names.is_empty() { fail Problem.no_genes }
+  for name in names {
+    check_name(name)
+    if @genes.any(gene => gene == name) { fail Problem.repeated_name(name) }
+    if @genes.size == max_genes { fail Problem.too_many_genes }
+    @genes.push(name)
+  }
+}
+
+fn Draft.add_environment(edit self, words: [Str]) {
+  [name] = words else fail Problem.unnamed_environment
+  check_name(name)
+  if not @environment_names.add(name) { fail Problem.repeated_name(name) }
+  @environments.push(Environment { name, effects: [] })
+  @magnitude = @shared_magnitude
+}
+
+fn Draft.add_effect(edit self, effect: Effect) {
+  @magnitude = add_magnitude(@magnitude, effect.amount) else fail Problem.too_large
+  if @environments.is_empty() {
+    @shared.push(effect)
+    @shared_magnitude = @magnitude
+  } else {
+    @environments[@environments.size - 1].effects.push(effect)
+  }
+}
+
+// A name can't be mistaken for a number, a bit pattern, a list or a word of a condition.
+fn check_name(name: Str) {
+  chars = name.char_list()
+  is_valid = chars.first() is some(first) and unicode.is_letter(first) and chars.all(is_name_char)
+  if not is_valid or reserved_words.any(word => word == name) { fail Problem.bad_name(name) }
+}
+
+fn is_name_char(c: Char) -> Bool {
+  is_accent = unicode.category(c) is :nonspacing_mark | :spacing_mark
+  unicode.is_letter(c) or is_accent or c is '0'..='9' | '_' | '-'
+}
+
+fn parse_effect(number: Str, condition: [Str], names: [Text]) -> Effect {
+  amount = parse_amount(number)
+  if condition is ["always"] { return Effect { amount, mask: 0, wanted: 0 } }
+  if condition.is_empty() { fail Problem.bad_condition }
+
+  var mask = 0, wanted = 0
+  for term in condition.split_where(word => word == "and") {
+    (name, is_on) = match term {
+      ["not", name] => (name, false)
+      [name] => (name, true)
+      else => fail Problem.bad_condition
+    }
+
+    if reserved_words.any(word => word == name) { fail Problem.bad_condition }
+    bit = 1 << find_gene(names, name)
+    if mask & bit != 0 { fail Problem.repeated_name(name) }
+    mask |= bit
+    if is_on { wanted |= bit }
+  }
+
+  Effect { amount, mask, wanted }
+}
+
+fn parse_amount(word: Str) -> Int {
+  if word.to_int() is some(amount) { return amount }
+  digits = word.strip_prefix("+") else word.strip_prefix("-") else word
+  is_whole = not digits.is_empty() and digits.bytes.all(byte => byte.is_digit())
+  fail if is_whole { Problem.too_large } else { Problem.bad_amount(word) }
+}
+
+fn find_gene(names: [Text], name: Str) -> Gene {
+  names.find_where(gene => gene == name) else fail Problem.unknown_gene(name)
+}
