@@ -72,10 +72,14 @@ pub fn Model.parse(text: Str) -> Model {
 
 pub fn Model.environment_names(self) -> List<Text> { @environments.map(e => e.name) }
 
-// Returns the environment of that name, or else the first, with all the effects that apply in it.
-pub fn Model.environment(self, name: Str?) -> Environment? {
-  index = if name is some(wanted) { try @environments.find_where(e => e.name == wanted) } else { 0 }
-  Environment { name: @environments[index].name, effects: @shared + @environments[index].effects }
+pub fn Model.first_environment(self) -> Environment { @with_shared(@environments[0]) }
+
+pub fn Model.environment(self, name: Str) -> Environment? {
+  @with_shared(try @environments.first_where(e => e.name == name))
+}
+
+fn Model.with_shared(self, own: Environment) -> Environment {
+  Environment { name: own.name, effects: @shared + own.effects }
 }
 
 // What has been read so far.

@@ -13,7 +13,7 @@ const sample = """
     +8 pump and not wall and β-gal
   """
 
-fn effects_in(text: Str, name: Str?) -> List<Effect>? {
+fn effects_in(text: Str, name: Str) -> List<Effect>? {
   Model.parse(text).environment(name)?.effects
 }
 
@@ -28,7 +28,7 @@ test "each environment has the shared effects and its own" {
   expect Model.parse(sample).genes == ["pump", "wall", "β-gal"]
   expect Model.parse(sample).environment_names() == ["clean", "antibiotic"]
   expect effects_in(sample, "clean") == shared
-  expect effects_in(sample, none) == shared
+  expect Model.parse(sample).first_environment().effects == shared
   expect effects_in(sample, "antibiotic") == shared[..] + [own]
   expect effects_in(sample, "desert") is none
 }
@@ -39,7 +39,7 @@ test "a model needs no environment" {
 
 test "a file from a Windows editor or a web page is read" {
   text = "\u{feff}genes\u{a0}a\r\n+1\ta\r\n"
-  expect effects_in(text, none) == [Effect { amount: 1, mask: 1, wanted: 1 }]
+  expect effects_in(text, "default") == [Effect { amount: 1, mask: 1, wanted: 1 }]
 }
 
 test mistake_in {
@@ -82,5 +82,5 @@ test "the limit on amounts covers each environment with the shared effects" {
 
 test "effects that are written out read back the same" (seed: u64, gene_count: genes.GeneCount) {
   effects = plain.random_effects(seed, gene_count, 12, 1000)
-  expect effects_in(plain.model_text(gene_count, effects), none) == effects
+  expect effects_in(plain.model_text(gene_count, effects), "default") == effects
 }
