@@ -57,3 +57,30 @@ pub fn effect_lines(gene_count: Int, effects: [Effect]) -> Text {
 
   text
 }
+
+pub fn neighbor(genotype: Int, gene: Int) -> Int {
+  if is_on(genotype, gene) { genotype - 2.pow(gene) } else { genotype + 2.pow(gene) }
+}
+
+pub fn neighbors(gene_count: Int, genotype: Int) -> List<Int> {
+  List.filled_by(gene_count, gene => neighbor(genotype, gene))
+}
+
+pub fn has_better_neighbor(gene_count: Int, heights: [Int], genotype: Int) -> Bool {
+  neighbors(gene_count, genotype).any(other => heights[other] > heights[genotype])
+}
+
+// A landscape to generate. With few levels it's full of ties, and with 8 genes it has four blocks.
+pub data Terrain { seed: u64, gene_count: TerrainGenes, levels: Levels, is_random: Bool }
+pub type TerrainGenes = Int where 1 <= it <= 8
+pub type Levels = Int where 1 <= it <= 12
+
+// The heights either come from a few effects, or have nothing to do with each other.
+pub fn Terrain.heights(self) -> List<Int> {
+  if not @is_random {
+    return scores(@gene_count, random_effects(@seed, @gene_count, 12, @levels))
+  }
+
+  var rng = random.new(@seed)
+  List.filled_by(2.pow(@gene_count), _ => rng.below(@levels) - 2)
+}
