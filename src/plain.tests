@@ -84,3 +84,30 @@ pub fn Terrain.heights(self) -> List<Int> {
   var rng = random.new(@seed)
   List.filled_by(2.pow(@gene_count), _ => rng.below(@levels) - 2)
 }
+
+pub data PlainPeak { fitness: Int, members: List<Int>, is_open: Bool }
+
+// Groups the genotypes that have no better neighbor, by following ties between them.
+pub fn peaks(gene_count: Int, heights: [Int]) -> List<PlainPeak> {
+  var found = List<PlainPeak>(), seen = Set<Int>()
+  for start, fitness in heights {
+    if has_better_neighbor(gene_count, heights, start) or not seen.add(start) { continue }
+    var members: List<Int> = [start], is_open = false, next = 0
+    while next < members.size {
+      for other in neighbors(gene_count, members[next]) {
+        if heights[other] != fitness { continue }
+        if has_better_neighbor(gene_count, heights, other) {
+          is_open = true
+        } else if seen.add(other) {
+          members.push(other)
+        }
+      }
+
+      next += 1
+    }
+
+    found.push(PlainPeak { fitness, members: members.sorted(), is_open })
+  }
+
+  found.sorted_by(peak => -peak.fitness)
+}
