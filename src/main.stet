@@ -5,16 +5,25 @@ import system
 import ./model { Environment, Model }
 import ./scores_csv
 import ./scoring
+import ./survey { Survey, Top }
 
 // Scores every combination of a model's genes, and shows why evolution can get stuck.
 type Command =
+  | peaks(model: cli.File, PeaksOptions)    // list the peaks, where no single change helps
   | scores(model: cli.File, ScoresOptions)  // print every combination's fitness as CSV
+
+data PeaksOptions {
+  environment: Text?,  // the environment, or else the model's first
+  top: Top = 10,       // how many peaks to list
+  members: Bool,       // also list every combination on those plateaus
+}
 
 data ScoresOptions {
   environment: Text?,  // the environment, or else the model's first
 }
 
 Command is cli.Cli
+PeaksOptions is cli.Cli { environment as "-e --environment NAME" }
 ScoresOptions is cli.Cli { environment as "-e --environment NAME" }
 
 type Failure = bad_model(Text) | bad_argument(Text)
@@ -34,6 +43,15 @@ fn choose_environment(model: Model, chosen: Str?) -> Environment {
   }
 }
 
+fn print_peaks(file: cli.File, options: PeaksOptions) {
+  model = read_model(file)
+  survey = Survey.new(model.genes, choose_environment(model, options.environment))
+  io.with_stdout(add => {
+    add(survey.peaks_report(options.top))
+    if options.members { survey.write_members(options.top, add) }
+  })
+}
+
 fn print_scores(file: cli.File, options: ScoresOptions) {
   model = read_model(file)
   environment = choose_environment(model, options.environment)
@@ -43,6 +61,7 @@ fn print_scores(file: cli.File, options: ScoresOptions) {
 
 fn run(command: Command) {
   match command {
+    :peaks(file, options) => print_peaks(file, options)
     :scores(file, options) => print_scores(file, options)
   }
 }

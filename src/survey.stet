@@ -1,0 +1,90 @@
+// One environment's landscape and its peaks, and the report that lists them.
+import ./genes { Genotype }
+import ./landscape { Landscape }
+import ./model { Environment, GeneNames }
+import ./peaks { Peak }
+import ./wording { Column, counted, format_table, genes_on, numbers, pattern, words }
+
+// The most rows that a table may have.
+pub type Top = Int where it >= 1, "has to be at least 1"
+
+pub type Survey {
+  pub readonly names: GeneNames,
+  pub readonly environment: Text,
+  pub readonly landscape: Landscape,
+  pub readonly peaks: List<Peak>,  // From the highest down. Reports number them from 1.
+} where peaks.size >= 1
+
+pub fn Survey.new(names: GeneNames, environment: Environment) -> Survey {
+  landscape = Landscape.new(names.size, environment.effects)
+  found = peaks.find_all(landscape)
+  Survey { names, environment: environment.name, landscape, peaks: found }
+}
+
+pub fn Survey.best_fitness(self) -> Int { @peaks[0].fitness }
+
+pub fn Survey.summary(self) -> Text {
+  plateaus = @peaks.count(peak => peak.is_plateau())
+  "In {@environment}, {counted(@landscape.scores.size, "combination")} of "
+    + "{counted(@names.size, "gene")} have {counted(@peaks.size, "peak")}"
+    + if plateaus == 0 { ".\n" } else { ", including {counted(plateaus, "plateau")}.\n" }
+}
+
+pub fn Survey.peaks_report(self, top: Top) -> Text {
+  shown = @peaks[..min(top, @peaks.size)]
+  var report = "{@summary()}\n"
+  report.add(format_table(peak_columns(), List.filled_by(shown.size, index => @peak_cells(index))))
+  report.add(omission(@peaks.size, shown.size))
+  if shown.any(peak => peak.is_open) { report.add("\n{open_plateau_note}\n") }
+  report
+}
+
+pub const open_plateau_note =
+  "No single change helps on an open plateau, but it ties with a neighbor that can climb."
+
+// Says how many rows of a table were left out.
+pub fn omission(total: Int, shown: Int) -> Text {
+  if shown == total { return "" }
+  "... and {(total - shown).with_commas()} more. To see them all, add --top {total}.\n"
+}
+
+// Lists every genotype of each of the highest plateaus.
+pub fn Survey.write_members<E>(self, top: Top, add: fn([u8]) fails E) {
+  for index, peak in @peaks[..min(top, @peaks.size)] {
+    if peak.members.size == 1 { continue }
+    add("\nPeak {index + 1} has {counted(peak.members.size, "combination")}:\n")
+    for member in peak.members.sorted() {
+      add("  {pattern(@names, member)}  {genes_on(@names, member)}\n")
+    }
+  }
+}
+
+pub fn peak_columns() -> List<Column> {
+  [numbers("peak"), numbers("fitness"), words("kind"), words("pattern"), words("genes on")]
+}
+
+pub fn Survey.peak_cells(self, index: Size) -> List<Text> {
+  peak = @peaks[index]
+  (bits, names) = @describe(peak.members)
+  ["{index + 1}", "{peak.fitness}", kind(peak), bits, names]
+}
+
+pub fn kind(peak: Peak) -> Text {
+  if not peak.is_plateau() { return "lone peak" }
+  "{if peak.is_open { "open " } else { "" }}plateau of {peak.members.size.with_commas()}"
+}
+
+// Returns a pattern for these genotypes, and its genes. The pattern has stars only if everything
+// that fits it is a member, or it would pass off other genotypes as peaks.
+fn Survey.describe(self, members: [Genotype]) -> (Text, Text) {
+  first = members[0]
+  var free = 0
+  for member in members { free |= member ^ first }
+  fixed = genes_on(@names, first)
+  if free == 0 { return (pattern(@names, first), fixed) }
+  if members.size != 1 << u64(free).count_ones() {
+    return (pattern(@names, first), "for example: {fixed}")
+  }
+
+  (pattern(@names, first, free), "{fixed} (optional: {genes_on(@names, free)})")
+}

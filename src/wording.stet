@@ -1,0 +1,42 @@
+// How genotypes, amounts and tables are written in every report.
+import unicode
+import ./genes { Genotype }
+import ./model { GeneNames }
+
+// Writes a 0 or a 1 for each gene, in the model's order, and a * for each gene in `free`.
+pub fn pattern(names: GeneNames, genotype: Genotype, free: Genotype = 0) -> Text {
+  var text = ""
+  for gene in 0..names.size {
+    bit = 1 << gene
+    text.push(if free & bit != 0 { '*' } else if genotype & bit != 0 { '1' } else { '0' })
+  }
+
+  text
+}
+
+pub fn genes_on(names: GeneNames, genotype: Genotype) -> Text {
+  if genotype == 0 { return "none" }
+  var text = ""
+  for gene, name in names {
+    if genotype & (1 << gene) == 0 { continue }
+    if not text.is_empty() { text.push(' ') }
+    text.add(name)
+  }
+
+  text
+}
+
+// Writes a count with commas, as in "1,024 peaks".
+pub fn counted(count: Int, noun: Str) -> Text {
+  "{count.with_commas()} {noun}{if count == 1 { "" } else { "s" }}"
+}
+
+pub data Column { title: Text, align: unicode.Align }
+
+pub fn numbers(title: Str) -> Column { Column { title, align: :right } }
+pub fn words(title: Str) -> Column { Column { title, align: :left } }
+
+pub fn format_table(columns: [Column], take rows: List<List<Text>>) -> Text {
+  rows.insert(0, columns.map(column => column.title))
+  unicode.format_table(rows, columns.map(column => column.align))
+}
