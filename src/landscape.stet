@@ -1,7 +1,7 @@
 // Every genotype's fitness in one environment, and which single changes raise it.
 import masks
 import ./blocks { Lanes, block_after, block_genes, block_size, lanes_after }
-import ./genes { Effect, Gene, GeneCount, max_genes }
+import ./genes { Effect, Gene, GeneCount, Genotype, max_genes }
 import ./scoring
 
 // For each gene, the genotypes of one block whose fitness rises when that gene changes.
@@ -59,6 +59,14 @@ inline fn rises_within(block: [Int], bit: masks.Lane64) -> Lanes {
   require block.size == block_size
 
   masks.bitmask_x64(k => block[k ^ bit] > block[k])
+}
+
+pub spec fn Landscape.fitness(self, genotype: Int) -> Int { @scores.get(genotype) else 0 }
+
+// No single change helps.
+pub spec fn Landscape.is_peak(self, genotype: Genotype) -> Bool {
+  genotype < @scores.size
+    and every gene in 0..@gene_count { @fitness(genotype ^ (1 << gene)) <= @fitness(genotype) }
 }
 
 pub fn Landscape.block_count(self) -> Size { @uphill.size }

@@ -111,3 +111,27 @@ pub fn peaks(gene_count: Int, heights: [Int]) -> List<PlainPeak> {
 
   found.sorted_by(peak => -peak.fitness)
 }
+
+pub fn is_uphill(gene_count: Int, heights: [Int], path: [Int]) -> Bool {
+  for i in 1..path.size {
+    if not neighbors(gene_count, path[i - 1]).has(path[i]) { return false }
+    if heights[path[i]] <= heights[path[i - 1]] { return false }
+  }
+
+  true
+}
+
+// The fewest uphill steps from the ancestor to each genotype that it can reach.
+pub fn steps_from(gene_count: Int, heights: [Int], ancestor: Int) -> Map<Int, Int> {
+  var steps = Map.of_pairs([(ancestor, 0)]), queue = Deque<(Int, Int)>()
+  queue.push_back((ancestor, 0))
+  while queue.pop_front() is some((from, count)) {
+    for to in neighbors(gene_count, from) {
+      if heights[to] <= heights[from] or steps.has(to) { continue }
+      steps[to] = count + 1
+      queue.push_back((to, count + 1))
+    }
+  }
+
+  steps
+}
