@@ -2,6 +2,7 @@
 import cli
 import io
 import system
+import ./climb
 import ./model { Environment, Model }
 import ./scores_csv
 import ./scoring
@@ -10,6 +11,7 @@ import ./survey { Survey, Top }
 // Scores every combination of a model's genes, and shows why evolution can get stuck.
 type Command =
   | peaks(model: cli.File, PeaksOptions)    // list the peaks, where no single change helps
+  | climb(model: cli.File, ClimbOptions)    // follow uphill paths from an ancestor
   | scores(model: cli.File, ScoresOptions)  // print every combination's fitness as CSV
 
 data PeaksOptions {
@@ -18,12 +20,23 @@ data PeaksOptions {
   members: Bool,       // also list every combination on those plateaus
 }
 
+data ClimbOptions {
+  from: Text = "none",  // the ancestor, as in pump,fast or 10010
+  environment: Text?,   // the environment, or else the model's first
+  top: Top = 10,        // how many of the peaks within reach to list
+}
+
 data ScoresOptions {
   environment: Text?,  // the environment, or else the model's first
 }
 
 Command is cli.Cli
 PeaksOptions is cli.Cli { environment as "-e --environment NAME" }
+
+ClimbOptions is cli.Cli {
+  from as "--from GENES", environment as "-e --environment NAME"
+}
+
 ScoresOptions is cli.Cli { environment as "-e --environment NAME" }
 
 type Failure = bad_model(Text) | bad_argument(Text)
@@ -52,6 +65,16 @@ fn print_peaks(file: cli.File, options: PeaksOptions) {
   })
 }
 
+fn print_climb(file: cli.File, options: ClimbOptions) {
+  model = read_model(file)
+  ancestor = model.parse_genotype(options.from) catch problem {
+    fail Failure.bad_argument("--from: {problem.message()}")
+  }
+
+  survey = Survey.new(model.genes, choose_environment(model, options.environment))
+  io.with_stdout(add => add(climb.report(survey, ancestor, options.top)))
+}
+
 fn print_scores(file: cli.File, options: ScoresOptions) {
   model = read_model(file)
   environment = choose_environment(model, options.environment)
@@ -62,6 +85,7 @@ fn print_scores(file: cli.File, options: ScoresOptions) {
 fn run(command: Command) {
   match command {
     :peaks(file, options) => print_peaks(file, options)
+    :climb(file, options) => print_climb(file, options)
     :scores(file, options) => print_scores(file, options)
   }
 }

@@ -7,7 +7,7 @@
 //     environment antibiotic
 //     +8 pump and not wall
 import unicode
-import ./genes { Effect, Gene, add_magnitude, max_genes }
+import ./genes { Effect, Gene, Genotype, add_magnitude, max_genes }
 
 pub type GeneNames = List<Text> where 1 <= it.size <= max_genes
 
@@ -32,6 +32,7 @@ pub type Problem =
   | bad_amount(Text)
   | bad_condition
   | too_large
+  | bad_pattern(gene_count: Int)
 
 pub fn Problem.message(self) -> Text {
   match self {
@@ -48,6 +49,7 @@ pub fn Problem.message(self) -> Text {
     :bad_condition => "expected a condition such as \"always\", \"pump\" or \"pump and not wall\""
     :too_large => "an environment's effects, without their signs, "
       + "can add up to at most {Int.max_value().with_commas()}"
+    :bad_pattern(gene_count) => "a pattern needs a 0 or a 1 for each gene, so {gene_count} in all"
   }
 }
 
@@ -80,6 +82,24 @@ pub fn Model.environment(self, name: Str) -> Environment? {
 
 fn Model.with_shared(self, own: Environment) -> Environment {
   Environment { name: own.name, effects: @shared + own.effects }
+}
+
+// Reads a pattern such as 0110, the genes that are on as in "pump,wall", or the word "none".
+pub fn Model.parse_genotype(self, text: Str) -> Genotype {
+  if text == "none" { return 0 }
+  spaced = text.replace(",", " ")
+  var genotype = 0
+  if spaced.is_blank() or text[0].is_digit() {
+    if text.size != @genes.size or not text.bytes.all(digit => digit is '0' | '1') {
+      fail Problem.bad_pattern(@genes.size)
+    }
+
+    for gene, digit in text.bytes { genotype |= Int(digit == '1') << gene }
+  } else {
+    for name in spaced.words() { genotype |= 1 << find_gene(@genes, name) }
+  }
+
+  genotype
 }
 
 // What has been read so far.

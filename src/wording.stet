@@ -26,6 +26,17 @@ pub fn genes_on(names: GeneNames, genotype: Genotype) -> Text {
   text
 }
 
+// Writes the one change between two neighbors, as +pump if it turns on or -pump if it turns off.
+pub fn changed_gene(names: GeneNames, from: Genotype, to: Genotype) -> Text {
+  require u64(from ^ to).count_ones() == 1
+
+  "{if to > from { "+" } else { "-" }}{names[u64(from ^ to).trailing_zeros()]}"
+}
+
+pub fn signed(amount: Int) -> Text {
+  if amount > 0 { "+{amount}" } else { "{amount}" }
+}
+
 // Writes a count with commas, as in "1,024 peaks".
 pub fn counted(count: Int, noun: Str) -> Text {
   "{count.with_commas()} {noun}{if count == 1 { "" } else { "s" }}"

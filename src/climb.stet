@@ -1,0 +1,118 @@
+// The report on where evolution can go from one ancestor, and why it stops there.
+import ./genes { Genotype }
+import ./paths { Reach, is_uphill }
+import ./survey { Survey, Top, kind, omission, open_plateau_note }
+import ./wording { changed_gene, counted, format_table, genes_on, numbers, pattern, signed, words }
+
+pub fn report(survey: Survey, ancestor: Genotype, top: Top) -> Text {
+  path = paths.steepest(survey.landscape, ancestor)
+  [
+    survey.summary(),
+    steepest_table(survey, path),
+    verdict(survey, path[path.size - 1]),
+    reachable_peaks(survey, ancestor, top),
+  ].join("\n")
+}
+
+fn steepest_table(survey: Survey, path: [Genotype]) -> Text {
+  proved require is_uphill(survey.landscape, path)
+
+  scores = survey.landscape.scores
+  var rows = List<List<Text>>()
+  for step, here in path {
+    (change, gain) = if step == 0 {
+      ("ancestor", "")
+    } else {
+      before = path[step - 1]
+      (changed_gene(survey.names, before, here), signed(scores[here] - scores[before]))
+    }
+
+    bits = pattern(survey.names, here)
+    rows.push(["{step}", change, gain, "{scores[here]}", bits, genes_on(survey.names, here)])
+  }
+
+  columns = [
+    numbers("step"),
+    words("change"),
+    numbers("gain"),
+    numbers("fitness"),
+    words("pattern"),
+    words("genes on"),
+  ]
+  "The steepest path, which always takes the change that helps most:\n\n{format_table(columns, rows)}"
+}
+
+// Says where the path stopped. On a lesser peak, it shows why the way to the top is closed.
+fn verdict(survey: Survey, end: Genotype) -> Text {
+  index = survey.peaks.find_where(peak => peak.members.has(end))
+    else panic("a path ends where no single change helps")
+  peak = survey.peaks[index]
+  place = "peak {index + 1} ({kind(peak)})"
+  shortfall = survey.best_fitness() - peak.fitness
+  if shortfall == 0 { return "It ends on {place}, and nothing is higher.\n" }
+
+  var text = "It's stuck on {place}, {shortfall} below the top.\n"
+  if peak.is_open { text.add("{open_plateau_note}\n") }
+  text + barrier(survey, end, nearest_best(survey, end))
+}
+
+// Of the fittest genotypes, returns one that differs from `start` in the fewest genes.
+fn nearest_best(survey: Survey, start: Genotype) -> Genotype {
+  best = survey.peaks.filter_map(peak => {
+    if peak.fitness == survey.best_fitness() {
+      peak.members.min_by(member => (distance(start, member), member))
+    } else {
+      none
+    }
+  })
+
+  best.min_by(member => distance(start, member)) else panic("the first peak is one of the highest")
+}
+
+fn distance(a: Genotype, b: Genotype) -> Int { u64(a ^ b).count_ones() }
+
+fn barrier(survey: Survey, end: Genotype, best: Genotype) -> Text {
+  scores = survey.landscape.scores
+  var rows = List<List<Text>>()
+  for gene in 0..survey.names.size {
+    if (end ^ best) & (1 << gene) == 0 { continue }
+    neighbor = end ^ (1 << gene)
+    rows.push([changed_gene(survey.names, end, neighbor), signed(scores[neighbor] - scores[end])])
+  }
+
+  "These {rows.size} changes together would reach the top, at {pattern(survey.names, best)}, "
+    + "but none helps alone:\n\n{format_table([words("change"), numbers("gain alone")], rows)}"
+}
+
+fn reachable_peaks(survey: Survey, ancestor: Genotype, top: Top) -> Text {
+  reach = Reach.new(survey.landscape, ancestor)
+  var rows = List<List<Text>>(), count = 0, reaches_top = false
+  for index, peak in survey.peaks {
+    goal = reach.nearest(peak.members) else continue
+    count += 1
+    if peak.fitness == survey.best_fitness() { reaches_top = true }
+    if rows.size == top { continue }
+    path = reach.path_to(survey.landscape, goal)
+    rows.push(["{index + 1}", "{peak.fitness}", kind(peak), one_line(survey, path)])
+  }
+
+  columns = [numbers("peak"), numbers("fitness"), words("kind"), words("a shortest uphill path")]
+  share = "{count.with_commas()} of {counted(survey.peaks.size, "peak")}"
+  outlook = if reaches_top { "including the top" } else { "and the top is out of reach" }
+  "Uphill paths from this ancestor reach {share}, {outlook}.\n\n"
+    + format_table(columns, rows)
+    + omission(count, rows.size)
+}
+
+// Writes each change, and the fitness that it leads to.
+fn one_line(survey: Survey, path: [Genotype]) -> Text {
+  proved require is_uphill(survey.landscape, path)
+
+  var text = "start {survey.landscape.scores[path[0]]}"
+  for step in 1..path.size {
+    change = changed_gene(survey.names, path[step - 1], path[step])
+    text.add(", {change} {survey.landscape.scores[path[step]]}")
+  }
+
+  text
+}
