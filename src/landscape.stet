@@ -1,6 +1,6 @@
 // Every genotype's fitness in one environment, and which single changes raise it.
 import masks
-import ./blocks { Lanes, block_after, block_genes, block_size, lanes_after }
+import ./blocks { Lanes, block_after, block_genes, block_size, lane_of, lanes_after }
 import ./genes { Effect, Gene, GeneCount, Genotype, max_genes }
 import ./scoring
 
@@ -84,4 +84,8 @@ pub fn Landscape.stuck(self, block: Size) -> Lanes {
   var lanes = u64.max_value() >> (block_size - min(@scores.size, block_size))
   for rising in @uphill[block] { lanes &= ~rising }
   lanes
+}
+
+pub fn Landscape.is_stuck(self, genotype: Genotype) -> Bool {
+  @stuck(genotype / block_size) & lane_of(genotype) != 0
 }

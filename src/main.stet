@@ -3,6 +3,7 @@ import cli
 import io
 import system
 import ./climb
+import ./compare
 import ./model { Environment, Model }
 import ./scores_csv
 import ./scoring
@@ -10,8 +11,10 @@ import ./survey { Survey, Top }
 
 // Scores every combination of a model's genes, and shows why evolution can get stuck.
 type Command =
-  | peaks(model: cli.File, PeaksOptions)    // list the peaks, where no single change helps
-  | climb(model: cli.File, ClimbOptions)    // follow uphill paths from an ancestor
+  | peaks(model: cli.File, PeaksOptions)  // list the peaks, where no single change helps
+  | climb(model: cli.File, ClimbOptions)  // follow uphill paths from an ancestor
+  // show which peaks vanish or appear when the environment changes
+  | compare(model: cli.File, before: Text, after: Text, CompareOptions)
   | scores(model: cli.File, ScoresOptions)  // print every combination's fitness as CSV
 
 data PeaksOptions {
@@ -26,6 +29,10 @@ data ClimbOptions {
   top: Top = 10,        // how many of the peaks within reach to list
 }
 
+data CompareOptions {
+  top: Top = 10,  // how many peaks to list of each kind
+}
+
 data ScoresOptions {
   environment: Text?,  // the environment, or else the model's first
 }
@@ -37,6 +44,7 @@ ClimbOptions is cli.Cli {
   from as "--from GENES", environment as "-e --environment NAME"
 }
 
+CompareOptions is cli.Cli
 ScoresOptions is cli.Cli { environment as "-e --environment NAME" }
 
 type Failure = bad_model(Text) | bad_argument(Text)
@@ -75,6 +83,13 @@ fn print_climb(file: cli.File, options: ClimbOptions) {
   io.with_stdout(add => add(climb.report(survey, ancestor, options.top)))
 }
 
+fn print_comparison(file: cli.File, before_name: Str, after_name: Str, top: Top) {
+  model = read_model(file)
+  before = Survey.new(model.genes, choose_environment(model, before_name))
+  after = Survey.new(model.genes, choose_environment(model, after_name))
+  io.with_stdout(add => add(compare.report(before, after, top)))
+}
+
 fn print_scores(file: cli.File, options: ScoresOptions) {
   model = read_model(file)
   environment = choose_environment(model, options.environment)
@@ -86,6 +101,7 @@ fn run(command: Command) {
   match command {
     :peaks(file, options) => print_peaks(file, options)
     :climb(file, options) => print_climb(file, options)
+    :compare(file, before, after, options) => print_comparison(file, before, after, options.top)
     :scores(file, options) => print_scores(file, options)
   }
 }

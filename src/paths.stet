@@ -8,7 +8,7 @@ pub spec fn is_uphill(landscape: Landscape, path: [Genotype]) -> Bool {
   path.size >= 1 and every i in 1..path.size { is_step(landscape, path[i - 1], path[i]) }
 }
 
-spec fn is_step(landscape: Landscape, from: Genotype, to: Genotype) -> Bool {
+pub spec fn is_step(landscape: Landscape, from: Genotype, to: Genotype) -> Bool {
   from < landscape.scores.size
     and to < landscape.scores.size
     and u64(from ^ to).count_ones() == 1
@@ -32,7 +32,7 @@ pub fn steepest(landscape: Landscape, ancestor: Genotype) -> List<Genotype> {
 }
 
 // Returns the fittest neighbor, or none if no neighbor is fitter than `from`.
-fn best_neighbor(landscape: Landscape, from: Genotype) -> Genotype? {
+pub fn best_neighbor(landscape: Landscape, from: Genotype) -> Genotype? {
   require from < landscape.scores.size
   claim if result is some(to) { is_step(landscape, from, to) } else { landscape.is_peak(from) }
 
