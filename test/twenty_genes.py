@@ -1,0 +1,119 @@
+#!/usr/bin/env python3
+# Runs the built program, $PROGRAM, on models of twenty genes, and compares all 1,048,576
+# combinations with a plain version. Only the built program uses the real vector instructions.
+import math
+import os
+import pathlib
+import random
+import re
+import subprocess
+
+GENES = 20
+ALL = range(1 << GENES)
+BITS = [1 << gene for gene in range(GENES)]
+NAMES = [f"g{gene}" for gene in range(GENES)]
+HARE = str(pathlib.Path(__file__).resolve().parent.parent / "examples" / "hare.txt")
+
+
+def run(*arguments):
+    command = [os.environ["PROGRAM"], *arguments]
+    return subprocess.run(command, check=True, capture_output=True, text=True).stdout
+
+
+def write_model(effects):
+    lines = ["genes " + " ".join(NAMES)]
+    for amount, on, off in effects:
+        terms = [NAMES[gene] for gene in on] + ["not " + NAMES[gene] for gene in off]
+        lines.append(f"{amount} {' and '.join(terms) or 'always'}")
+    pathlib.Path("model").write_text("\n".join(lines))
+
+
+def random_effects(rng, count, largest):
+    effects = []
+    for _ in range(count):
+        genes = rng.sample(range(GENES), rng.randint(0, 4))
+        split = rng.randint(0, len(genes))
+        effects.append((rng.randint(-largest, largest), genes[:split], genes[split:]))
+    return effects
+
+
+def plain_scores(effects):
+    scores = [0] * len(ALL)
+    for amount, on, off in effects:
+        needed, barred = sum(BITS[gene] for gene in on), sum(BITS[gene] for gene in off)
+        for genotype in ALL:
+            if genotype & needed == needed and not genotype & barred:
+                scores[genotype] += amount
+    return scores
+
+
+def pattern(genotype):
+    return format(genotype, "020b")[::-1]
+
+
+def check_scores(scores):
+    lines = run("scores", "model").splitlines()[1:]
+    assert len(lines) == len(ALL)
+    for genotype, line in enumerate(lines):
+        assert line == f"{','.join(pattern(genotype))},{scores[genotype]}", line
+
+
+# Returns the printed peak's number for each combination that's listed.
+def check_peaks(scores):
+    listed, number = {}, None
+    for line in run("peaks", "model", "--members", "--top", "9999999").splitlines():
+        if heading := re.match(r" *(\d+) +-?\d+  (?:lone|open|plateau)|Peak (\d+) has", line):
+            number = int(heading[1] or heading[2])
+        if bits := re.search(r" ([01]{20}) ", line):
+            listed[int(bits[1][::-1], 2)] = number
+    assert set(listed) == {g for g in ALL if all(scores[g ^ bit] <= scores[g] for bit in BITS)}
+    for genotype, number in listed.items():
+        assert all(listed.get(genotype ^ bit, number) == number for bit in BITS), "a split plateau"
+    return listed
+
+
+def check_climb(scores, listed, ancestor):
+    fewest, frontier, seen, steps = {}, {ancestor}, {ancestor}, 0
+    while frontier:
+        for genotype in frontier & listed.keys():
+            fewest.setdefault(listed[genotype], steps)
+        frontier = {g ^ bit for g in frontier for bit in BITS if scores[g ^ bit] > scores[g]} - seen
+        seen |= frontier
+        steps += 1
+
+    printed = {}
+    for line in run("climb", "model", "--from", pattern(ancestor), "--top", "9999999").splitlines():
+        if "  start " not in line:
+            continue
+        here, changes = ancestor, re.findall(r", ([+-])g(\d+) (-?\d+)", line)
+        for sign, gene, fitness in changes:
+            after = here ^ BITS[int(gene)]
+            assert (after > here) == (sign == "+") and int(fitness) == scores[after] > scores[here]
+            here = after
+        assert listed[here] == int(line.split()[0])
+        printed[listed[here]] = len(changes)
+    assert printed == fewest
+
+
+# Small amounts make many ties, and large ones use the whole width of a score.
+for seed, largest in [(1, 3), (2, 1 << 56)]:
+    rng = random.Random(seed)
+    effects = random_effects(rng, 60, largest)
+    write_model(effects)
+    scores = plain_scores(effects)
+    check_scores(scores)
+    check_climb(scores, check_peaks(scores), rng.choice(ALL))
+
+# With no effects, everything ties.
+write_model([])
+assert "plateau of 1,048,576  " + "*" * GENES in run("peaks", "model")
+
+# With k genes on, the score is k * (20 - k), so each way of having ten on is a lone peak.
+pairs = [(-2, [a, b], []) for a in range(GENES) for b in range(a)]
+write_model([(19, [gene], []) for gene in range(GENES)] + pairs)
+peak_count = math.comb(GENES, 10)
+assert run("peaks", "model", "--top", "9999999").count(" 100  lone peak ") == peak_count
+assert f"reach {peak_count:,} of {peak_count:,} peaks" in run("climb", "model")
+
+comparison = run("compare", HARE, "snow", "thaw")
+assert "vanish: 8 of the 16 in snow" in comparison and "appear: 24 of the 32 in thaw" in comparison
