@@ -1,6 +1,7 @@
 // Sets of genotypes, 64 to a word. A block is the 64 genotypes that differ only in their first six
 // genes, and genotype g is lane g % 64 of block g / 64.
-import ./genes { Gene }
+import masks
+import ./genes { Gene, Genotype }
 
 pub const block_size = 64
 pub const block_genes = 6
@@ -30,16 +31,39 @@ pub inline fn lanes_after(lanes: Lanes, gene: Gene) -> Lanes {
 
 pub inline fn lane_of(genotype: Size) -> Lanes { u64(1) << (genotype % block_size) }
 
+pub spec fn is_subset(part: Lanes, whole: Lanes) -> Bool {
+  every lane in 0..64 {
+    if has_bit(part, lane) { has_bit(whole, lane) }
+  }
+}
+
+// Returns the `allowed` lanes that single changes lead to from `seeds`, through allowed lanes
+// alone.
+pub fn spread(seeds: Lanes, allowed: Lanes) -> Lanes {
+  claim is_subset(result, allowed)
+
+  var lanes = seeds & allowed
+  loop {
+    invariant lanes & ~allowed == 0
+
+    before = lanes
+    for gene in 0..block_genes { lanes = (lanes | lanes_after(lanes, gene)) & allowed }
+    if lanes == before { return lanes }
+  }
+}
+
 // Calls `visit` with each of these genotypes, in order.
 pub inline fn each_genotype(block: Size, lanes: Lanes, visit: fn(Int)) {
   var left = lanes
   while left != 0 {
-    visit(block * block_size + left.trailing_zeros())
-    left &= left - 1
+    invariant is_subset(left, lanes)
+
+    visit(block * block_size + masks.first_set_bit(left))
+    left = masks.clear_first_set_bit(left)
   }
 }
 
-test "a block's genotypes move as each one would alone" (genotype: genes.Genotype, gene: Gene) {
+test "a block's genotypes move as each one would alone" (genotype: Genotype, gene: Gene) {
   changed = genotype ^ (1 << gene)
   expect block_after(genotype / 64, gene) == changed / 64
   expect lanes_after(lane_of(genotype), gene) == lane_of(changed)

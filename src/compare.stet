@@ -9,6 +9,9 @@ import ./wording { changed_gene, format_table, pattern, signed, words }
 type Overlap = whole | part | nothing
 
 fn overlap(peak: Peak, other: Landscape) -> Overlap {
+  claim (result == :whole) == every member in peak.members { other.is_peak(member) }
+  claim (result == :nothing) == every member in peak.members { not other.is_peak(member) }
+
   if peak.members.all(member => other.is_stuck(member)) {
     :whole
   } else if peak.members.any(member => other.is_stuck(member)) {

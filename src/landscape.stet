@@ -135,6 +135,11 @@ pub spec fn Landscape.is_peak(self, genotype: Int) -> Bool {
     and every gene in 0..@gene_count { not change_helps(@scores, genotype, gene) }
 }
 
+// These lanes are exactly the block's peaks.
+pub spec fn Landscape.are_stuck(self, block: Int, lanes: Lanes) -> Bool {
+  every lane in 0..64 { has_bit(lanes, lane) == @is_peak(block * block_size + lane) }
+}
+
 pub fn Landscape.block_count(self) -> Size { @uphill.size }
 
 // The genotypes of a block whose fitness rises when `gene` changes.
@@ -148,7 +153,7 @@ pub inline fn Landscape.falling(self, block: Size, gene: Gene) -> Lanes {
 // The genotypes of a block for which no single change helps.
 pub fn Landscape.stuck(self, block: Size) -> Lanes {
   require block < @block_count()
-  claim every lane in 0..64 { has_bit(result, lane) == @is_peak(block * block_size + lane) }
+  claim @are_stuck(block, result)
 
   var lanes = u64.max_value() >> (block_size - min(@scores.size, block_size))
   for gene in 0..@gene_count {

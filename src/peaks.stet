@@ -2,7 +2,9 @@
 //
 // Two such neighbors always tie, since neither is better than the other. So joining them needs only
 // the masks, and no scores.
-import ./blocks { Lanes, block_after, block_genes, block_size, each_genotype, lanes_after }
+import ./blocks {
+  Lanes, block_after, block_size, each_genotype, is_subset, lane_of, lanes_after, spread,
+}
 import ./genes { Genotype }
 import ./landscape { Landscape }
 
@@ -14,14 +16,26 @@ pub data Peak {
 
 pub fn Peak.is_plateau(self) -> Bool { @members.size > 1 or @is_open }
 
+// No genotype on any of these peaks has a better neighbor.
+pub spec fn are_peaks(landscape: Landscape, peaks: [Peak]) -> Bool {
+  every peak in peaks {
+    every member in peak.members { landscape.is_peak(member) }
+  }
+}
+
 // Returns every peak, from the highest down. Those that tie are in order of their first members.
 pub fn find_all(landscape: Landscape) -> List<Peak> {
+  claim are_peaks(landscape, result)
+
   stuck = List.filled_by(landscape.block_count(), block => landscape.stuck(block))
-  var search = Search { unclaimed: stuck }, peaks = List<Peak>()
+  var search = Search { stuck, unclaimed: stuck }, peaks = List<Peak>()
   for block in 0..stuck.size {
+    invariant search.stuck == stuck and are_peaks(landscape, peaks)
+
     while search.unclaimed[block] != 0 {
-      first = block * block_size + search.unclaimed[block].trailing_zeros()
-      peaks.push(search.claim_peak(landscape, stuck, first))
+      invariant search.stuck == stuck and are_peaks(landscape, peaks)
+
+      peaks.push(search.next_peak(landscape, block))
     }
   }
 
@@ -30,38 +44,49 @@ pub fn find_all(landscape: Landscape) -> List<Peak> {
 }
 
 type Search {
+  stuck: List<Lanes>,
   unclaimed: List<Lanes>,             // the stuck genotypes that no peak has yet
   pending: List<(Size, Lanes)> = [],  // claimed genotypes whose neighbors haven't been looked at
-}
+} where unclaimed.size == stuck.size
+  claim every block in 0..@stuck.size { is_subset(@unclaimed[block], @stuck[block]) }
+  claim every item in @pending { item.0 < @stuck.size and is_subset(item.1, @stuck[item.0]) }
 
-// Claims `first`, and all the stuck genotypes that are joined to it.
-fn Search.claim_peak(edit self, landscape: Landscape, stuck: [Lanes], first: Genotype) -> Peak {
+// Claims the first unclaimed genotype of a block, and all the stuck genotypes that are joined to
+// it.
+fn Search.next_peak(edit self, landscape: Landscape, start: Size) -> Peak {
+  proved require every block in 0..@stuck.size { landscape.are_stuck(block, @stuck[block]) }
+  claim every member in result.members { landscape.is_peak(member) }
+  claim @stuck == old @stuck
+
   var members = List<Genotype>(), is_open = false
-  @claim_lanes(first / block_size, blocks.lane_of(first))
+  first = start * block_size + @unclaimed[start].trailing_zeros()
+  @claim_lanes(start, lane_of(first))
   while @pending.pop() is some((block, lanes)) {
-    each_genotype(block, lanes, member => members.push(member))
+    invariant every member in members { landscape.is_peak(member) }
+    invariant @stuck == old @stuck
+
+    each_genotype(block, lanes, genotype => {
+      invariant every member in members { landscape.is_peak(member) }
+
+      members.push(genotype)
+    })
+
     for gene in 0..landscape.gene_count {
       target = block_after(block, gene)
       tied = lanes_after(lanes & ~landscape.falling(block, gene), gene)
       if tied == 0 { continue }
-      if tied & ~stuck[target] != 0 { is_open = true }
-      if tied & @unclaimed[target] != 0 { @claim_lanes(target, tied & @unclaimed[target]) }
+      if tied & ~@stuck[target] != 0 { is_open = true }
+      if tied & @unclaimed[target] != 0 { @claim_lanes(target, tied) }
     }
   }
 
   Peak { fitness: landscape.scores[first], members, is_open }
 }
 
-// Claims these genotypes, and all that are joined to them within their block. Taking those at once
-// keeps a wide plateau from being visited a genotype at a time.
+// Claims the unclaimed `seeds`, and all that are joined to them within their block. Taking those at
+// once keeps a wide plateau from being visited a genotype at a time.
 fn Search.claim_lanes(edit self, block: Size, seeds: Lanes) {
-  var lanes = seeds
-  loop {
-    before = lanes
-    for gene in 0..block_genes { lanes |= lanes_after(lanes, gene) & @unclaimed[block] }
-    if lanes == before { break }
-  }
-
+  lanes = spread(seeds, @unclaimed[block])
   @unclaimed[block] &= ~lanes
   @pending.push((block, lanes))
 }

@@ -2,7 +2,7 @@
 import ./genes { Genotype }
 import ./landscape { Landscape }
 import ./model { Environment, GeneNames }
-import ./peaks { Peak }
+import ./peaks { Peak, are_peaks }
 import ./wording { Column, counted, format_table, genes_on, numbers, pattern, words }
 
 // The most rows that a table may have.
@@ -14,6 +14,7 @@ pub type Survey {
   pub readonly landscape: Landscape,
   pub readonly peaks: List<Peak>,  // From the highest down. Reports number them from 1.
 } where peaks.size >= 1
+  claim are_peaks(@landscape, @peaks)
 
 pub fn Survey.new(names: GeneNames, environment: Environment) -> Survey {
   landscape = Landscape.new(names.size, environment.effects)
