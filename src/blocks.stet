@@ -52,6 +52,30 @@ pub fn spread(seeds: Lanes, allowed: Lanes) -> Lanes {
   }
 }
 
+// Adds these genotypes to a list, in order.
+pub inline fn push_genotypes(edit list: List<Genotype>, block: Size, lanes: Lanes) {
+  claim every genotype: Genotype {
+    list.has(genotype) == ((old list).has(genotype) or is_among(genotype, block, lanes))
+  }
+
+  var left = lanes
+  while left != 0 {
+    invariant is_subset(left, lanes)
+    invariant every genotype: Genotype {
+      list.has(genotype)
+        == ((old list).has(genotype)
+          or (is_among(genotype, block, lanes) and not is_among(genotype, block, left)))
+    }
+
+    list.push(block * block_size + masks.first_set_bit(left))
+    left = masks.clear_first_set_bit(left)
+  }
+}
+
+pub spec fn is_among(genotype: Int, block: Int, lanes: Lanes) -> Bool {
+  has_bit(lanes, genotype - block * block_size)
+}
+
 // Calls `visit` with each of these genotypes, in order.
 pub inline fn each_genotype(block: Size, lanes: Lanes, visit: fn(Int)) {
   var left = lanes

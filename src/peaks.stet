@@ -3,7 +3,7 @@
 // Two such neighbors always tie, since neither is better than the other. So joining them needs only
 // the masks, and no scores.
 import ./blocks {
-  Lanes, block_after, block_size, each_genotype, is_subset, lane_of, lanes_after, spread,
+  Lanes, block_after, block_size, is_among, push_genotypes, is_subset, lane_of, lanes_after, spread,
 }
 import ./genes { Genotype }
 import ./landscape { Landscape }
@@ -23,17 +23,34 @@ pub spec fn are_peaks(landscape: Landscape, peaks: [Peak]) -> Bool {
   }
 }
 
+pub spec fn is_listed(genotype: Genotype, peaks: [Peak]) -> Bool {
+  any peak in peaks { peak.members.has(genotype) }
+}
+
 // Returns every peak, from the highest down. Those that tie are in order of their first members.
 pub fn find_all(landscape: Landscape) -> List<Peak> {
   claim are_peaks(landscape, result)
+  claim every genotype: Genotype {
+    if landscape.is_peak(genotype) { is_listed(genotype, result) }
+  }
 
   stuck = List.filled_by(landscape.block_count(), block => landscape.stuck(block))
   var search = Search { stuck, unclaimed: stuck }, peaks = List<Peak>()
   for block in 0..stuck.size {
     invariant search.stuck == stuck and are_peaks(landscape, peaks)
+    invariant every done in 0..block { search.unclaimed[done] == 0 }
+    invariant search.pending.is_empty() and every genotype: Genotype {
+      if landscape.is_peak(genotype) { search.is_unclaimed(genotype) or is_listed(genotype, peaks) }
+    }
 
     while search.unclaimed[block] != 0 {
       invariant search.stuck == stuck and are_peaks(landscape, peaks)
+      invariant every done in 0..block { search.unclaimed[done] == 0 }
+      invariant search.pending.is_empty() and every genotype: Genotype {
+        if landscape.is_peak(genotype) {
+          search.is_unclaimed(genotype) or is_listed(genotype, peaks)
+        }
+      }
 
       peaks.push(search.next_peak(landscape, block))
     }
@@ -51,12 +68,28 @@ type Search {
   claim every block in 0..@stuck.size { is_subset(@unclaimed[block], @stuck[block]) }
   claim every item in @pending { item.0 < @stuck.size and is_subset(item.1, @stuck[item.0]) }
 
+spec fn Search.is_unclaimed(self, genotype: Genotype) -> Bool {
+  has_bit(@unclaimed.get(genotype / block_size) else 0, genotype % block_size)
+}
+
+// It's unclaimed or pending.
+spec fn Search.is_waiting(self, genotype: Genotype) -> Bool {
+  @is_unclaimed(genotype) or any item in @pending { is_among(genotype, item.0, item.1) }
+}
+
 // Claims the first unclaimed genotype of a block, and all the stuck genotypes that are joined to
 // it.
 fn Search.next_peak(edit self, landscape: Landscape, start: Size) -> Peak {
   proved require every block in 0..@stuck.size { landscape.are_stuck(block, @stuck[block]) }
   claim every member in result.members { landscape.is_peak(member) }
-  claim @stuck == old @stuck
+  claim @stuck == old @stuck and @pending.is_empty()
+  claim every block in 0..@stuck.size {
+    if (old @unclaimed)[block] == 0 { @unclaimed[block] == 0 }
+  }
+
+  claim every genotype: Genotype {
+    if (old self).is_unclaimed(genotype) { @is_unclaimed(genotype) or result.members.has(genotype) }
+  }
 
   var members = List<Genotype>(), is_open = false
   first = start * block_size + @unclaimed[start].trailing_zeros()
@@ -64,14 +97,24 @@ fn Search.next_peak(edit self, landscape: Landscape, start: Size) -> Peak {
   while @pending.pop() is some((block, lanes)) {
     invariant every member in members { landscape.is_peak(member) }
     invariant @stuck == old @stuck
+    invariant every b in 0..@stuck.size {
+      if (old @unclaimed)[b] == 0 { @unclaimed[b] == 0 }
+    }
 
-    each_genotype(block, lanes, genotype => {
-      invariant every member in members { landscape.is_peak(member) }
+    invariant every genotype: Genotype {
+      if (old self).is_unclaimed(genotype) { @is_waiting(genotype) or members.has(genotype) }
+    }
 
-      members.push(genotype)
-    })
-
+    push_genotypes(edit members, block, lanes)
     for gene in 0..landscape.gene_count {
+      invariant every b in 0..@stuck.size {
+        if (old @unclaimed)[b] == 0 { @unclaimed[b] == 0 }
+      }
+
+      invariant every genotype: Genotype {
+        if (old self).is_unclaimed(genotype) { @is_waiting(genotype) or members.has(genotype) }
+      }
+
       target = block_after(block, gene)
       tied = lanes_after(lanes & ~landscape.falling(block, gene), gene)
       if tied == 0 { continue }
@@ -86,6 +129,16 @@ fn Search.next_peak(edit self, landscape: Landscape, start: Size) -> Peak {
 // Claims the unclaimed `seeds`, and all that are joined to them within their block. Taking those at
 // once keeps a wide plateau from being visited a genotype at a time.
 fn Search.claim_lanes(edit self, block: Size, seeds: Lanes) {
+  claim every genotype: Genotype {
+    if (old self).is_waiting(genotype) { @is_waiting(genotype) }
+  }
+
+  claim every b in 0..@stuck.size {
+    if (old @unclaimed)[b] == 0 { @unclaimed[b] == 0 }
+  }
+
+  claim @stuck == old @stuck
+
   lanes = spread(seeds, @unclaimed[block])
   @unclaimed[block] &= ~lanes
   @pending.push((block, lanes))
