@@ -44,8 +44,6 @@ pub fn spread(seeds: Lanes, allowed: Lanes) -> Lanes {
 
   var lanes = seeds & allowed
   loop {
-    invariant lanes & ~allowed == 0
-
     before = lanes
     for gene in 0..block_genes { lanes = (lanes | lanes_after(lanes, gene)) & allowed }
     if lanes == before { return lanes }
@@ -80,8 +78,6 @@ pub spec fn is_among(genotype: Int, block: Int, lanes: Lanes) -> Bool {
 pub inline fn each_genotype(block: Size, lanes: Lanes, visit: fn(Int)) {
   var left = lanes
   while left != 0 {
-    invariant is_subset(left, lanes)
-
     visit(block * block_size + masks.first_set_bit(left))
     left = masks.clear_first_set_bit(left)
   }

@@ -57,8 +57,6 @@ fn uphill_of_few(scores: [Int], gene_count: GeneCount) -> Uphill {
 
   var uphill = [u64(0); max_genes]
   for gene in 0..gene_count {
-    invariant every done in 0..gene { is_rising_of(uphill[done], scores, 0, done) }
-
     uphill[gene] = masks.bitmask_x64(k => k < scores.size and scores[k ^ (1 << gene)] > scores[k])
   }
 
@@ -72,8 +70,6 @@ simd fn find_uphill(edit part: [Uphill], first: Size, scores: [Int], gene_count:
   claim every i in 0..part.size { is_uphill_of(part[i], scores, gene_count, first + i) }
 
   for index in 0..part.size {
-    invariant every i in 0..index { is_uphill_of(part[i], scores, gene_count, first + i) }
-
     part[index] = uphill_of_block(scores, gene_count, first + index)
   }
 }
@@ -91,11 +87,7 @@ inline fn uphill_of_block(scores: [Int], gene_count: GeneCount, block: Size) -> 
   uphill[3] = rising_within(scores, block, 3)
   uphill[4] = rising_within(scores, block, 4)
   uphill[5] = rising_within(scores, block, 5)
-  for gene in block_genes..gene_count {
-    invariant every done in 0..gene { is_rising_of(uphill[done], scores, block, done) }
-
-    uphill[gene] = rising_across(scores, block, gene)
-  }
+  for gene in block_genes..gene_count { uphill[gene] = rising_across(scores, block, gene) }
 
   uphill
 }

@@ -22,11 +22,7 @@ pub fn steepest(landscape: Landscape, ancestor: Genotype) -> List<Genotype> {
   claim landscape.is_peak(result[result.size - 1])
 
   var path: List<Genotype> = [ancestor]
-  while best_neighbor(landscape, path[path.size - 1]) is some(next) {
-    invariant is_uphill(landscape, path) and path[0] == ancestor
-
-    path.push(next)
-  }
+  while best_neighbor(landscape, path[path.size - 1]) is some(next) { path.push(next) }
 
   path
 }
@@ -98,7 +94,6 @@ pub fn Reach.path_to(self, landscape: Landscape, goal: Genotype) -> List<Genotyp
 
   var path: List<Genotype> = [goal]
   while path[path.size - 1] != @ancestor {
-    invariant path.size >= 1 and path[0] == goal
     invariant every i in 1..path.size { is_step(landscape, path[i], path[i - 1]) }
 
     path.push(@step_before(landscape, path[path.size - 1]))

@@ -37,8 +37,6 @@ pub fn find_all(landscape: Landscape) -> List<Peak> {
   stuck = List.filled_by(landscape.block_count(), block => landscape.stuck(block))
   var search = Search { stuck, unclaimed: stuck }, peaks = List<Peak>()
   for block in 0..stuck.size {
-    invariant search.stuck == stuck and are_peaks(landscape, peaks)
-    invariant every done in 0..block { search.unclaimed[done] == 0 }
     invariant search.pending.is_empty() and every genotype: Genotype {
       if landscape.is_peak(genotype) { search.is_unclaimed(genotype) or is_listed(genotype, peaks) }
     }
@@ -46,11 +44,6 @@ pub fn find_all(landscape: Landscape) -> List<Peak> {
     while search.unclaimed[block] != 0 {
       invariant search.stuck == stuck and are_peaks(landscape, peaks)
       invariant every done in 0..block { search.unclaimed[done] == 0 }
-      invariant search.pending.is_empty() and every genotype: Genotype {
-        if landscape.is_peak(genotype) {
-          search.is_unclaimed(genotype) or is_listed(genotype, peaks)
-        }
-      }
 
       peaks.push(search.next_peak(landscape, block))
     }
@@ -96,10 +89,6 @@ fn Search.next_peak(edit self, landscape: Landscape, start: Size) -> Peak {
   @claim_lanes(start, lane_of(first))
   while @pending.pop() is some((block, lanes)) {
     invariant every member in members { landscape.is_peak(member) }
-    invariant @stuck == old @stuck
-    invariant every b in 0..@stuck.size {
-      if (old @unclaimed)[b] == 0 { @unclaimed[b] == 0 }
-    }
 
     invariant every genotype: Genotype {
       if (old self).is_unclaimed(genotype) { @is_waiting(genotype) or members.has(genotype) }
@@ -109,10 +98,6 @@ fn Search.next_peak(edit self, landscape: Landscape, start: Size) -> Peak {
     for gene in 0..landscape.gene_count {
       invariant every b in 0..@stuck.size {
         if (old @unclaimed)[b] == 0 { @unclaimed[b] == 0 }
-      }
-
-      invariant every genotype: Genotype {
-        if (old self).is_unclaimed(genotype) { @is_waiting(genotype) or members.has(genotype) }
       }
 
       target = block_after(block, gene)
