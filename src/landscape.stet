@@ -119,8 +119,6 @@ inline fn rising_across(scores: [Int], block: Size, gene: Gene) -> Lanes {
   masks.bitmask_x64(k => there[k] > here[k])
 }
 
-pub spec fn Landscape.fitness(self, genotype: Int) -> Int { @scores.get(genotype) else 0 }
-
 // No single change helps.
 pub spec fn Landscape.is_peak(self, genotype: Int) -> Bool {
   0 <= genotype < @scores.size

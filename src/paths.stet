@@ -36,7 +36,7 @@ pub fn best_neighbor(landscape: Landscape, from: Genotype) -> Genotype? {
   for gene in 0..landscape.gene_count {
     invariant best == from or is_step(landscape, from, best)
     invariant every done in 0..gene {
-      landscape.fitness(from ^ (1 << done)) <= landscape.fitness(best)
+      landscape.scores[from ^ (1 << done)] <= landscape.scores[best]
     }
 
     neighbor = from ^ (1 << gene)
