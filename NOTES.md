@@ -12,3 +12,16 @@
 4. Neighboring peaks that tie are shown as one plateau, and a tie is never shown as a lone peak.
 5. I'm told that a peak vanished or appeared only if it really did, and that a peak is out of reach only if no uphill path leads there.
 6. A mistake in my model is pointed out with its line, and never quietly scored as something else.
+
+## Other rules
+- A name starts with a letter, and has only letters, digits, `_` and `-`. Case matters, and `always`, `and`, `none` and `not` can't be names.
+- There may be several `genes` lines, but all come before any effect or environment.
+- A condition can't name a gene twice. Two effects with the same condition both count.
+- An environment's effects, with the shared ones and without their signs, may add up to at most 2^63 - 1, so that every score and every gain is exact.
+- A model with no `environment` line has one environment, named `default`.
+- Only the first mistake in a model is reported.
+- A plateau counts as one peak. Peaks that tie but aren't neighbors are listed apart, and all that have the highest fitness count as the top.
+- A peak has the same number in every report on its environment. Peaks that tie are in the order of their first combinations in `scores`, where the first gene changes fastest.
+- A plateau is shown with `*` only if everything that fits the pattern is on it. Otherwise one member is shown, as an example.
+- A path never crosses a tie. Of changes that help equally, the steepest path takes the gene that's named first.
+- In `compare`, a plateau that keeps only some of its combinations as peaks is listed apart, as partly vanishing or partly new.

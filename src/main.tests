@@ -388,3 +388,21 @@ test "compare sorts the peaks as the plain version does" (seed: u64, gene_count:
     expect listed_under("Plateaus that are", output) == plain_list(gene_count, y, x, true, true)
   })
 }
+
+test "the widest gap between scores is printed exactly" with scenarios {
+  with_tool(() => {
+    write_file(
+      "m",
+      """
+        genes a
+        environment x
+        -4611686018427387904 not a
+        +4611686018427387903 a
+        environment y
+        -9223372036854775807 a
+        """,
+    )
+    expect run_command("climb m").stdout.contains("+9223372036854775807   4611686018427387903")
+    expect run_command("compare m x y").stdout.contains("-a helps (+9223372036854775807)")
+  })
+}
