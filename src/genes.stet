@@ -13,8 +13,6 @@ pub type Genotype = Int where 0 <= it < 1 << max_genes
 // Adds `amount` to each genotype in which the genes in `mask` are as they are in `wanted`.
 pub data Effect { amount: Int, mask: Genotype, wanted: Genotype } where wanted & mask == wanted
 
-pub fn Effect.applies_to(self, genotype: Genotype) -> Bool { genotype & @mask == @wanted }
-
 // Adds an amount, without its sign, to a total of such amounts. While that total fits in an Int, so
 // does every score, and every difference between two scores.
 pub fn add_magnitude(total: Int, amount: Int) -> Int? {
