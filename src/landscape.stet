@@ -31,7 +31,7 @@ spec fn change_helps(scores: [Int], genotype: Int, gene: Gene) -> Bool {
 }
 
 pub fn Landscape.new(gene_count: GeneCount, effects: [Effect]) -> Landscape {
-  Landscape.of_scores(gene_count, scoring.score_all(gene_count, effects))
+  Landscape.of_scores(gene_count, scoring.score_all<Int>(gene_count, effects))
 }
 
 pub fn Landscape.of_scores(gene_count: GeneCount, take scores: List<Int>) -> Landscape {

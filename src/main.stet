@@ -6,7 +6,6 @@ import ./climb
 import ./compare
 import ./model { Environment, Model }
 import ./scores_csv
-import ./scoring
 import ./survey { Survey, Top }
 
 // Scores every combination of a model's genes, and shows why evolution can get stuck.
@@ -93,8 +92,7 @@ fn print_comparison(file: cli.File, before_name: Str, after_name: Str, top: Top)
 fn print_scores(file: cli.File, options: ScoresOptions) {
   model = read_model(file)
   environment = choose_environment(model, options.environment)
-  scores = scoring.score_all(model.genes.size, environment.effects)
-  io.with_stdout(add => scores_csv.write(model.genes, scores, add))
+  io.with_stdout(add => scores_csv.write(model.genes, environment.effects, add))
 }
 
 fn run(command: Command) {

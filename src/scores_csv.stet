@@ -1,23 +1,112 @@
 // Writes every genotype's score as CSV, with a column of 0 or 1 for each gene.
+import hint
+import ./genes { Effect, GeneCount }
 import ./model { GeneNames }
+import ./scoring { Scorer, chunk_size }
+import ./widths { Score }
+
+// The output is passed on in pieces of exactly this size. A file takes them a fifth faster than
+// pieces that end partway through a page.
+const piece_size = 256 * 1024
+
+// A batch is the lines that differ only in their first eight genes.
+const batch_size = 256
+
+// A line has at most 40 bytes for its genes, 20 for its score and a newline.
+const max_line_size = 61
 
 // A gene's name never needs quoting, since it has only letters, digits, _ and -.
-pub fn write<E>(names: GeneNames, scores: [Int], add: fn([u8]) fails E) {
-  require scores.size == 1 << names.size
-
-  add("{names.join(",")},fitness\n")
-
-  // Each line reuses the one before, in which only the genes that have changed are rewritten.
-  var line = copy "0,".repeat(names.size).bytes
-  for genotype, score in scores {
-    if genotype > 0 {
-      carried_to = u64(genotype).trailing_zeros()
-      for gene in 0..carried_to { line[2 * gene] = '0' }
-      line[2 * carried_to] = '1'
-    }
-
-    line.truncate(2 * names.size)
-    line.extend("{score}\n")
-    add(line)
+pub fn write<E>(names: GeneNames, effects: [Effect], add: fn([u8]) fails E) {
+  header = "{names.join(",")},fitness\n"
+  match widths.choose(effects) {
+    :bits16 => write_lines(header, names.size, Scorer<i16>.new(effects), add)
+    :bits32 => write_lines(header, names.size, Scorer<i32>.new(effects), add)
+    :bits64 => write_lines(header, names.size, Scorer<Int>.new(effects), add)
   }
+}
+
+fn write_lines<S: Score + Number, E>(
+  header: Str,
+  gene_count: GeneCount,
+  scorer: Scorer<S>,
+  add: fn([u8]) fails E,
+) {
+  line_count = 1 << gene_count
+  var chunk = List.filled(chunk_size, S.wrapped(0))
+  var buffer = List.filled(max(header.size, piece_size) + (batch_size + 1) * max_line_size, u8(0))
+  var size = header.size
+  buffer[..size].copy_from(header)
+  for first in 0..line_count by batch_size {
+    if first % chunk_size == 0 { scorer.fill(edit chunk, first / chunk_size) }
+    scores = chunk[first % chunk_size..][..min(batch_size, line_count)]
+    size += format_batch(edit buffer[size..], gene_count, first, scores)
+    while size >= piece_size {
+      add(buffer[..piece_size])
+      size -= piece_size
+      buffer.copy_items(piece_size, 0, size)
+    }
+  }
+
+  add(buffer[..size])
+}
+
+// For each state of eight genes, their columns, as in "0,1,1,0,0,0,0,0,".
+const columns: List<[u8; 16]> = List.filled_by(batch_size, state => columns_of(state))
+
+fn columns_of(state: Int) -> [u8; 16] {
+  var text = [u8(','); 16]
+  for gene in 0..8 {
+    text[2 * gene] = if state & (1 << gene) == 0 { '0' } else { '1' }
+  }
+
+  text
+}
+
+// Writes the lines from genotype `first` on, and returns their size. Each line is given 24 columns,
+// and its score then overwrites those that the model doesn't have.
+simd fn format_batch<S: Score + Number>(
+  edit out: [u8],
+  gene_count: GeneCount,
+  first: Size,
+  scores: [S],
+) -> Size {
+  require scores.size <= batch_size, out.size >= (batch_size + 1) * max_line_size
+
+  var later = [u8(0); 32], at: Size = 0
+  later[..16].copy_from(columns[first / batch_size % batch_size])
+  later[16..].copy_from(columns[first / batch_size / batch_size])
+  for index, score in scores {
+    edit line = out[at..at + 64]
+    for k in 0..16 { line[k] = columns[index][k] }
+    for k in 0..32 { line[16 + k] = later[k] }
+    at += 2 * gene_count + format_score(edit line[2 * gene_count..], score.widened())
+  }
+
+  at
+}
+
+// For each number below 10,000, its four digits, with the first in the lowest byte.
+const digits: List<u32> = List.filled_by(10_000, number => number.zero_pad(4).bytes.load_le32(0))
+
+const eight_zeros: u64 = 0x3030_3030_3030_3030
+
+// Writes a score and a newline, and returns their size.
+inline fn format_score(edit out: [u8], score: Int) -> Size {
+  require out.size >= 24
+
+  if not -100_000_000 < score < 100_000_000 {
+    hint.cold_path()
+    text = "{score}\n"
+    out[..text.size].copy_from(text)
+    return text.size
+  }
+
+  number = u32(score.abs())
+  text = u64(digits[number / 10_000]) | (u64(digits[number % 10_000]) << 32)
+  skipped = ((text ^ eight_zeros) | (1 << 56)).trailing_zeros() / 8
+  start = Int(score < 0)
+  out[0] = '-'
+  out.store_le64(start, text >> (8 * skipped))
+  out[start + 8 - skipped] = '\n'
+  start + 9 - skipped
 }

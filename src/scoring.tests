@@ -1,7 +1,6 @@
 import ./plain
 
 type FewGenes = Int where 1 <= it <= 9
-type SmallChunk = Int where 4 <= it <= 9
 type EffectCount = Int where 0 <= it <= 24
 
 test "two genes that only help together" {
@@ -11,17 +10,44 @@ test "two genes that only help together" {
     Effect { amount: -2, mask: 0b11, wanted: 0b10 },
     Effect { amount: 7, mask: 0b11, wanted: 0b11 },
   ]
-  expect score_all(2, effects) == [10, 9, 8, 16]
+  expect score_all<Int>(2, effects) == [10, 9, 8, 16]
 }
 
-test "every score matches the plain version, however the work is split" (
+test "every score matches the plain version" (
   seed: u64,
   gene_count: FewGenes,
   effect_count: EffectCount,
-  chunk_genes: SmallChunk,
 ) {
   effects = plain.random_effects(seed, gene_count, effect_count, 1 << 50)
-  expect score_in_chunks(gene_count, effects, chunk_genes) == plain.scores(gene_count, effects)
+  expect score_all<Int>(gene_count, effects) == plain.scores(gene_count, effects)
+}
+
+fn expect_plain_chunk<S: Score + Number>(effects: [Effect], number: Size) {
+  var chunk = List.filled(chunk_size, S.wrapped(1))
+  Scorer<S>.new(effects).fill(edit chunk, number)
+  for at in 0..chunk_size by 61 {
+    expect chunk[at].widened() == plain.score(20, effects, number * chunk_size + at)
+  }
+}
+
+test "any chunk of twenty genes matches the plain version, in each width" (
+  seed: u64,
+  effect_count: EffectCount,
+  number: u8,
+) {
+  expect_plain_chunk<i16>(plain.random_effects(seed, 20, effect_count, 1300), number % 128)
+  expect_plain_chunk<i32>(plain.random_effects(seed, 20, effect_count, 1 << 26), number % 128)
+  expect_plain_chunk<Int>(plain.random_effects(seed, 20, effect_count, 1 << 58), number % 128)
+}
+
+test "a table's scores are exact even if its amounts wrap on the way" {
+  effects = List.filled_by(256, state => Effect {
+    amount: if u64(state).count_ones() % 2 == 0 { 32_767 } else { -32_768 },
+    mask: 255 << 5,
+    wanted: state << 5,
+  })
+
+  expect_plain_chunk<i16>(effects, 0)
 }
 
 test "every possible effect on five genes matches the plain version" {
@@ -29,7 +55,7 @@ test "every possible effect on five genes matches the plain version" {
     for wanted in 0..32 {
       if wanted & mask != wanted { continue }
       effects = [Effect { amount: 3, mask, wanted }]
-      expect score_all(5, effects) == plain.scores(5, effects)
+      expect score_all<Int>(5, effects) == plain.scores(5, effects)
     }
   }
 }
@@ -41,6 +67,6 @@ test "scores reach the ends of their range without wrapping" {
     Effect { amount: sign * (largest - 1), mask: 0b01, wanted: 0b01 },
     Effect { amount: sign, mask: 0b10, wanted: 0b10 },
   ]
-  expect score_all(2, effects) == [0, sign * (largest - 1), sign, sign * largest]
+  expect score_all<Int>(2, effects) == [0, sign * (largest - 1), sign, sign * largest]
   expect not scores_fit(effects + [Effect { amount: each(1, -1), mask: 0, wanted: 0 }])
 }

@@ -1,0 +1,78 @@
+// The integer types that scores are kept in. A narrower one puts more scores in each vector.
+import ./genes { Effect, max_genes, scores_fit }
+
+pub trait Score {
+  // These two wrap, since a sum that wraps on its way is still exact if its end fits the type.
+  wrapped(amount: Int) -> Self
+  wrapping_add(self, other: Self) -> Self
+
+  widened(self) -> Int
+}
+
+pub i16 is Score {
+  fn wrapped(amount: Int) -> i16 { i16.wrap(amount) }
+  fn wrapping_add(self, other: i16) -> i16 { self +% other }
+  fn widened(self) -> Int { self }
+}
+
+pub i32 is Score {
+  fn wrapped(amount: Int) -> i32 { i32.wrap(amount) }
+  fn wrapping_add(self, other: i32) -> i32 { self +% other }
+  fn widened(self) -> Int { self }
+}
+
+pub Int is Score {
+  fn wrapped(amount: Int) -> Int { amount }
+  fn wrapping_add(self, other: Int) -> Int { self +% other }
+  fn widened(self) -> Int { self }
+}
+
+pub type Width = bits16 | bits32 | bits64
+
+// Returns a narrow type that holds every score.
+pub fn choose(effects: [Effect]) -> Width {
+  require scores_fit(effects)
+
+  if width_for(loose_bounds(effects)) is :bits16 { :bits16 } else { width_for(bounds(effects)) }
+}
+
+// No score is below `low` or above `high`.
+data Bounds { low: Int = 0, high: Int = 0 }
+
+fn width_for(limits: Bounds) -> Width {
+  if i16.min_value() <= limits.low and limits.high <= i16.max_value() { return :bits16 }
+  if i32.min_value() <= limits.low and limits.high <= i32.max_value() { :bits32 } else { :bits64 }
+}
+
+// Supposes that all the benefits could apply together, or all the costs.
+fn loose_bounds(effects: [Effect]) -> Bounds {
+  Bounds {
+    low: effects.sum(effect => min(effect.amount, 0)),
+    high: effects.sum(effect => max(effect.amount, 0)),
+  }
+}
+
+// A *table* is a run of effects that ask for different states of the same genes. At most one of
+// them applies, so only its extremes count.
+fn bounds(effects: [Effect]) -> Bounds {
+  var total = Bounds {}, seen = List.filled((1 << max_genes) / 64, u64(0)), at = 0
+  while at < effects.size {
+    start = at
+    var extremes = Bounds {}
+    while at < effects.size and effects[at].mask == effects[start].mask {
+      effect = effects[at]
+      bit = u64(1) << (effect.wanted % 64)
+      if seen[effect.wanted / 64] & bit != 0 { break }
+      seen[effect.wanted / 64] |= bit
+      extremes.low = min(extremes.low, effect.amount)
+      extremes.high = max(extremes.high, effect.amount)
+      at += 1
+    }
+
+    for effect in effects[start..at] { seen[effect.wanted / 64] = 0 }
+    total.low += extremes.low
+    total.high += extremes.high
+  }
+
+  total
+}
