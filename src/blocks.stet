@@ -50,35 +50,20 @@ pub fn spread(seeds: Lanes, allowed: Lanes) -> Lanes {
   }
 }
 
-// Adds these genotypes to a list, in order.
-pub inline fn push_genotypes(edit list: List<Genotype>, block: Size, lanes: Lanes) {
-  claim every genotype: Genotype {
-    list.has(genotype) == ((old list).has(genotype) or is_among(genotype, block, lanes))
-  }
+// Some of one block's genotypes.
+pub data Patch { block: Size, lanes: Lanes } where lanes != 0
 
-  var left = lanes
-  while left != 0 {
-    invariant is_subset(left, lanes)
-    invariant every genotype: Genotype {
-      list.has(genotype)
-        == ((old list).has(genotype)
-          or (is_among(genotype, block, lanes) and not is_among(genotype, block, left)))
-    }
-
-    list.push(block * block_size + masks.first_set_bit(left))
-    left = masks.clear_first_set_bit(left)
-  }
+pub inline fn Patch.has(self, genotype: Int) -> Bool {
+  genotype >= 0 and genotype / block_size == @block and @lanes & lane_of(genotype) != 0
 }
 
-pub spec fn is_among(genotype: Int, block: Int, lanes: Lanes) -> Bool {
-  has_bit(lanes, genotype - block * block_size)
-}
+pub inline fn Patch.first(self) -> Genotype { @block * block_size + masks.first_set_bit(@lanes) }
 
 // Calls `visit` with each of these genotypes, in order.
-pub inline fn each_genotype(block: Size, lanes: Lanes, visit: fn(Int)) {
-  var left = lanes
+pub inline fn Patch.each_genotype(self, visit: fn(Genotype)) {
+  var left = @lanes
   while left != 0 {
-    visit(block * block_size + masks.first_set_bit(left))
+    visit(@block * block_size + masks.first_set_bit(left))
     left = masks.clear_first_set_bit(left)
   }
 }

@@ -1,6 +1,7 @@
 // The report on where evolution can go from one ancestor, and why it stops there.
 import ./genes { Genotype }
 import ./paths { Reach, is_uphill }
+import ./peaks { Peak }
 import ./survey { Survey, Top, kind, omission, open_plateau_note }
 import ./wording { changed_gene, counted, format_table, genes_on, numbers, pattern, signed, words }
 
@@ -17,18 +18,28 @@ pub fn report(survey: Survey, ancestor: Genotype, top: Top) -> Text {
 fn steepest_table(survey: Survey, path: [Genotype]) -> Text {
   proved require is_uphill(survey.landscape, path)
 
-  scores = survey.landscape.scores
+  landscape = survey.landscape
   var rows = List<List<Text>>()
   for step, here in path {
     (change, gain) = if step == 0 {
       ("ancestor", "")
     } else {
       before = path[step - 1]
-      (changed_gene(survey.names, before, here), signed(scores[here] - scores[before]))
+      (
+        changed_gene(survey.names, before, here),
+        signed(landscape.score(here) - landscape.score(before)),
+      )
     }
 
     bits = pattern(survey.names, here)
-    rows.push(["{step}", change, gain, "{scores[here]}", bits, genes_on(survey.names, here)])
+    rows.push([
+      "{step}",
+      change,
+      gain,
+      "{landscape.score(here)}",
+      bits,
+      genes_on(survey.names, here),
+    ])
   }
 
   columns = [
@@ -44,7 +55,7 @@ fn steepest_table(survey: Survey, path: [Genotype]) -> Text {
 
 // Says where the path stopped. On a lesser peak, it shows why the way to the top is closed.
 fn verdict(survey: Survey, end: Genotype) -> Text {
-  index = survey.peaks.find_where(peak => peak.members.has(end))
+  index = survey.peaks.find_where(peak => peak.has(end))
     else panic("a path ends where no single change helps")
   peak = survey.peaks[index]
   place = "peak {index + 1} ({kind(peak)})"
@@ -58,26 +69,32 @@ fn verdict(survey: Survey, end: Genotype) -> Text {
 
 // Of the fittest genotypes, returns one that differs from `start` in the fewest genes.
 fn nearest_best(survey: Survey, start: Genotype) -> Genotype {
-  best = survey.peaks.filter_map(peak => {
-    if peak.fitness == survey.best_fitness() {
-      peak.members.min_by(member => (distance(start, member), member))
-    } else {
-      none
-    }
+  top_count = survey.peaks.count(peak => peak.fitness == survey.best_fitness())
+  best = survey.peaks[..top_count].map(peak => nearest_member(peak, start))
+  best.min_by(member => distance(start, member)) else panic("the first peak is one of the highest")
+}
+
+fn nearest_member(peak: Peak, start: Genotype) -> Genotype {
+  var nearest = peak.first_member()
+  peak.each_member(member => {
+    if (distance(start, member), member) < (distance(start, nearest), nearest) { nearest = member }
   })
 
-  best.min_by(member => distance(start, member)) else panic("the first peak is one of the highest")
+  nearest
 }
 
 fn distance(a: Genotype, b: Genotype) -> Int { u64(a ^ b).count_ones() }
 
 fn barrier(survey: Survey, end: Genotype, best: Genotype) -> Text {
-  scores = survey.landscape.scores
+  landscape = survey.landscape
   var rows = List<List<Text>>()
   for gene in 0..survey.names.size {
     if (end ^ best) & (1 << gene) == 0 { continue }
     neighbor = end ^ (1 << gene)
-    rows.push([changed_gene(survey.names, end, neighbor), signed(scores[neighbor] - scores[end])])
+    rows.push([
+      changed_gene(survey.names, end, neighbor),
+      signed(landscape.score(neighbor) - landscape.score(end)),
+    ])
   }
 
   "These {rows.size} changes together would reach the top, at {pattern(survey.names, best)}, "
@@ -88,7 +105,7 @@ fn reachable_peaks(survey: Survey, ancestor: Genotype, top: Top) -> Text {
   reach = Reach.new(survey.landscape, ancestor)
   var rows = List<List<Text>>(), count = 0, reaches_top = false
   for index, peak in survey.peaks {
-    goal = reach.nearest(peak.members) else continue
+    goal = reach.nearest(peak.sorted_members()) else continue
     count += 1
     if peak.fitness == survey.best_fitness() { reaches_top = true }
     if rows.size == top { continue }
@@ -108,10 +125,10 @@ fn reachable_peaks(survey: Survey, ancestor: Genotype, top: Top) -> Text {
 fn one_line(survey: Survey, path: [Genotype]) -> Text {
   proved require is_uphill(survey.landscape, path)
 
-  var text = "start {survey.landscape.scores[path[0]]}"
+  var text = "start {survey.landscape.score(path[0])}"
   for step in 1..path.size {
     change = changed_gene(survey.names, path[step - 1], path[step])
-    text.add(", {change} {survey.landscape.scores[path[step]]}")
+    text.add(", {change} {survey.landscape.score(path[step])}")
   }
 
   text

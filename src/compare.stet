@@ -9,16 +9,18 @@ import ./wording { changed_gene, format_table, pattern, signed, words }
 type Overlap = whole | part | nothing
 
 fn overlap(peak: Peak, other: Landscape) -> Overlap {
-  claim (result == :whole) == every member in peak.members { other.is_peak(member) }
-  claim (result == :nothing) == every member in peak.members { not other.is_peak(member) }
+  tested claim (result == :whole) == every patch in peak.members { other.are_peaks(patch) }
+  tested claim (result == :nothing) == every patch in peak.members { other.has_no_peaks(patch) }
 
-  if peak.members.all(member => other.is_stuck(member)) {
-    :whole
-  } else if peak.members.any(member => other.is_stuck(member)) {
-    :part
-  } else {
-    :nothing
+  var any_kept = false, any_lost = false
+  for patch in peak.members {
+    kept = patch.lanes & other.stuck(patch.block)
+    if kept != 0 { any_kept = true }
+    if kept != patch.lanes { any_lost = true }
+    if any_kept and any_lost { return :part }
   }
+
+  if any_lost { :nothing } else { :whole }
 }
 
 pub fn report(before: Survey, after: Survey, top: Top) -> Text {
@@ -63,19 +65,19 @@ fn section(
 
 // Says how a peak fares in the other environment.
 fn standing(peak: Peak, other: Survey, found: Overlap) -> Text {
-  scores = other.landscape.scores
-  first = peak.members[0]
+  landscape = other.landscape
+  first = peak.first_member()
   match found {
     // Members that are all still peaks still tie, so one fitness serves for them all.
-    :whole => "fitness {scores[first]}"
+    :whole => "fitness {landscape.score(first)}"
     :part => {
-      kept = peak.members.count(member => other.landscape.is_stuck(member))
+      kept = peak.members.sum(patch => (patch.lanes & landscape.stuck(patch.block)).count_ones())
       "{kept.with_commas()} of them on a peak"
     }
     :nothing => {
       better = paths.best_neighbor(other.landscape, first) else panic("it isn't a peak there")
-      gain = signed(scores[better] - scores[first])
-      place = if peak.members.size == 1 { "" } else { " at {pattern(other.names, first)}" }
+      gain = signed(landscape.score(better) - landscape.score(first))
+      place = if peak.member_count() == 1 { "" } else { " at {pattern(other.names, first)}" }
       "{changed_gene(other.names, first, better)} helps ({gain}){place}"
     }
   }

@@ -1,19 +1,37 @@
 import ./plain { Terrain }
+import ./widths { Width }
+
+fn in_width(width: Width, gene_count: GeneCount, heights: [Int]) -> Landscape {
+  scores: Scores = match width {
+    :bits16 => :bits16(heights.map(height => i16(height)))
+    :bits32 => :bits32(heights.map(height => i32(height)))
+    :bits64 => :bits64(heights.list())
+  }
+
+  Landscape { gene_count, scores }
+}
 
 fn has(lanes: Lanes, genotype: Int) -> Bool { (lanes >> (genotype % 64)) & 1 == 1 }
 
 test "the masks agree with comparing each genotype to each neighbor" (terrain: Terrain) {
   heights = terrain.heights()
-  landscape = Landscape.of_scores(terrain.gene_count, heights)
-  for genotype, height in heights {
-    block = genotype / 64
-    for gene, other in plain.neighbors(terrain.gene_count, genotype) {
-      expect has(landscape.rising(block, gene), genotype) == (heights[other] > height)
-      expect has(landscape.falling(block, gene), genotype) == (heights[other] < height)
+  landscape = in_width(each(Width.all), terrain.gene_count, heights)
+  for block in 0..landscape.block_count() {
+    end = min(block * 64 + 64, heights.size)
+    for gene in 0..terrain.gene_count {
+      (rising, level) = (landscape.rising(block, gene), landscape.level(block, gene))
+      for genotype in block * 64..end {
+        other = plain.neighbor(genotype, gene)
+        expect has(rising, genotype) == (heights[other] > heights[genotype])
+        expect has(level, genotype) == (heights[other] == heights[genotype])
+      }
     }
 
-    expect has(landscape.stuck(block), genotype)
-      == not plain.has_better_neighbor(terrain.gene_count, heights, genotype)
+    stuck = landscape.stuck(block)
+    for genotype in block * 64..end {
+      expect has(stuck, genotype)
+        == not plain.has_better_neighbor(terrain.gene_count, heights, genotype)
+    }
   }
 }
 

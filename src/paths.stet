@@ -1,5 +1,5 @@
 // Follows uphill paths from an ancestor.
-import ./blocks { Lanes, block_after, block_size, each_genotype, lane_of, lanes_after }
+import ./blocks { Lanes, block_after, block_size, Patch, lane_of, lanes_after }
 import ./genes { Genotype }
 import ./landscape { Landscape }
 
@@ -9,15 +9,15 @@ pub spec fn is_uphill(landscape: Landscape, path: [Genotype]) -> Bool {
 }
 
 pub spec fn is_step(landscape: Landscape, from: Genotype, to: Genotype) -> Bool {
-  from < landscape.scores.size
-    and to < landscape.scores.size
+  from < landscape.genotype_count()
+    and to < landscape.genotype_count()
     and u64(from ^ to).count_ones() == 1
-    and landscape.scores[to] > landscape.scores[from]
+    and landscape.score(to) > landscape.score(from)
 }
 
 // Takes the change that helps most, until none helps. Of changes that tie, it takes the first.
 pub fn steepest(landscape: Landscape, ancestor: Genotype) -> List<Genotype> {
-  require ancestor < landscape.scores.size
+  require ancestor < landscape.genotype_count()
   claim is_uphill(landscape, result) and result[0] == ancestor
   claim landscape.is_peak(result[result.size - 1])
 
@@ -29,18 +29,16 @@ pub fn steepest(landscape: Landscape, ancestor: Genotype) -> List<Genotype> {
 
 // Returns the fittest neighbor, or none if no neighbor is fitter than `from`.
 pub fn best_neighbor(landscape: Landscape, from: Genotype) -> Genotype? {
-  require from < landscape.scores.size
+  require from < landscape.genotype_count()
   claim if result is some(to) { is_step(landscape, from, to) } else { landscape.is_peak(from) }
 
   var best = from
   for gene in 0..landscape.gene_count {
     invariant best == from or is_step(landscape, from, best)
-    invariant every done in 0..gene {
-      landscape.scores[from ^ (1 << done)] <= landscape.scores[best]
-    }
+    invariant every done in 0..gene { landscape.score(from ^ (1 << done)) <= landscape.score(best) }
 
     neighbor = from ^ (1 << gene)
-    if landscape.scores[neighbor] > landscape.scores[best] { best = neighbor }
+    if landscape.score(neighbor) > landscape.score(best) { best = neighbor }
   }
 
   if best == from { none } else { best }
@@ -54,7 +52,7 @@ pub type Reach {
 
 // Searches breadth first, and moves all of a block's genotypes at once.
 pub fn Reach.new(landscape: Landscape, ancestor: Genotype) -> Reach {
-  var lengths = List.filled(landscape.scores.size, u32(0))
+  var lengths = List.filled(landscape.genotype_count(), u32(0))
   var seen = List.filled(landscape.block_count(), Lanes(0))
   var arriving = List.filled(landscape.block_count(), Lanes(0))
   var frontier: List<(Size, Lanes)> = [(ancestor / block_size, lane_of(ancestor))]
@@ -63,7 +61,7 @@ pub fn Reach.new(landscape: Landscape, ancestor: Genotype) -> Reach {
   while not frontier.is_empty() {
     length += 1
     for (block, lanes) in frontier {
-      each_genotype(block, lanes, genotype => { lengths[genotype] = length })
+      Patch { block, lanes }.each_genotype(genotype => { lengths[genotype] = length })
       for gene in 0..landscape.gene_count {
         target = block_after(block, gene)
         fresh = lanes_after(lanes & landscape.rising(block, gene), gene) & ~seen[target]
@@ -109,7 +107,7 @@ fn Reach.step_before(self, landscape: Landscape, to: Genotype) -> Genotype {
   for gene in 0..landscape.gene_count {
     from = to ^ (1 << gene)
     is_one_nearer = Int(@lengths[from]) + 1 == @lengths[to]
-    if is_one_nearer and landscape.scores[from] < landscape.scores[to] { return from }
+    if is_one_nearer and landscape.score(from) < landscape.score(to) { return from }
   }
 
   panic("each genotype within reach was reached from a lower neighbor")

@@ -2,53 +2,57 @@
 //
 // Two such neighbors always tie, since neither is better than the other. So joining them needs only
 // the masks, and no scores.
-import ./blocks {
-  Lanes, block_after, block_size, is_among, is_subset, lane_of, lanes_after, push_genotypes, spread,
-}
+import ./blocks { Lanes, Patch, block_after, block_size, lane_of, lanes_after, spread }
 import ./genes { Genotype }
 import ./landscape { Landscape }
+import ./summits { Summit }
 
 pub data Peak {
   fitness: Int,
-  members: List<Genotype>,  // The lowest comes first, and the rest are in no particular order.
-  is_open: Bool,            // A member ties with a neighbor from which some change does help.
+  members: List<Patch>,  // The lowest comes first, and the rest are in no particular order.
+  is_open: Bool,         // A member ties with a neighbor from which some change does help.
 } where members.size >= 1
 
-pub fn Peak.is_plateau(self) -> Bool { @members.size > 1 or @is_open }
+pub fn Peak.first_member(self) -> Genotype { @members[0].first() }
+
+pub fn Peak.member_count(self) -> Int { @members.sum(patch => patch.lanes.count_ones()) }
+
+pub fn Peak.has(self, genotype: Int) -> Bool { @members.any(patch => patch.has(genotype)) }
+
+pub inline fn Peak.each_member(self, visit: fn(Genotype)) {
+  for patch in @members { patch.each_genotype(visit) }
+}
+
+pub fn Peak.sorted_members(self) -> List<Genotype> {
+  var members = List<Genotype>()
+  @each_member(member => members.push(member))
+  members.sorted()
+}
+
+pub fn Peak.is_plateau(self) -> Bool { @member_count() > 1 or @is_open }
 
 // No genotype on any of these peaks has a better neighbor.
 pub spec fn are_peaks(landscape: Landscape, peaks: [Peak]) -> Bool {
   every peak in peaks {
-    every member in peak.members { landscape.is_peak(member) }
+    every patch in peak.members { landscape.are_peaks(patch) }
   }
 }
 
 pub spec fn is_listed(genotype: Genotype, peaks: [Peak]) -> Bool {
-  any peak in peaks { peak.members.has(genotype) }
+  any peak in peaks { peak.has(genotype) }
 }
 
 // Returns every peak, from the highest down. Those that tie are in order of their first members.
 pub fn find_all(landscape: Landscape) -> List<Peak> {
-  claim are_peaks(landscape, result)
-  claim every genotype: Genotype {
+  tested claim are_peaks(landscape, result)
+  tested claim every genotype in 0..landscape.genotype_count() {
     if landscape.is_peak(genotype) { is_listed(genotype, result) }
   }
 
-  stuck = List.filled_by(landscape.block_count(), block => landscape.stuck(block))
-  var search = Search { stuck, unassigned: stuck }, peaks = List<Peak>()
-  for block in 0..stuck.size {
-    invariant search.pending.is_empty() and every genotype: Genotype {
-      if landscape.is_peak(genotype) {
-        search.is_unassigned(genotype) or is_listed(genotype, peaks)
-      }
-    }
-
-    while search.unassigned[block] != 0 {
-      invariant search.stuck == stuck and are_peaks(landscape, peaks)
-      invariant every done in 0..block { search.unassigned[done] == 0 }
-
-      peaks.push(search.next_peak(landscape, block))
-    }
+  var search = Search.new(landscape), peaks = List<Peak>()
+  peaks.reserve(search.summits.size)
+  for slot in 1..search.summits.size {
+    while search.unassigned[slot] != 0 { peaks.push(search.next_peak(landscape, slot)) }
   }
 
   peaks.sort_by_int(peak => -peak.fitness)
@@ -56,79 +60,59 @@ pub fn find_all(landscape: Landscape) -> List<Peak> {
 }
 
 type Search {
-  stuck: List<Lanes>,
-  unassigned: List<Lanes>,            // the stuck genotypes that no peak has yet
-  pending: List<(Size, Lanes)> = [],  // assigned genotypes whose neighbors haven't been looked at
-} where unassigned.size == stuck.size
-  claim every block in 0..@stuck.size { is_subset(@unassigned[block], @stuck[block]) }
-  claim every item in @pending { item.0 < @stuck.size and is_subset(item.1, @stuck[item.0]) }
+  summits: List<Summit>,    // The first is empty, and stands for every block that has no peaks.
+  slots: List<u16>,         // where each block is in `summits`
+  unassigned: List<Lanes>,  // for each summit, the stuck genotypes that no peak has yet
+} where unassigned.size == summits.size
 
-spec fn Search.is_unassigned(self, genotype: Genotype) -> Bool {
-  has_bit(@unassigned.get(genotype / block_size) else 0, genotype % block_size)
+fn Search.new(landscape: Landscape) -> Search {
+  var summits = landscape.summits(), slots = List.filled(landscape.block_count(), u16(0))
+  summits.insert(0, Summit { block: 0, stuck: 0, tied: 0 })
+  for slot in 1..summits.size { slots[summits[slot].block] = u16(slot) }
+  unassigned = summits.map(summit => summit.stuck)
+  Search { summits, slots, unassigned }
 }
 
-// It's unassigned or pending.
-spec fn Search.is_waiting(self, genotype: Genotype) -> Bool {
-  @is_unassigned(genotype) or any item in @pending { is_among(genotype, item.0, item.1) }
-}
-
-// Makes a peak of a block's first unassigned genotype, and all the stuck ones that are joined to
+// Makes a peak of a summit's first unassigned genotype, and all the stuck ones that are joined to
 // it.
-fn Search.next_peak(edit self, landscape: Landscape, start: Size) -> Peak {
-  proved require every block in 0..@stuck.size { landscape.are_stuck(block, @stuck[block]) }
-  claim every member in result.members { landscape.is_peak(member) }
-  claim @stuck == old @stuck and @pending.is_empty()
-  claim every block in 0..@stuck.size {
-    if (old @unassigned)[block] == 0 { @unassigned[block] == 0 }
-  }
+fn Search.next_peak(edit self, landscape: Landscape, slot: Size) -> Peak {
+  first = Patch { block: @summits[slot].block, lanes: @unassigned[slot] }.first()
+  fitness = landscape.score(first)
+  var members: List<Patch> = [@assign(slot, lane_of(first))]
+  if @summits[slot].tied & lane_of(first) == 0 { return Peak { fitness, members, is_open: false } }
 
-  claim every genotype: Genotype {
-    if (old self).is_unassigned(genotype) {
-      @is_unassigned(genotype) or result.members.has(genotype)
-    }
-  }
-
-  var members = List<Genotype>(), is_open = false
-  first = start * block_size + @unassigned[start].trailing_zeros()
-  @assign(start, lane_of(first))
-  while @pending.pop() is some((block, lanes)) {
-    invariant every member in members { landscape.is_peak(member) }
-
-    invariant every genotype: Genotype {
-      if (old self).is_unassigned(genotype) { @is_waiting(genotype) or members.has(genotype) }
+  var next = 0
+  while next < members.size {
+    patch = members[next]
+    for gene in blocks.block_genes..landscape.gene_count {
+      target = Int(@slots[block_after(patch.block, gene)])
+      if patch.lanes & @unassigned[target] != 0 { members.push(@assign(target, patch.lanes)) }
     }
 
-    push_genotypes(edit members, block, lanes)
-    for gene in 0..landscape.gene_count {
-      invariant every b in 0..@stuck.size {
-        if (old @unassigned)[b] == 0 { @unassigned[b] == 0 }
-      }
-
-      target = block_after(block, gene)
-      tied = lanes_after(lanes & ~landscape.falling(block, gene), gene)
-      if tied == 0 { continue }
-      if tied & ~@stuck[target] != 0 { is_open = true }
-      if tied & @unassigned[target] != 0 { @assign(target, tied) }
-    }
+    next += 1
   }
 
-  Peak { fitness: landscape.scores[first], members, is_open }
+  is_open = members.any(patch => @has_way_off(landscape, patch))
+  Peak { fitness, members, is_open }
 }
 
 // Takes the unassigned `seeds`, and all that are joined to them within their block. Taking those at
 // once keeps a wide plateau from being visited a genotype at a time.
-fn Search.assign(edit self, block: Size, seeds: Lanes) {
-  claim every genotype: Genotype {
-    if (old self).is_waiting(genotype) { @is_waiting(genotype) }
+fn Search.assign(edit self, slot: Size, seeds: Lanes) -> Patch {
+  lanes = spread(seeds, @unassigned[slot])
+  @unassigned[slot] &= ~lanes
+  Patch { block: @summits[slot].block, lanes }
+}
+
+// Whether any of these genotypes ties with a neighbor that can climb.
+fn Search.has_way_off(self, landscape: Landscape, patch: Patch) -> Bool {
+  for gene in 0..landscape.gene_count {
+    stuck = @summits[@slots[block_after(patch.block, gene)]].stuck
+    beside_climbers = patch.lanes & ~lanes_after(stuck, gene)
+    if beside_climbers != 0 and beside_climbers & landscape.level(patch.block, gene) != 0 {
+      return true
+    }
   }
 
-  claim every b in 0..@stuck.size {
-    if (old @unassigned)[b] == 0 { @unassigned[b] == 0 }
-  }
-
-  claim @stuck == old @stuck
-
-  lanes = spread(seeds, @unassigned[block])
-  @unassigned[block] &= ~lanes
-  @pending.push((block, lanes))
+  false
 }

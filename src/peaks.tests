@@ -3,7 +3,7 @@ import ./plain { PlainPeak, Terrain }
 fn peaks_of(gene_count: genes.GeneCount, heights: [Int]) -> List<PlainPeak> {
   find_all(Landscape.of_scores(gene_count, heights)).map(peak => PlainPeak {
     fitness: peak.fitness,
-    members: peak.members.map(member => Int(member)).sorted(),
+    members: peak.sorted_members().map(member => Int(member)),
     is_open: peak.is_open,
   })
 }
@@ -15,8 +15,8 @@ test "peaks that tie stay apart unless they're neighbors" {
 
 test "a tie that leads higher makes an open plateau" {
   [top, shelf] = find_all(Landscape.of_scores(2, [5, 5, 1, 9])) else panic("expected two peaks")
-  expect top.members == [3] and not top.is_plateau()
-  expect shelf.members == [0] and shelf.is_open and shelf.is_plateau()
+  expect top.sorted_members() == [3] and not top.is_plateau()
+  expect shelf.sorted_members() == [0] and shelf.is_open and shelf.is_plateau()
 }
 
 test "every landscape of three genes and three levels matches the plain version" {
@@ -33,6 +33,6 @@ test "the peaks match the plain version" (terrain: Terrain) {
 
 test "each peak's lowest member comes first" (terrain: Terrain) {
   for peak in find_all(Landscape.of_scores(terrain.gene_count, terrain.heights())) {
-    expect peak.members.min() == peak.members[0]
+    expect peak.sorted_members()[0] == peak.first_member()
   }
 }

@@ -141,11 +141,24 @@ pub fn score_all<S: Score + Number>(gene_count: GeneCount, effects: [Effect]) ->
 
   // A model of few genes is scored as a whole chunk, and then cut to size.
   scorer = Scorer<S>.new(effects)
-  var scores = List.filled(max(1 << gene_count, chunk_size), S.wrapped(0))
+  var scores = new_table<S>(max(1 << gene_count, chunk_size))
   for number in 0..scores.size / chunk_size {
     scorer.fill(edit scores.chunk(number, chunk_size), number)
   }
 
   scores.truncate(1 << gene_count)
+  scores
+}
+
+// A million scores take a whole number of huge pages, but with the list's header they'd take a
+// little more, and Linux then wouldn't align them to one. So the list starts just short, and grows.
+// That takes about 0.15 ms, where ordinary pages take 0.65 ms.
+fn new_table<S: Score + Number>(size: Size) -> List<S> {
+  require size >= chunk_size
+
+  spare = 256
+  var scores = List.filled(size - spare, S.wrapped(0))
+  scores.reserve_exact(spare)
+  scores.grow_to(size, S.wrapped(0))
   scores
 }

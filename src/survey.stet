@@ -1,5 +1,4 @@
 // One environment's landscape and its peaks, and the report that lists them.
-import ./genes { Genotype }
 import ./landscape { Landscape }
 import ./model { Environment, GeneNames }
 import ./peaks { Peak, are_peaks }
@@ -26,7 +25,7 @@ pub fn Survey.best_fitness(self) -> Int { @peaks[0].fitness }
 
 pub fn Survey.summary(self) -> Text {
   plateaus = @peaks.count(peak => peak.is_plateau())
-  "In {@environment}, {counted(@landscape.scores.size, "combination")} of "
+  "In {@environment}, {counted(@landscape.genotype_count(), "combination")} of "
     + "{counted(@names.size, "gene")} have {counted(@peaks.size, "peak")}"
     + if plateaus == 0 { ".\n" } else { ", including {counted(plateaus, "plateau")}.\n" }
 }
@@ -52,9 +51,9 @@ pub fn omission(total: Int, shown: Int) -> Text {
 // Lists every genotype of each of the highest plateaus.
 pub fn Survey.write_members<E>(self, top: Top, add: fn([u8]) fails E) {
   for index, peak in @peaks[..min(top, @peaks.size)] {
-    if peak.members.size == 1 { continue }
-    add("\nPeak {index + 1} has {counted(peak.members.size, "combination")}:\n")
-    for member in peak.members.sorted() {
+    if peak.member_count() == 1 { continue }
+    add("\nPeak {index + 1} has {counted(peak.member_count(), "combination")}:\n")
+    for member in peak.sorted_members() {
       add("  {pattern(@names, member)}  {genes_on(@names, member)}\n")
     }
   }
@@ -66,24 +65,24 @@ pub fn peak_columns() -> List<Column> {
 
 pub fn Survey.peak_cells(self, index: Size) -> List<Text> {
   peak = @peaks[index]
-  (bits, names) = @describe(peak.members)
+  (bits, names) = @describe(peak)
   ["{index + 1}", "{peak.fitness}", kind(peak), bits, names]
 }
 
 pub fn kind(peak: Peak) -> Text {
   if not peak.is_plateau() { return "lone peak" }
-  "{if peak.is_open { "open " } else { "" }}plateau of {peak.members.size.with_commas()}"
+  "{if peak.is_open { "open " } else { "" }}plateau of {peak.member_count().with_commas()}"
 }
 
 // Returns a pattern for these genotypes, and its genes. The pattern has stars only if everything
 // that fits it is a member, or it would pass off other genotypes as peaks.
-fn Survey.describe(self, members: [Genotype]) -> (Text, Text) {
-  first = members[0]
+fn Survey.describe(self, peak: Peak) -> (Text, Text) {
+  first = peak.first_member()
   var free = 0
-  for member in members { free |= member ^ first }
+  peak.each_member(member => { free |= member ^ first })
   fixed = genes_on(@names, first)
   if free == 0 { return (pattern(@names, first), fixed) }
-  if members.size != 1 << u64(free).count_ones() {
+  if peak.member_count() != 1 << u64(free).count_ones() {
     return (pattern(@names, first), "for example: {fixed}")
   }
 
