@@ -10,7 +10,7 @@ pub const block_genes = 6
 pub type Lanes = u64
 
 // For each of the first six genes, the lanes in which it's off.
-const lanes_without: [Lanes; block_genes] = [
+pub const lanes_without: [Lanes; block_genes] = [
   0x5555_5555_5555_5555,
   0x3333_3333_3333_3333,
   0x0f0f_0f0f_0f0f_0f0f,

@@ -1,7 +1,8 @@
 // The report on where evolution can go from one ancestor, and why it stops there.
-import ./genes { Genotype }
-import ./paths { Reach, is_uphill }
+import ./genes { Genotype, distance }
+import ./paths { is_uphill }
 import ./peaks { Peak }
+import ./reach { Reach }
 import ./survey { Survey, Top, kind, omission, open_plateau_note }
 import ./wording { changed_gene, counted, format_table, genes_on, numbers, pattern, signed, words }
 
@@ -83,8 +84,6 @@ fn nearest_member(peak: Peak, start: Genotype) -> Genotype {
   nearest
 }
 
-fn distance(a: Genotype, b: Genotype) -> Int { u64(a ^ b).count_ones() }
-
 fn barrier(survey: Survey, end: Genotype, best: Genotype) -> Text {
   landscape = survey.landscape
   var rows = List<List<Text>>()
@@ -102,14 +101,15 @@ fn barrier(survey: Survey, end: Genotype, best: Genotype) -> Text {
 }
 
 fn reachable_peaks(survey: Survey, ancestor: Genotype, top: Top) -> Text {
-  reach = Reach.new(survey.landscape, ancestor)
+  var reach = Reach.new(survey.landscape, ancestor)
   var rows = List<List<Text>>(), count = 0, reaches_top = false
   for index, peak in survey.peaks {
-    goal = reach.nearest(peak.sorted_members()) else continue
+    if not reach.reaches(survey.landscape, peak.members) { continue }
     count += 1
     if peak.fitness == survey.best_fitness() { reaches_top = true }
     if rows.size == top { continue }
-    path = reach.path_to(survey.landscape, goal)
+    goal = reach.nearest(survey.landscape, peak.members) else panic("the peak is within reach")
+    path = paths.shortest(survey.landscape, reach, goal)
     rows.push(["{index + 1}", "{peak.fitness}", kind(peak), one_line(survey, path)])
   }
 

@@ -10,6 +10,9 @@ pub type Gene = Int where 0 <= it < max_genes
 // A combination of genes, with a bit set for each one that's on.
 pub type Genotype = Int where 0 <= it < 1 << max_genes
 
+// How many genes differ.
+pub inline fn distance(a: Genotype, b: Genotype) -> Int { u64(a ^ b).count_ones() }
+
 // Adds `amount` to each genotype in which the genes in `mask` are as they are in `wanted`.
 pub data Effect { amount: Int, mask: Genotype, wanted: Genotype } where wanted & mask == wanted
 

@@ -100,12 +100,3 @@ pub fn Landscape.level(self, block: Size, gene: Gene) -> Lanes {
     :bits64(scores) => neighbors.level(scores, block, gene)
   }
 }
-
-// The genotypes of a block whose fitness rises when `gene` changes.
-pub simd fn Landscape.rising(self, block: Size, gene: Gene) -> Lanes {
-  match @scores {
-    :bits16(scores) => neighbors.rising(scores, block, gene)
-    :bits32(scores) => neighbors.rising(scores, block, gene)
-    :bits64(scores) => neighbors.rising(scores, block, gene)
-  }
-}

@@ -18,8 +18,11 @@ test "the masks agree with comparing each genotype to each neighbor" (terrain: T
   landscape = in_width(each(Width.all), terrain.gene_count, heights)
   for block in 0..landscape.block_count() {
     end = min(block * 64 + 64, heights.size)
+    rising_within = neighbors.rising_within(heights, block)
     for gene in 0..terrain.gene_count {
-      (rising, level) = (landscape.rising(block, gene), landscape.level(block, gene))
+      rising = rising_within.get(gene)
+        else neighbors.rising_to(heights, block, blocks.block_after(block, gene))
+      level = landscape.level(block, gene)
       for genotype in block * 64..end {
         other = plain.neighbor(genotype, gene)
         expect has(rising, genotype) == (heights[other] > heights[genotype])

@@ -1,47 +1,66 @@
 // Compares genotypes with their neighbors, a block of 64 at a time, in scores of any width.
 import masks
-import ./blocks { Lanes, block_after, block_size }
+import ./blocks { Lanes, block_after, block_genes, block_size }
 import ./genes { Gene }
 
-// The genotypes of a block whose fitness rises when `gene` changes.
-pub inline fn rising<S: Number>(scores: [S], block: Size, gene: Gene) -> Lanes {
-  compare(scores, block, gene, (here, there) => there > here)
+// One block's scores, which stay in vector registers.
+pub type BlockScores<S> = [S; block_size]
+
+pub inline fn load<S: Number>(scores: [S], block: Size) -> BlockScores<S> {
+  from = scores.chunk(block, block_size)
+  zero: S = 0
+  var loaded = [zero; block_size]
+  for k in 0..block_size { loaded[k] = from[k] }
+  loaded
+}
+
+// For each of the first six genes, the genotypes of a block whose fitness rises when it changes.
+pub inline fn rising_within<S: Number>(scores: [S], block: Size) -> [Lanes; block_genes] {
+  compare_within(scores, block, (here, there) => there > here)
+}
+
+// The lanes in which the block `to` is higher than the block `from`.
+pub inline fn rising_to<S: Number>(scores: [S], from: Size, to: Size) -> Lanes {
+  (here, there) = (load(scores, from), load(scores, to))
+  masks.bitmask_x64(k => there[k] > here[k])
 }
 
 // The genotypes of a block whose fitness stays the same when `gene` changes.
 pub simd fn level<S: Number>(scores: [S], block: Size, gene: Gene) -> Lanes {
-  compare(scores, block, gene, (here, there) => there == here)
+  if gene < block_genes {
+    return compare_within(scores, block, (here, there) => there == here)[gene]
+  }
+
+  (here, there) = (load(scores, block), load(scores, block_after(block, gene)))
+  masks.bitmask_x64(k => there[k] == here[k])
 }
 
-inline fn compare<S: Number>(
+inline fn compare_within<S: Number>(
   scores: [S],
   block: Size,
-  gene: Gene,
   test: fn(S, S) -> Bool,
-) -> Lanes {
-  if scores.size < block_size { return compare_few(scores, gene, test) }
-  here = scores.chunk(block, block_size)
+) -> [Lanes; block_genes] {
+  if scores.size < block_size { return compare_few(scores, test) }
 
   // Each literal finds the neighbors by a fixed shuffle.
-  match gene {
-    0 => masks.bitmask_x64(k => test(here[k], here[k ^ 1]))
-    1 => masks.bitmask_x64(k => test(here[k], here[k ^ 2]))
-    2 => masks.bitmask_x64(k => test(here[k], here[k ^ 4]))
-    3 => masks.bitmask_x64(k => test(here[k], here[k ^ 8]))
-    4 => masks.bitmask_x64(k => test(here[k], here[k ^ 16]))
-    5 => masks.bitmask_x64(k => test(here[k], here[k ^ 32]))
-    else => {
-      there = scores.chunk(block_after(block, gene), block_size)
-      masks.bitmask_x64(k => test(here[k], there[k]))
-    }
-  }
+  here = load(scores, block)
+  [
+    masks.bitmask_x64(k => test(here[k], here[k ^ 1])),
+    masks.bitmask_x64(k => test(here[k], here[k ^ 2])),
+    masks.bitmask_x64(k => test(here[k], here[k ^ 4])),
+    masks.bitmask_x64(k => test(here[k], here[k ^ 8])),
+    masks.bitmask_x64(k => test(here[k], here[k ^ 16])),
+    masks.bitmask_x64(k => test(here[k], here[k ^ 32])),
+  ]
 }
 
 // For a landscape that doesn't fill one block.
-fn compare_few<S: Number>(scores: [S], gene: Gene, test: fn(S, S) -> Bool) -> Lanes {
-  var lanes: Lanes = 0
-  for lane, score in scores {
-    if test(score, scores[lane ^ (1 << gene)]) { lanes |= u64(1) << lane }
+fn compare_few<S: Number>(scores: [S], test: fn(S, S) -> Bool) -> [Lanes; block_genes] {
+  var lanes = [Lanes(0); block_genes]
+  for gene in 0..scores.size.trailing_zeros() {
+    for lane, score in scores {
+      if test(score, scores[lane ^ (1 << gene)]) { lanes[gene] |= u64(1) << lane }
+    }
   }
 
   lanes

@@ -5,6 +5,7 @@
 import masks
 import ./blocks { Lanes, block_after, block_genes, block_size }
 import ./genes { Gene, GeneCount }
+import ./neighbors { BlockScores, load }
 
 // A block's stuck genotypes, and those of them that tie with a neighbor.
 pub data Summit { block: Size, stuck: Lanes, tied: Lanes }
@@ -16,8 +17,6 @@ const group_genes = 9
 
 const batch_blocks = 1 << (batch_genes - block_genes)
 const group_blocks = 1 << (group_genes - block_genes)
-
-type Block<S> = [S; block_size]
 
 // Returns the summit of each block that has any stuck genotypes, in order.
 pub simd fn find_all<S: Number>(scores: [S], gene_count: GeneCount) -> List<Summit> {
@@ -95,7 +94,7 @@ inline fn Candidates.sift(edit self, survivors: fn(Size) -> Lanes) {
   }
 }
 
-inline fn unbeaten<S: Number>(scores: [S], block: Size, best: Block<S>) -> Lanes {
+inline fn unbeaten<S: Number>(scores: [S], block: Size, best: BlockScores<S>) -> Lanes {
   here = scores.chunk(block, block_size)
   masks.bitmask_x64(k => here[k] >= best[k])
 }
@@ -128,9 +127,9 @@ fn of_few<S: Number>(scores: [S], gene_count: GeneCount) -> Summit {
 }
 
 // Each genotype's best neighbor in its own block.
-inline fn best_within<S: Number>(scores: [S], block: Size) -> Block<S> {
-  here = scores.chunk(block, block_size)
-  var best = [here[0]; block_size]
+inline fn best_within<S: Number>(scores: [S], block: Size) -> BlockScores<S> {
+  here = load(scores, block)
+  var best = here
   for k in 0..block_size {
     best[k] = max(
       max(max(here[k ^ 1], here[k ^ 2]), max(here[k ^ 4], here[k ^ 8])),
@@ -147,12 +146,10 @@ inline fn best_across<S: Number>(
   block: Size,
   start: Gene,
   end: GeneCount,
-) -> Block<S> {
+) -> BlockScores<S> {
   require block_genes <= start < end
 
-  first = scores.chunk(block_after(block, start), block_size)
-  var best = [first[0]; block_size]
-  for k in 0..block_size { best[k] = first[k] }
+  var best = load(scores, block_after(block, start))
   for gene in start + 1..end {
     there = scores.chunk(block_after(block, gene), block_size)
     for k in 0..block_size { best[k] = max(best[k], there[k]) }

@@ -1,0 +1,208 @@
+// Finds what uphill paths from one ancestor can reach, and by how few steps.
+//
+// A step either changes a gene that's as the ancestor has it, or *reverts* one that isn't. A path
+// with r reversions takes 2r steps more than there are genes that differ at its end. So the
+// shortest path is the one with the fewest reversions, and the search allows one more at a time.
+// Most peaks need none, and all that's reached with none takes a single pass over the blocks.
+import masks
+import ./blocks { Lanes, Patch, block_genes, block_size, lane_of, lanes_after }
+import ./genes { Genotype, distance }
+import ./landscape { Landscape }
+import ./neighbors
+
+pub type Reach {
+  pub readonly ancestor: Genotype,
+  marked: List<Lanes>,  // all that's been reached so far
+
+  // Layer r has each block that gained a genotype once r reversions were allowed, with all the
+  // lanes that it then had. They're in order of their offsets. An empty layer is the last.
+  layers: List<List<Patch>>,
+} where layers.size >= 1
+
+// A block's offset has a bit for each gene in which it differs from the ancestor's block. Only a
+// reversion leads to a lower offset.
+inline fn offset_of(block: Size, ancestor: Genotype) -> Size { block ^ (ancestor / block_size) }
+
+pub fn Reach.new(landscape: Landscape, ancestor: Genotype) -> Reach {
+  require ancestor < landscape.genotype_count()
+
+  var marked = List.filled(landscape.block_count(), Lanes(0))
+  marked[ancestor / block_size] = lane_of(ancestor)
+  first = next_layer(landscape, ancestor, none, edit marked)
+  Reach { ancestor, marked, layers: [first] }
+}
+
+fn Reach.is_complete(self) -> Bool { @last_layer().is_empty() }
+
+fn Reach.last_layer(self) -> [Patch] { @layers[@layers.size - 1] }
+
+fn Reach.add_layer(edit self, landscape: Landscape) {
+  layer = next_layer(landscape, @ancestor, @layers[@layers.size - 1][..], edit @marked)
+  @layers.push(layer)
+}
+
+// The fewest steps to a genotype, or none if the search hasn't reached it so far.
+pub fn Reach.steps(self, genotype: Genotype) -> Int? {
+  if not @is_marked(genotype) { return none }
+  offset = offset_of(genotype / block_size, @ancestor)
+  reversions = @layers.find_where(layer => {
+    at = layer.partition_point(patch => offset_of(patch.block, @ancestor) < offset)
+    layer.get(at) is some(patch) and patch.has(genotype)
+  }) else panic("each marked genotype is in a layer")
+
+  distance(@ancestor, genotype) + 2 * reversions
+}
+
+inline fn Reach.is_marked(self, genotype: Genotype) -> Bool {
+  @marked[genotype / block_size] & lane_of(genotype) != 0
+}
+
+fn Reach.has_marked(self, goals: [Patch]) -> Bool {
+  goals.any(patch => patch.lanes & @marked[patch.block] != 0)
+}
+
+// Whether an uphill path leads to any of `goals`.
+pub fn Reach.reaches(edit self, landscape: Landscape, goals: [Patch]) -> Bool {
+  while not @has_marked(goals) {
+    if @is_complete() { return false }
+    @add_layer(landscape)
+  }
+
+  true
+}
+
+// Returns whichever of `goals` takes the fewest steps, or none if they're all out of reach. Of
+// those that tie, it's the lowest.
+pub fn Reach.nearest(edit self, landscape: Landscape, goals: [Patch]) -> Genotype? {
+  if not @reaches(landscape, goals) { return none }
+  loop {
+    // A goal that hasn't been reached needs at least one more reversion than has been tried. If it
+    // would still be the nearest, the search has to go on.
+    var best = (Int.max_value(), 0)
+    for patch in goals {
+      patch.each_genotype(goal => {
+        if @is_marked(goal) or not @is_complete() {
+          best = min(best, (@steps(goal) else (distance(@ancestor, goal) + 2 * @layers.size), goal))
+        }
+      })
+    }
+
+    if @is_marked(best.1) { return best.1 }
+    @add_layer(landscape)
+  }
+}
+
+// Marks all that's reached by one reversion from the `previous` layer, or from the ancestor if
+// there's none, and then by any number of other steps.
+fn next_layer(
+  landscape: Landscape,
+  ancestor: Genotype,
+  previous: [Patch]?,
+  edit marked: [Lanes],
+) -> List<Patch> {
+  match landscape.scores {
+    :bits16(scores) => next_layer_in(scores, ancestor, previous, edit marked)
+    :bits32(scores) => next_layer_in(scores, ancestor, previous, edit marked)
+    :bits64(scores) => next_layer_in(scores, ancestor, previous, edit marked)
+  }
+}
+
+// A bit for the offset of each block that has gained genotypes, whose steps haven't been tried.
+type Waiting = [u64; (1 << genes.max_genes) / block_size / 64]
+
+simd fn next_layer_in<S: Number>(
+  scores: [S],
+  ancestor: Genotype,
+  previous: [Patch]?,
+  edit marked: [Lanes],
+) -> List<Patch> {
+  var waiting: Waiting = [0; 256], layer = List<Patch>()
+  if previous is some(patches) {
+    for patch in patches { revert(scores, ancestor, patch, edit marked, edit waiting) }
+  } else {
+    waiting[0] = 1
+  }
+
+  for word in 0..marked.size.ceil_div(64) {
+    while waiting[word] != 0 {
+      offset = word * 64 + masks.first_set_bit(waiting[word])
+      waiting[word] = masks.clear_first_set_bit(waiting[word])
+      block = offset_of(offset, ancestor)
+      patch = Patch { block, lanes: climb_within(scores, ancestor, block, marked[block]) }
+      marked[block] = patch.lanes
+      layer.push(patch)
+      step_across(scores, ancestor, patch, ~offset & (marked.size - 1), edit marked, edit waiting)
+    }
+  }
+
+  layer
+}
+
+// Adds the lanes that uphill paths lead to with no reversion, and without leaving the block.
+inline fn climb_within<S: Number>(
+  scores: [S],
+  ancestor: Genotype,
+  block: Size,
+  start: Lanes,
+) -> Lanes {
+  var movable = neighbors.rising_within(scores, block), turns = [0; block_genes]
+  for gene in 0..block_genes {
+    is_on = ancestor & (1 << gene) != 0
+    movable[gene] &= if is_on { ~blocks.lanes_without[gene] } else { blocks.lanes_without[gene] }
+    turns[gene] = if is_on { block_size - (1 << gene) } else { 1 << gene }
+  }
+
+  var lanes = start
+  loop {
+    before = lanes
+    for gene in 0..block_genes { lanes |= (lanes & movable[gene]).rotate_left(turns[gene]) }
+    if lanes == before { return lanes }
+  }
+}
+
+// Takes each reversion that helps a genotype of the patch.
+inline fn revert<S: Number>(
+  scores: [S],
+  ancestor: Genotype,
+  patch: Patch,
+  edit marked: [Lanes],
+  edit waiting: Waiting,
+) {
+  // The other steps within the block are taken too, but they lead to lanes that are marked already.
+  rising = neighbors.rising_within(scores, patch.block)
+  var lanes: Lanes = 0
+  for gene in 0..block_genes { lanes |= lanes_after(patch.lanes & rising[gene], gene) }
+  mark(ancestor, patch.block, lanes, edit marked, edit waiting)
+  step_across(scores, ancestor, patch, offset_of(patch.block, ancestor), edit marked, edit waiting)
+}
+
+// Takes each step that helps a genotype of the patch, and changes one of `bits` in its block's
+// number.
+inline fn step_across<S: Number>(
+  scores: [S],
+  ancestor: Genotype,
+  patch: Patch,
+  bits: Size,
+  edit marked: [Lanes],
+  edit waiting: Waiting,
+) {
+  var left = bits
+  while left != 0 {
+    target = patch.block ^ (left & -left)
+    lanes = patch.lanes & neighbors.rising_to(scores, patch.block, target)
+    mark(ancestor, target, lanes, edit marked, edit waiting)
+    left &= left - 1
+  }
+}
+
+inline fn mark(
+  ancestor: Genotype,
+  block: Size,
+  lanes: Lanes,
+  edit marked: [Lanes],
+  edit waiting: Waiting,
+) {
+  offset = offset_of(block, ancestor)
+  waiting[offset / 64] |= u64(lanes & ~marked[block] != 0) << (offset % 64)
+  marked[block] |= lanes
+}
