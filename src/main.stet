@@ -4,7 +4,7 @@ import io
 import system
 import ./climb
 import ./compare
-import ./model { Environment, Model }
+import ./model { Environment, Model, Wanted }
 import ./scores_csv
 import ./survey { Survey, Top }
 
@@ -48,11 +48,37 @@ ScoresOptions is cli.Cli { environment as "-e --environment NAME" }
 
 type Failure = bad_model(Text) | bad_argument(Text)
 
-fn read_model(file: cli.File) -> Model {
+// Most of a file that's read in pieces of this size is still in the fastest cache as it's parsed.
+const buffer_size = 32 * 1024
+
+// Returns none if anything is wrong, or if the file is a pipe, which can only be read once.
+fn read_model_quickly(path: Path, wanted: Wanted) -> Model? {
+  {
+    stat = try io.stat(path)
+    if stat.kind is not :file { return none }
+    file = io.open(path)
+    file.fail_if_changed(() => {
+      Model.parse_quickly(
+        wanted,
+        min(stat.size + 1, buffer_size),
+        (at, edit into) => file.read_at(at, edit into),
+      )
+    })
+  } catch _ {
+    none
+  }
+}
+
+fn read_model(file: cli.File, wanted: Wanted) -> Model {
+  if read_model_quickly(file.path(), wanted) is some(model) { return model }
   text = io.read_text(file.path()) catch e { fail Failure.bad_argument(e.unquoted()) }
   Model.parse(text) catch mistake {
     fail Failure.bad_model("{file.text()}:{mistake.line_number}: {mistake.problem.message()}")
   }
+}
+
+fn only(chosen: Str?) -> Wanted {
+  if chosen is some(name) { :named([name]) } else { :first }
 }
 
 fn choose_environment(model: Model, chosen: Str?) -> Environment {
@@ -64,7 +90,7 @@ fn choose_environment(model: Model, chosen: Str?) -> Environment {
 }
 
 fn print_peaks(file: cli.File, options: PeaksOptions) {
-  model = read_model(file)
+  model = read_model(file, only(options.environment))
   survey = Survey.new(model.genes, choose_environment(model, options.environment))
   io.with_stdout(add => {
     add(survey.peaks_report(options.top))
@@ -73,7 +99,7 @@ fn print_peaks(file: cli.File, options: PeaksOptions) {
 }
 
 fn print_climb(file: cli.File, options: ClimbOptions) {
-  model = read_model(file)
+  model = read_model(file, only(options.environment))
   ancestor = model.parse_genotype(options.from) catch problem {
     fail Failure.bad_argument("--from: {problem.message()}")
   }
@@ -83,14 +109,14 @@ fn print_climb(file: cli.File, options: ClimbOptions) {
 }
 
 fn print_comparison(file: cli.File, before_name: Str, after_name: Str, top: Top) {
-  model = read_model(file)
+  model = read_model(file, :named([before_name, after_name]))
   before = Survey.new(model.genes, choose_environment(model, before_name))
   after = Survey.new(model.genes, choose_environment(model, after_name))
   io.with_stdout(add => add(compare.report(before, after, top)))
 }
 
 fn print_scores(file: cli.File, options: ScoresOptions) {
-  model = read_model(file)
+  model = read_model(file, only(options.environment))
   environment = choose_environment(model, options.environment)
   io.with_stdout(add => scores_csv.write(model.genes, environment.effects, add))
 }

@@ -8,6 +8,7 @@
 //     +8 pump and not wall
 import unicode
 import ./genes { Effect, Gene, Genotype, add_magnitude, max_genes }
+import ./quick_effects { EffectReader }
 
 pub type GeneNames = List<Text> where 1 <= it.size <= max_genes
 
@@ -18,6 +19,9 @@ pub type Model {
   shared: List<Effect>,             // These apply in every environment.
   environments: List<Environment>,  // Each holds only its own effects.
 } where environments.size >= 1
+
+// The environments whose effects are worth keeping. The others are only checked.
+pub type Wanted = all | first | named(List<Text>)
 
 pub data Mistake { line_number: Int, problem: Problem }
 
@@ -58,19 +62,48 @@ const reserved_words: List<Text> = ["always", "and", "none", "not"]
 pub fn Model.parse(text: Str) -> Model {
   var draft = Draft {}
   for index, line in text.lines() {
-    (before_comment, _) = line.cut('#')
-    draft.add_line(unicode.words(before_comment)) catch problem {
-      fail Mistake { line_number: index + 1, problem }
-    }
+    draft.add_line(line) catch problem { fail Mistake { line_number: index + 1, problem } }
   }
 
-  if draft.genes.is_empty() { fail Mistake { line_number: 1, problem: :no_genes } }
-  if draft.environments.is_empty() {
-    draft.environments.push(Environment { name: "default", effects: [] })
-  }
-
-  Model { genes: draft.genes, shared: draft.shared, environments: draft.environments }
+  draft.finish() else fail Mistake { line_number: 1, problem: :no_genes }
 }
+
+// Reads the same model as `parse`, but many times faster, and without holding the whole file.
+// `read_at` fills a buffer from an offset, as far as the file goes, and returns how far that was.
+// An environment that isn't `wanted` keeps its name, but loses its own effects.
+//
+// It returns none if the file has a mistake, isn't UTF-8 or has a line that's longer than
+// `buffer_size`. Use `parse` then.
+pub fn Model.parse_quickly<E>(
+  wanted: Wanted,
+  buffer_size: Size,
+  read_at: fn(Size, edit [u8]) -> Size fails E,
+) -> Model? {
+  var draft = Draft { wanted }, buffer = List.filled(buffer_size + 1 + quick_effects.margin, u8(0))
+  var offset: Size = 0, kept: Size = 0  // where the buffer starts, and how much it already holds
+  loop {
+    var size = kept + read_at(offset + kept, edit buffer[kept..buffer_size])
+    is_last = size < buffer_size
+    if is_last {
+      buffer[size] = '\n'
+      size += 1
+    }
+
+    start = if offset == 0 and buffer[..size].starts_with(byte_order_mark) {
+      byte_order_mark.size
+    } else {
+      0
+    }
+
+    end = (try buffer[..size].find_last('\n')) + 1
+    draft.add_lines(buffer, start, end) catch _ { return none }
+    if is_last { return draft.finish() }
+    (offset, kept) = (offset + end, size - end)
+    buffer.copy_items(end, 0, kept)
+  }
+}
+
+const byte_order_mark = "\u{feff}"
 
 pub fn Model.environment_names(self) -> List<Text> { @environments.map(e => e.name) }
 
@@ -104,24 +137,74 @@ pub fn Model.parse_genotype(self, text: Str) -> Genotype {
 
 // What has been read so far.
 type Draft {
-  genes: List<Text> = [],
-  shared: List<Effect> = [],
-  environments: List<Environment> = [],
+  wanted: Wanted = :all,
+  genes: SomeGeneNames = [],
+  reader: EffectReader = EffectReader.new([]),
   environment_names: Set<Text> = Set(),
-  shared_magnitude: Int = 0,
-  magnitude: Int = 0,  // of the shared effects and the latest environment's together
-} where genes.size <= max_genes
+  shared: Effects = Effects {},          // These are set aside once an environment starts.
+  environments: List<Environment> = [],  // The last one's effects are still in `effects`.
+  effects: Effects = Effects {},
+}
 
-fn Draft.add_line(edit self, words: [Str]) {
+type SomeGeneNames = List<Text> where it.size <= max_genes
+
+// The effects since the latest environment started, or else the shared ones.
+type Effects {
+  list: List<Effect> = [],
+  is_kept: Bool = true,
+  magnitude: Int = 0,  // of these and the shared ones together
+}
+
+inline fn Effects.add(edit self, effect: Effect) {
+  @magnitude = add_magnitude(@magnitude, effect.amount) else fail Problem.too_large
+  if @is_kept { @list.push(effect) }
+}
+
+fn Draft.set_effects_aside(edit self) {
+  finished = replace(edit @effects, Effects {})
+  if edit @environments.last() is some(latest) {
+    latest.effects = take finished.list
+  } else {
+    @shared = finished
+  }
+}
+
+fn Draft.finish(take self) -> Model? {
+  if @genes.is_empty() { return none }
+  @set_effects_aside()
+  if @environments.is_empty() {
+    @environments.push(Environment { name: "default", effects: [] })
+  }
+
+  Model { genes: @genes, shared: @shared.list, environments: @environments }
+}
+
+type NotUtf8 {}
+
+// The lines from `start` up to `end` each end with a newline.
+fn Draft.add_lines(edit self, text: [u8], start: Size, end: Size) {
+  var at = start
+  loop {
+    at = @reader.read(text, at, end, effect => @effects.add(effect))
+    if at == end { return }
+    (line, _) = text[at..end].cut('\n')
+    @add_line(line.utf8() else fail NotUtf8 {})
+    at += line.size + 1
+  }
+}
+
+fn Draft.add_line(edit self, line: Str) {
+  (before_comment, _) = line.cut('#')
+  words = unicode.words(before_comment)
   first = words.first() else return
   if first == "genes" { return @add_genes(words[1..]) }
   if @genes.is_empty() { fail Problem.no_genes }
   if first == "environment" { return @add_environment(words[1..]) }
-  @add_effect(parse_effect(first, words[1..], @genes))
+  @effects.add(parse_effect(first, words[1..], @genes))
 }
 
 fn Draft.add_genes(edit self, names: [Str]) {
-  if not @shared.is_empty() or not @environments.is_empty() { fail Problem.late_genes }
+  if not @effects.list.is_empty() or not @environments.is_empty() { fail Problem.late_genes }
   if names.is_empty() { fail Problem.no_genes }
   for name in names {
     check_name(name)
@@ -129,24 +212,23 @@ fn Draft.add_genes(edit self, names: [Str]) {
     if @genes.size == max_genes { fail Problem.too_many_genes }
     @genes.push(name)
   }
+
+  @reader = EffectReader.new(@genes)
 }
 
 fn Draft.add_environment(edit self, words: [Str]) {
   [name] = words else fail Problem.unnamed_environment
   check_name(name)
   if not @environment_names.add(name) { fail Problem.repeated_name(name) }
-  @environments.push(Environment { name, effects: [] })
-  @magnitude = @shared_magnitude
-}
-
-fn Draft.add_effect(edit self, effect: Effect) {
-  @magnitude = add_magnitude(@magnitude, effect.amount) else fail Problem.too_large
-  if @environments.is_empty() {
-    @shared.push(effect)
-    @shared_magnitude = @magnitude
-  } else {
-    @environments[@environments.size - 1].effects.push(effect)
+  is_kept = match @wanted {
+    :all => true
+    :first => @environments.is_empty()
+    :named(names) => names.any(wanted => wanted == name)
   }
+
+  @set_effects_aside()
+  @environments.push(Environment { name, effects: [] })
+  @effects = Effects { is_kept, magnitude: @shared.magnitude }
 }
 
 // A name can't be mistaken for a number, a bit pattern, a list or a word of a condition.

@@ -1,3 +1,4 @@
+import random
 import ./plain
 
 const sample = """
@@ -83,4 +84,115 @@ test "the limit on amounts covers each environment with the shared effects" {
 test "effects that are written out read back the same" (seed: u64, gene_count: genes.GeneCount) {
   effects = plain.random_effects(seed, gene_count, 12, 1000)
   expect effects_in(plain.model_text(gene_count, effects), "default") == effects
+}
+
+fn read_quickly(text: [u8], buffer_size: Size, wanted: Wanted = :all) -> Model? {
+  Model.parse_quickly(wanted, buffer_size, (at, edit into) => {
+    piece = text[at..].first_items(into.size)
+    into[..piece.size].copy_from(piece)
+    piece.size
+  })
+}
+
+fn read_plainly(bytes: [u8]) -> Model? {
+  text = try bytes.utf8()
+  Model.parse(text) catch _ { none }
+}
+
+const examples = embed "../examples/"
+
+test "the examples are read the same quickly, however they're cut" {
+  for (_, text) in examples {
+    expect read_quickly(text, each(128, 129, 500, text.size, text.size + 1)) == read_plainly(text)
+    expect read_plainly(text) is not none
+  }
+}
+
+test "a line that's longer than the buffer is left to the plain reader" {
+  expect read_quickly("genes pump wall\n", 15) is none
+  expect read_quickly("genes pump wall\n", 16) == read_plainly("genes pump wall")
+}
+
+test "an environment that isn't wanted is checked but not kept" {
+  text = "genes a\n+1 a\nenvironment x\n+2 a\nenvironment y\n+3 a\n"
+  model = read_quickly(text, 100, :named(["y"])) else panic("the model is valid")
+  expect model.environment("y") == Model.parse(text).environment("y")
+  expect model.environments[0].effects.is_empty()
+  expect read_quickly(text, 100, :first)?.first_environment()
+    == Model.parse(text).first_environment()
+  expect read_quickly(text + each("+1 b", "9223372036854775804 a"), 100, :first) is none
+}
+
+// Some of these start or end alike, and the last two are as long as a name can be to be read
+// quickly, and a byte longer.
+const tricky_names: List<Text> = [
+  "a", "an", "andy", "no", "notch", "g1x", "g2x", "β-gal", "abcdefghijklmnopqrstuvwxyz0",
+  "abcdefghijklmnopqrstuvwxyz01",
+]
+
+const oddities: List<Text> = [
+  " ",
+  "  ",
+  "\t",
+  "\r",
+  "\n",
+  "#",
+  " # é",
+  "\u{a0}",
+  "\u{feff}",
+  "\u{1}",
+  "not ",
+  " and ",
+  " and a",
+  "always",
+  "x",
+  "0",
+  "-",
+  "+",
+  ".",
+  "99999999",
+  "9223372036854775807",
+  "\nenvironment x\n",
+  "\ngenes b\n",
+]
+
+// Writes short tables of effects, with an oddity or a missing byte in a few places.
+fn tricky_model(seed: u64) -> List<u8> {
+  var rng = random.new(seed), names = copy tricky_names
+  var text = "{if rng.below(9) == 0 { byte_order_mark } else { "" }}genes {names.join(" ")}\n"
+  for _ in 0..3 {
+    rng.shuffle(edit names)
+    size = 1 + rng.below(4)
+    for _ in 0..3 {
+      terms = names[..size].map(name => if rng.below(2) == 0 { "not {name}" } else { "{name}" })
+      text.add(
+        "{["", "+", "-"][rng.below(3)]}{rng.below(10.pow(rng.below(11)))} {terms.join(" and ")}\n"
+      )
+    }
+  }
+
+  var bytes = text.into_bytes()
+  for _ in 0..rng.below(3) {
+    // Half of the changes are at the end of a word, where the readers could most easily differ.
+    var at = rng.below(bytes.size)
+    if rng.below(2) == 0 { at += bytes[at..].find_where(byte => byte <= ' ') else 0 }
+    match rng.below(8) {
+      0 => bytes.remove(at)
+      1 => bytes.insert(at, 0xff)
+      else => bytes.replace_range(at, at, copy oddities[rng.below(oddities.size)].bytes)
+    }
+  }
+
+  bytes
+}
+
+test "the quick reader takes and refuses the same models as the plain one" (seed: u64, extra: u8) {
+  for turn in 0..20 {
+    text = tricky_model(seed +% u64(turn))
+    expect read_quickly(text, 300 + Int(extra)) == read_plainly(text)
+  }
+}
+
+test "a comment has to be UTF-8 too" {
+  expect read_quickly(concat(["genes a\n+1 a # ", [0xff]]), 100) is none
 }

@@ -23,6 +23,10 @@ printf 'a,fitness\n0,0\n1,2\n' > expected
 expect_exit 0 "$PROGRAM" scores model
 diff expected out
 
+# A pipe can only be read once.
+cat model | expect_exit 0 "$PROGRAM" scores /dev/stdin
+diff expected out
+
 printf 'genes a\n+2 b\n' > typo
 expect_exit 1 "$PROGRAM" scores typo
 expect_text err 'typo:2: '
