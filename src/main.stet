@@ -72,7 +72,7 @@ fn read_model_quickly(path: Path, wanted: Wanted) -> Model? {
 fn read_model(file: cli.File, wanted: Wanted) -> Model {
   if read_model_quickly(file.path(), wanted) is some(model) { return model }
   text = io.read_text(file.path()) catch e { fail Failure.bad_argument(e.unquoted()) }
-  Model.parse(text) catch mistake {
+  Model.parse(text, wanted) catch mistake {
     fail Failure.bad_model("{file.text()}:{mistake.line_number}: {mistake.problem.message()}")
   }
 }
@@ -81,10 +81,10 @@ fn only(chosen: Str?) -> Wanted {
   if chosen is some(name) { :named([name]) } else { :first }
 }
 
-fn choose_environment(model: Model, chosen: Str?) -> Environment {
-  name = chosen else return model.first_environment()
+fn choose_environment(model: Model, chosen: Str?) -> read Environment {
+  name = chosen else model.environment_names[0][..]
   model.environment(name) else {
-    known = model.environment_names().join(", ")
+    known = model.environment_names.join(", ")
     fail Failure.bad_argument("there's no environment named \"{name}\"; the model has {known}")
   }
 }

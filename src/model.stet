@@ -16,9 +16,9 @@ pub data Environment { name: Text, effects: List<Effect> }
 
 pub type Model {
   pub readonly genes: GeneNames,
-  shared: List<Effect>,             // These apply in every environment.
-  environments: List<Environment>,  // Each holds only its own effects.
-} where environments.size >= 1
+  pub readonly environment_names: List<Text>,
+  environments: List<Environment>,  // just the wanted ones, each with the shared effects too
+}
 
 // The environments whose effects are worth keeping. The others are only checked.
 pub type Wanted = all | first | named(List<Text>)
@@ -59,8 +59,8 @@ pub fn Problem.message(self) -> Text {
 
 const reserved_words: List<Text> = ["always", "and", "none", "not"]
 
-pub fn Model.parse(text: Str) -> Model {
-  var draft = Draft {}
+pub fn Model.parse(text: Str, wanted: Wanted = :all) -> Model {
+  var draft = Draft { wanted }
   for index, line in text.lines() {
     draft.add_line(line) catch problem { fail Mistake { line_number: index + 1, problem } }
   }
@@ -70,7 +70,6 @@ pub fn Model.parse(text: Str) -> Model {
 
 // Reads the same model as `parse`, but many times faster, and without holding the whole file.
 // `read_at` fills a buffer from an offset, as far as the file goes, and returns how far that was.
-// An environment that isn't `wanted` keeps its name, but loses its own effects.
 //
 // It returns none if the file has a mistake, isn't UTF-8 or has a line that's longer than
 // `buffer_size`. Use `parse` then.
@@ -105,16 +104,9 @@ pub fn Model.parse_quickly<E>(
 
 const byte_order_mark = "\u{feff}"
 
-pub fn Model.environment_names(self) -> List<Text> { @environments.map(e => e.name) }
-
-pub fn Model.first_environment(self) -> Environment { @with_shared(@environments[0]) }
-
-pub fn Model.environment(self, name: Str) -> Environment? {
-  @with_shared(try @environments.first_where(e => e.name == name))
-}
-
-fn Model.with_shared(self, own: Environment) -> Environment {
-  Environment { name: own.name, effects: @shared + own.effects }
+// Returns none if there's no such environment, or it wasn't wanted.
+pub fn Model.environment(self, name: Str) -> read Environment? {
+  @environments.first_where(e => e.name == name)
 }
 
 // Reads a pattern such as 0110, the genes that are on as in "pump,wall", or the word "none".
@@ -137,46 +129,50 @@ pub fn Model.parse_genotype(self, text: Str) -> Genotype {
 
 // What has been read so far.
 type Draft {
-  wanted: Wanted = :all,
+  wanted: Wanted,
   genes: SomeGeneNames = [],
   reader: EffectReader = EffectReader.new([]),
   environment_names: Set<Text> = Set(),
-  shared: Effects = Effects {},          // These are set aside once an environment starts.
-  environments: List<Environment> = [],  // The last one's effects are still in `effects`.
-  effects: Effects = Effects {},
+  environments: List<Environment> = [],  // the wanted ones that have ended
+  current: Part = Part {},
+  shared: Part = Part {},  // This is set once the first environment starts.
 }
 
 type SomeGeneNames = List<Text> where it.size <= max_genes
 
-// The effects since the latest environment started, or else the shared ones.
-type Effects {
-  list: List<Effect> = [],
-  is_kept: Bool = true,
-  magnitude: Int = 0,  // of these and the shared ones together
+// The effects of one environment with the shared ones, or if it has no name, just the shared ones.
+type Part {
+  name: Text? = none,
+  is_wanted: Bool = true,
+  effects: List<Effect> = [],
+  magnitude: Int = 0,
 }
 
-inline fn Effects.add(edit self, effect: Effect) {
+inline fn Part.add(edit self, effect: Effect) {
   @magnitude = add_magnitude(@magnitude, effect.amount) else fail Problem.too_large
-  if @is_kept { @list.push(effect) }
+  if @is_wanted { @effects.push(effect) }
 }
 
-fn Draft.set_effects_aside(edit self) {
-  finished = replace(edit @effects, Effects {})
-  if edit @environments.last() is some(latest) {
-    latest.effects = take finished.list
+fn Draft.end_part(edit self) {
+  part = replace(edit @current, Part {})
+  if part.name is some(name) {
+    if part.is_wanted {
+      @environments.push(Environment { name, effects: take part.effects })
+    }
   } else {
-    @shared = finished
+    @shared = part
   }
 }
 
 fn Draft.finish(take self) -> Model? {
   if @genes.is_empty() { return none }
-  @set_effects_aside()
-  if @environments.is_empty() {
-    @environments.push(Environment { name: "default", effects: [] })
+  if @environment_names.is_empty() {
+    @current.name = "default"
+    _ = @environment_names.add("default")
   }
 
-  Model { genes: @genes, shared: @shared.list, environments: @environments }
+  @end_part()
+  Model { genes: @genes, environment_names: @environment_names.keys(), environments: @environments }
 }
 
 type NotUtf8 {}
@@ -185,7 +181,7 @@ type NotUtf8 {}
 fn Draft.add_lines(edit self, text: [u8], start: Size, end: Size) {
   var at = start
   loop {
-    at = @reader.read(text, at, end, effect => @effects.add(effect))
+    at = @reader.read(text, at, end, effect => @current.add(effect))
     if at == end { return }
     (line, _) = text[at..end].cut('\n')
     @add_line(line.utf8() else fail NotUtf8 {})
@@ -200,11 +196,11 @@ fn Draft.add_line(edit self, line: Str) {
   if first == "genes" { return @add_genes(words[1..]) }
   if @genes.is_empty() { fail Problem.no_genes }
   if first == "environment" { return @add_environment(words[1..]) }
-  @effects.add(parse_effect(first, words[1..], @genes))
+  @current.add(parse_effect(first, words[1..], @genes))
 }
 
 fn Draft.add_genes(edit self, names: [Str]) {
-  if not @effects.list.is_empty() or not @environments.is_empty() { fail Problem.late_genes }
+  if not @current.effects.is_empty() or @current.name is not none { fail Problem.late_genes }
   if names.is_empty() { fail Problem.no_genes }
   for name in names {
     check_name(name)
@@ -220,15 +216,15 @@ fn Draft.add_environment(edit self, words: [Str]) {
   [name] = words else fail Problem.unnamed_environment
   check_name(name)
   if not @environment_names.add(name) { fail Problem.repeated_name(name) }
-  is_kept = match @wanted {
+  is_wanted = match @wanted {
     :all => true
-    :first => @environments.is_empty()
+    :first => @environment_names.size == 1
     :named(names) => names.any(wanted => wanted == name)
   }
 
-  @set_effects_aside()
-  @environments.push(Environment { name, effects: [] })
-  @effects = Effects { is_kept, magnitude: @shared.magnitude }
+  @end_part()
+  @current = Part { name, is_wanted, magnitude: @shared.magnitude }
+  if is_wanted { @current.effects.extend(@shared.effects) }
 }
 
 // A name can't be mistaken for a number, a bit pattern, a list or a word of a condition.

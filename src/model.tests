@@ -27,15 +27,15 @@ test "each environment has the shared effects and its own" {
   shared = [Effect { amount: 100, mask: 0, wanted: 0 }, Effect { amount: -3, mask: 1, wanted: 1 }]
   own = Effect { amount: 8, mask: 0b111, wanted: 0b101 }
   expect Model.parse(sample).genes == ["pump", "wall", "β-gal"]
-  expect Model.parse(sample).environment_names() == ["clean", "antibiotic"]
+  expect Model.parse(sample).environment_names == ["clean", "antibiotic"]
   expect effects_in(sample, "clean") == shared
-  expect Model.parse(sample).first_environment().effects == shared
+  expect Model.parse(sample, :first).environments.map(e => e.effects) == [shared]
   expect effects_in(sample, "antibiotic") == shared[..] + [own]
   expect effects_in(sample, "desert") is none
 }
 
 test "a model needs no environment" {
-  expect Model.parse("genes a").environment_names() == ["default"]
+  expect Model.parse("genes a").environment_names == ["default"]
 }
 
 test "a file from a Windows editor or a web page is read" {
@@ -116,10 +116,9 @@ test "a line that's longer than the buffer is left to the plain reader" {
 test "an environment that isn't wanted is checked but not kept" {
   text = "genes a\n+1 a\nenvironment x\n+2 a\nenvironment y\n+3 a\n"
   model = read_quickly(text, 100, :named(["y"])) else panic("the model is valid")
-  expect model.environment("y") == Model.parse(text).environment("y")
-  expect model.environments[0].effects.is_empty()
-  expect read_quickly(text, 100, :first)?.first_environment()
-    == Model.parse(text).first_environment()
+  expect model.environment_names == ["x", "y"]
+  expect model.environments == Model.parse(text).environments[1..].list()
+  expect read_quickly(text, 100, :first)?.environments == Model.parse(text).environments[..1].list()
   expect read_quickly(text + each("+1 b", "9223372036854775804 a"), 100, :first) is none
 }
 

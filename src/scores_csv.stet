@@ -28,7 +28,7 @@ pub fn write<E>(names: GeneNames, effects: [Effect], add: fn([u8]) fails E) {
 fn write_lines<S: Score + Number, E>(
   header: Str,
   gene_count: GeneCount,
-  scorer: Scorer<S>,
+  take scorer: Scorer<S>,
   add: fn([u8]) fails E,
 ) {
   line_count = 1 << gene_count

@@ -4,7 +4,7 @@
 // and the rest pick the chunk. An effect is masked to the lanes that it applies to, and added to
 // just the first row that has its genes on. Each row then gets the sum of the rows whose genes are
 // a subset of its own. That takes four additions a row, however many effects there are.
-import ./genes { Effect, GeneCount, scores_fit }
+import ./genes { Effect, GeneCount, max_genes, scores_fit }
 import ./widths { Score }
 
 const row_size = 32
@@ -18,30 +18,59 @@ pub type Scorer<S> {
   sections: List<Section> = [],
   rows: List<u8> = [],  // the row that each of `amounts` is added to
   amounts: List<Row<S>> = [],
-} where rows.size == amounts.size
+
+  // Each row's total, of the sections that are included. Few of those change from one chunk to the
+  // next, so this is kept up to date instead of being added up again.
+  totals: List<S>,
+} where rows.size == amounts.size and totals.size == chunk_size
 
 // The amounts from `start` up to `end` apply to the chunks that are as in `wanted` under `mask`.
-data Section { mask: Int, wanted: Int, start: Size, end: Size }
+data Section { mask: Int, wanted: Int, start: Size, end: Size, is_included: Bool = false }
 
 // The scores will be exact if `S` can hold them all.
 pub fn Scorer.new<S: Score + Number>(effects: [Effect]) -> Scorer<S> {
   require scores_fit(effects)
 
-  var ordered = copy effects, scorer = Scorer<S> {}
-  ordered.sort_by_int(effect => section_key(effect))
-  for section in ordered.chunks_by(effect => section_key(effect)) { scorer.add_section(section) }
+  // The effects of each section are chained together, by their positions plus one.
+  var latest = List.filled(section_keys, 0), previous = List.filled(effects.size, 0)
+  for index, effect in effects {
+    previous[index] = replace(edit latest[section_key(effect)], index + 1)
+  }
+
+  var scorer = Scorer { totals: List.filled(chunk_size, S.wrapped(0)) }
+  for link in latest {
+    if link != 0 { scorer.add_section(effects, previous, link) }
+  }
+
   scorer
 }
 
+// Each gene that picks the chunk can be wanted on, wanted off or left out.
+const chunk_count = (1 << max_genes) / chunk_size
+const section_keys = 3.pow(chunk_count.trailing_zeros())
+
+// Each chunk's number, with its bits read as the digits of a number in base 3.
+const in_base_3: List<u16> = List.filled_by(
+  chunk_count,
+  bits => u16(bits.to_radix(2).parse_digits(3) else panic("bits are digits")),
+)
+
 // Effects have the same key if they apply to the same chunks.
 inline fn section_key(effect: Effect) -> Int {
-  (effect.mask / chunk_size) * chunk_size + effect.wanted / chunk_size
+  in_base_3[effect.mask / chunk_size] + in_base_3[effect.wanted / chunk_size]
 }
 
-simd fn Scorer.add_section<S: Score + Number>(edit self, effects: [Effect]) {
+simd fn Scorer.add_section<S: Score + Number>(
+  edit self,
+  effects: [Effect],
+  previous: [Int],
+  latest: Int,
+) {
   start = @rows.size
   var slots = [u16(0); chunk_rows]  // for each row, how far past `start` its amounts end, or 0
-  for effect in effects {
+  var link = latest
+  while link != 0 {
+    effect = effects[link - 1]
     on = effect.wanted / row_size % chunk_rows
     off = (effect.mask ^ effect.wanted) / row_size % chunk_rows
 
@@ -61,9 +90,11 @@ simd fn Scorer.add_section<S: Score + Number>(edit self, effects: [Effect]) {
       if subset == off { break }
       subset = (subset - off) & off
     }
+
+    link = previous[link - 1]
   }
 
-  (mask, wanted) = (effects[0].mask / chunk_size, effects[0].wanted / chunk_size)
+  (mask, wanted) = (effects[latest - 1].mask / chunk_size, effects[latest - 1].wanted / chunk_size)
   @sections.push(Section { mask, wanted, start, end: @rows.size })
 }
 
@@ -76,31 +107,41 @@ inline fn add_masked<S: Score + Number>(edit row: Row<S>, effect: Effect, amount
 }
 
 // Scores the genotypes from `number * chunk_size` on.
-pub simd fn Scorer.fill<S: Score + Number>(self, edit chunk: [S], number: Size) {
+pub simd fn Scorer.fill<S: Score + Number>(edit self, edit chunk: [S], number: Size) {
   require chunk.size == chunk_size
 
-  var sums = [S.wrapped(0); chunk_size]
-  for section in @sections {
-    if number & section.mask != section.wanted { continue }
-    amounts = @amounts[section.start..section.end]
-    for index, row in @rows[section.start..section.end] {
-      at = Int(row) * row_size
-      for lane in 0..row_size {
-        sums[at + lane] = sums[at + lane].wrapping_add(amounts[index][lane])
-      }
+  for edit section in @sections {
+    applies = number & section.mask == section.wanted
+    if replace(edit section.is_included, applies) == applies { continue }
+    (rows, amounts) = (@rows[section.start..section.end], @amounts[section.start..section.end])
+    if applies {
+      update(edit @totals, rows, amounts, (total, amount) => total.wrapping_add(amount))
+    } else {
+      update(edit @totals, rows, amounts, (total, amount) => total.wrapping_sub(amount))
     }
   }
 
   // The rows' eight genes are summed over four at a time, since 16 rows fit in the registers.
   for group in 0..16 {
     first = group * 16 * row_size
-    rows = subset_sums(sums, first, row_size)
-    store_rows(edit sums, first, row_size, rows)
+    store_rows(edit chunk, first, row_size, subset_sums(@totals, first, row_size))
   }
 
   for group in 0..16 {
     first = group * row_size
-    store_rows(edit chunk, first, 16 * row_size, subset_sums(sums, first, 16 * row_size))
+    rows = subset_sums(chunk, first, 16 * row_size)
+    store_rows(edit chunk, first, 16 * row_size, rows)
+  }
+}
+
+inline fn update<S: Plain>(edit totals: [S], rows: [u8], amounts: [Row<S>], change: fn(S, S) -> S) {
+  require totals.size == chunk_size, rows.size == amounts.size
+
+  for index, row in rows {
+    at = Int(row) * row_size
+    for lane in 0..row_size {
+      totals[at + lane] = change(totals[at + lane], amounts[index][lane])
+    }
   }
 }
 
@@ -140,7 +181,7 @@ pub fn score_all<S: Score + Number>(gene_count: GeneCount, effects: [Effect]) ->
   require effects.all(effect => effect.mask < 1 << gene_count)
 
   // A model of few genes is scored as a whole chunk, and then cut to size.
-  scorer = Scorer<S>.new(effects)
+  var scorer = Scorer<S>.new(effects)
   var scores = new_table<S>(max(1 << gene_count, chunk_size))
   for number in 0..scores.size / chunk_size {
     scorer.fill(edit scores.chunk(number, chunk_size), number)

@@ -22,22 +22,26 @@ test "every score matches the plain version" (
   expect score_all<Int>(gene_count, effects) == plain.scores(gene_count, effects)
 }
 
-fn expect_plain_chunk<S: Score + Number>(effects: [Effect], number: Size) {
-  var chunk = List.filled(chunk_size, S.wrapped(1))
-  Scorer<S>.new(effects).fill(edit chunk, number)
-  for at in 0..chunk_size by 61 {
-    expect chunk[at].widened() == plain.score(20, effects, number * chunk_size + at)
+// Each chunk is scored from what the one before left.
+fn expect_plain_chunks<S: Score + Number>(effects: [Effect], numbers: [u8]) {
+  var scorer = Scorer<S>.new(effects), chunk = List.filled(chunk_size, S.wrapped(1))
+  for byte in numbers {
+    number = Int(byte) % chunk_count
+    scorer.fill(edit chunk, number)
+    for at in 0..chunk_size by 61 {
+      expect chunk[at].widened() == plain.score(20, effects, number * chunk_size + at)
+    }
   }
 }
 
-test "any chunk of twenty genes matches the plain version, in each width" (
+test "any chunks of twenty genes match the plain version, in each width" (
   seed: u64,
   effect_count: EffectCount,
-  number: u8,
+  numbers: [u8; 3],
 ) {
-  expect_plain_chunk<i16>(plain.random_effects(seed, 20, effect_count, 1300), number % 128)
-  expect_plain_chunk<i32>(plain.random_effects(seed, 20, effect_count, 1 << 26), number % 128)
-  expect_plain_chunk<Int>(plain.random_effects(seed, 20, effect_count, 1 << 58), number % 128)
+  expect_plain_chunks<i16>(plain.random_effects(seed, 20, effect_count, 1300), numbers)
+  expect_plain_chunks<i32>(plain.random_effects(seed, 20, effect_count, 1 << 26), numbers)
+  expect_plain_chunks<Int>(plain.random_effects(seed, 20, effect_count, 1 << 58), numbers)
 }
 
 test "a table's scores are exact even if its amounts wrap on the way" {
@@ -47,7 +51,7 @@ test "a table's scores are exact even if its amounts wrap on the way" {
     wanted: state << 5,
   })
 
-  expect_plain_chunk<i16>(effects, 0)
+  expect_plain_chunks<i16>(effects, [0])
 }
 
 test "every possible effect on five genes matches the plain version" {

@@ -2,9 +2,10 @@
 import ./genes { Effect, max_genes, scores_fit }
 
 pub trait Score {
-  // These two wrap, since a sum that wraps on its way is still exact if its end fits the type.
+  // These wrap, since a sum that wraps on its way is still exact if its end fits the type.
   wrapped(amount: Int) -> Self
   wrapping_add(self, other: Self) -> Self
+  wrapping_sub(self, other: Self) -> Self
 
   widened(self) -> Int
 }
@@ -12,18 +13,21 @@ pub trait Score {
 pub i16 is Score {
   fn wrapped(amount: Int) -> i16 { i16.wrap(amount) }
   fn wrapping_add(self, other: i16) -> i16 { self +% other }
+  fn wrapping_sub(self, other: i16) -> i16 { self -% other }
   fn widened(self) -> Int { self }
 }
 
 pub i32 is Score {
   fn wrapped(amount: Int) -> i32 { i32.wrap(amount) }
   fn wrapping_add(self, other: i32) -> i32 { self +% other }
+  fn wrapping_sub(self, other: i32) -> i32 { self -% other }
   fn widened(self) -> Int { self }
 }
 
 pub Int is Score {
   fn wrapped(amount: Int) -> Int { amount }
   fn wrapping_add(self, other: Int) -> Int { self +% other }
+  fn wrapping_sub(self, other: Int) -> Int { self -% other }
   fn widened(self) -> Int { self }
 }
 
