@@ -34,12 +34,12 @@ fn write_lines<S: Score + Number, E>(
   line_count = 1 << gene_count
   var chunk = List.filled(chunk_size, S.wrapped(0))
   var buffer = List.filled(max(header.size, piece_size) + (batch_size + 1) * max_line_size, u8(0))
-  var size = header.size
+  var texts = List.filled(remembered_scores, ScoreText(0)), size = header.size
   buffer[..size].copy_from(header)
   for first in 0..line_count by batch_size {
     if first % chunk_size == 0 { scorer.fill(edit chunk, first / chunk_size) }
     scores = chunk[first % chunk_size..][..min(batch_size, line_count)]
-    size += format_batch(edit buffer[size..], gene_count, first, scores)
+    size += format_batch(edit buffer[size..], gene_count, first, scores, edit texts)
     while size >= piece_size {
       add(buffer[..piece_size])
       size -= piece_size
@@ -62,6 +62,12 @@ fn columns_of(state: Int) -> [u8; 16] {
   text
 }
 
+// A score's text with its newline, and their size in the top 3 bits. It's 0 until it's first used.
+type ScoreText = u64
+
+// Scores repeat, so those that fit in 16 bits are only formatted once.
+const remembered_scores = 1 << 16
+
 // Writes the lines from genotype `first` on, and returns their size. Each line is given 24 columns,
 // and its score then overwrites those that the model doesn't have.
 simd fn format_batch<S: Score + Number>(
@@ -69,21 +75,43 @@ simd fn format_batch<S: Score + Number>(
   gene_count: GeneCount,
   first: Size,
   scores: [S],
+  edit texts: [ScoreText],
 ) -> Size {
   require scores.size <= batch_size, out.size >= (batch_size + 1) * max_line_size
+  require texts.size == remembered_scores
 
   var later = [u8(0); 32], at: Size = 0
   later[..16].copy_from(columns[first / batch_size % batch_size])
   later[16..].copy_from(columns[first / batch_size / batch_size])
   for index, score in scores {
+    invariant at <= index * max_line_size
+
     edit line = out[at..at + 64]
     for k in 0..16 { line[k] = columns[index][k] }
     for k in 0..32 { line[16 + k] = later[k] }
-    at += 2 * gene_count + format_score(edit line[2 * gene_count..], score.widened())
+    at += 2 * gene_count + write_score(edit line[2 * gene_count..], score.widened(), edit texts)
   }
 
   at
 }
+
+inline fn write_score(edit out: [u8], score: Int, edit texts: [ScoreText]) -> ScoreSize {
+  require out.size >= 24, texts.size == remembered_scores
+
+  short = i16.of(score) else return format_score(edit out, score)
+  var text = texts[u16.wrap(short)]
+  if text == 0 {
+    hint.cold_path()
+    size = format_score(edit out, score)
+    text = (out.load_le64(0) & ((1 << 56) - 1)) | (u64(size) << 61)
+    texts[u16.wrap(short)] = text
+  }
+
+  out.store_le64(0, text)
+  Int(text >> 61)
+}
+
+type ScoreSize = Int where 0 <= it <= 21
 
 // For each number below 10,000, its four digits, with the first in the lowest byte.
 const digits: List<u32> = List.filled_by(10_000, number => number.zero_pad(4).bytes.load_le32(0))
@@ -91,7 +119,7 @@ const digits: List<u32> = List.filled_by(10_000, number => number.zero_pad(4).by
 const eight_zeros: u64 = 0x3030_3030_3030_3030
 
 // Writes a score and a newline, and returns their size.
-inline fn format_score(edit out: [u8], score: Int) -> Size {
+inline fn format_score(edit out: [u8], score: Int) -> ScoreSize {
   require out.size >= 24
 
   if not -100_000_000 < score < 100_000_000 {

@@ -44,6 +44,11 @@ test "a score is written exactly on either side of each power of ten" {
   }
 }
 
+test "a score is written exactly the second time, at the ends of 16 bits" {
+  effects = [Effect { amount: each(-32_769, -32_768, 32_767, 32_768), mask: 1, wanted: 1 }]
+  expect csv_of(["a", "b"], effects) == plain_csv(["a", "b"], effects)
+}
+
 test "the longest lines run on across pieces and chunks" {
   names = List.filled_by(14, gene => "g{gene}")
   effects =
