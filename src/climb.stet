@@ -1,25 +1,25 @@
 // The report on where evolution can go from one ancestor, and why it stops there.
 import ./genes { Genotype, distance }
+import ./landscape { Landscape }
 import ./paths { is_uphill }
 import ./peaks { Peak }
 import ./reach { Reach }
 import ./survey { Survey, Top, kind, omission, open_plateau_note }
 import ./wording { changed_gene, counted, format_table, genes_on, numbers, pattern, signed, words }
 
-pub fn report(survey: Survey, ancestor: Genotype, top: Top) -> Text {
-  path = paths.steepest(survey.landscape, ancestor)
+pub fn report(survey: Survey, landscape: Landscape, ancestor: Genotype, top: Top) -> Text {
+  path = paths.steepest(landscape, ancestor)
   [
     survey.summary(),
-    steepest_table(survey, path),
-    verdict(survey, path[path.size - 1]),
-    reachable_peaks(survey, ancestor, top),
+    steepest_table(survey, landscape, path),
+    verdict(survey, landscape, path[path.size - 1]),
+    reachable_peaks(survey, landscape, ancestor, top),
   ].join("\n")
 }
 
-fn steepest_table(survey: Survey, path: [Genotype]) -> Text {
-  proved require is_uphill(survey.landscape, path)
+fn steepest_table(survey: Survey, landscape: Landscape, path: [Genotype]) -> Text {
+  proved require is_uphill(landscape, path)
 
-  landscape = survey.landscape
   var rows = List<List<Text>>()
   for step, here in path {
     (change, gain) = if step == 0 {
@@ -55,7 +55,7 @@ fn steepest_table(survey: Survey, path: [Genotype]) -> Text {
 }
 
 // Says where the path stopped. On a lesser peak, it shows why the way to the top is closed.
-fn verdict(survey: Survey, end: Genotype) -> Text {
+fn verdict(survey: Survey, landscape: Landscape, end: Genotype) -> Text {
   index = survey.peaks.find_where(peak => peak.has(end))
     else panic("a path ends where no single change helps")
   peak = survey.peaks[index]
@@ -65,7 +65,7 @@ fn verdict(survey: Survey, end: Genotype) -> Text {
 
   var text = "It's stuck on {place}, {shortfall} below the top.\n"
   if peak.is_open { text.add("{open_plateau_note}\n") }
-  text + barrier(survey, end, nearest_best(survey, end))
+  text + barrier(survey, landscape, end, nearest_best(survey, end))
 }
 
 // Of the fittest genotypes, returns one that differs from `start` in the fewest genes.
@@ -84,8 +84,7 @@ fn nearest_member(peak: Peak, start: Genotype) -> Genotype {
   nearest
 }
 
-fn barrier(survey: Survey, end: Genotype, best: Genotype) -> Text {
-  landscape = survey.landscape
+fn barrier(survey: Survey, landscape: Landscape, end: Genotype, best: Genotype) -> Text {
   var rows = List<List<Text>>()
   for gene in 0..survey.names.size {
     if (end ^ best) & (1 << gene) == 0 { continue }
@@ -100,17 +99,17 @@ fn barrier(survey: Survey, end: Genotype, best: Genotype) -> Text {
     + "but none helps alone:\n\n{format_table([words("change"), numbers("gain alone")], rows)}"
 }
 
-fn reachable_peaks(survey: Survey, ancestor: Genotype, top: Top) -> Text {
-  var reach = Reach.new(survey.landscape, ancestor)
+fn reachable_peaks(survey: Survey, landscape: Landscape, ancestor: Genotype, top: Top) -> Text {
+  var reach = Reach.new(landscape, ancestor)
   var rows = List<List<Text>>(), count = 0, reaches_top = false
   for index, peak in survey.peaks {
-    if not reach.reaches(survey.landscape, peak.members) { continue }
+    if not reach.reaches(landscape, peak.members) { continue }
     count += 1
     if peak.fitness == survey.best_fitness() { reaches_top = true }
     if rows.size == top { continue }
-    goal = reach.nearest(survey.landscape, peak.members) else panic("the peak is within reach")
-    path = paths.shortest(survey.landscape, reach, goal)
-    rows.push(["{index + 1}", "{peak.fitness}", kind(peak), one_line(survey, path)])
+    goal = reach.nearest(landscape, peak.members) else panic("the peak is within reach")
+    path = paths.shortest(landscape, reach, goal)
+    rows.push(["{index + 1}", "{peak.fitness}", kind(peak), one_line(survey, landscape, path)])
   }
 
   columns = [numbers("peak"), numbers("fitness"), words("kind"), words("a shortest uphill path")]
@@ -122,13 +121,13 @@ fn reachable_peaks(survey: Survey, ancestor: Genotype, top: Top) -> Text {
 }
 
 // Writes each change, and the fitness that it leads to.
-fn one_line(survey: Survey, path: [Genotype]) -> Text {
-  proved require is_uphill(survey.landscape, path)
+fn one_line(survey: Survey, landscape: Landscape, path: [Genotype]) -> Text {
+  proved require is_uphill(landscape, path)
 
-  var text = "start {survey.landscape.score(path[0])}"
+  var text = "start {landscape.score(path[0])}"
   for step in 1..path.size {
     change = changed_gene(survey.names, path[step - 1], path[step])
-    text.add(", {change} {survey.landscape.score(path[step])}")
+    text.add(", {change} {landscape.score(path[step])}")
   }
 
   text

@@ -1,84 +1,144 @@
 // The report on which peaks vanish or appear when the environment changes.
+import ./genes { Effect, GeneCount, Genotype }
 import ./landscape { Landscape }
+import ./model { Environment, GeneNames }
 import ./paths
 import ./peaks { Peak }
+import ./stuck { Stuck }
 import ./survey { Survey, Top, omission, peak_columns }
 import ./wording { changed_gene, format_table, pattern, signed, words }
 
 // How much of a peak is also a peak in another environment. Only a plateau can be one in part.
 type Overlap = whole | part | nothing
 
-fn overlap(peak: Peak, other: Landscape) -> Overlap {
-  tested claim (result == :whole) == every patch in peak.members { other.are_peaks(patch) }
-  tested claim (result == :nothing) == every patch in peak.members { other.has_no_peaks(patch) }
+fn overlap(peak: Peak, other: Stuck) -> Overlap {
+  claim (result == :whole)
+    == every patch in peak.members { patch.lanes & other.lanes(patch.block) == patch.lanes }
 
-  var any_kept = false, any_lost = false
-  for patch in peak.members {
-    kept = patch.lanes & other.stuck(patch.block)
-    if kept != 0 { any_kept = true }
-    if kept != patch.lanes { any_lost = true }
-    if any_kept and any_lost { return :part }
+  claim (result == :nothing)
+    == every patch in peak.members { patch.lanes & other.lanes(patch.block) == 0 }
+
+  if peak.members.all(patch => patch.lanes & other.lanes(patch.block) == patch.lanes) {
+    :whole
+  } else if peak.members.any(patch => patch.lanes & other.lanes(patch.block) != 0) {
+    :part
+  } else {
+    :nothing
+  }
+}
+
+// The environments take turns in one table of scores.
+pub fn report(names: GeneNames, first: Environment, second: Environment, top: Top) -> Text {
+  var landscape = Landscape.new(names.size, first.effects)
+  before = Survey.new(names, first.name, landscape)
+  landscape.rescore(second.effects)
+  after = Survey.new(names, second.name, landscape)
+  fates = Listing { own: before, other: after, top }
+  origins = Listing { own: after, other: before, top }
+
+  vanishing = fates.section("Peaks that vanish", :nothing, peak => {
+    way_up(names, peak, best_change(landscape, peak.first_member()))
+  })
+
+  // Members that are all still peaks still tie, so one fitness serves for them all.
+  staying = fates.section(
+    "Peaks that stay",
+    :whole,
+    peak => "fitness {landscape.score(peak.first_member())}",
+  )
+
+  // The first environment's scores are gone. For a few rows, it's quicker to go by its effects.
+  is_few = min(top, after.peaks.size) * first.effects.size <= landscape.genotype_count() / 4
+  if not is_few { landscape.rescore(first.effects) }
+  appearing = origins.section("Peaks that appear", :nothing, peak => {
+    from = peak.first_member()
+    way_up(
+      names,
+      peak,
+      if is_few {
+        best_change_by_effects(names.size, first.effects, from)
+      } else {
+        best_change(landscape, from)
+      },
+    )
+  })
+
+  [
+    before.summary(),
+    after.summary(),
+    vanishing,
+    fates.section("Plateaus that partly vanish", :part, peak => share_on_peaks(peak, after.stuck)),
+    appearing,
+    origins.section(
+      "Plateaus that are partly new",
+      :part,
+      peak => share_on_peaks(peak, before.stuck),
+    ),
+    staying,
+  ].join("")
+}
+
+// How to list the peaks of `own` by their overlap with `other`.
+data Listing { own: read Survey, other: read Survey, top: Top }
+
+// Lists the peaks that have the `wanted` overlap. `standing` says how one fares in `other`.
+fn Listing.section(self, title: Str, wanted: Overlap, standing: fn(Peak) -> Text) -> Text {
+  var rows = List<List<Text>>(), count = 0
+  for index, peak in @own.peaks {
+    if overlap(peak, @other.stuck) != wanted { continue }
+    count += 1
+    if rows.size == @top { continue }
+    var cells = @own.peak_cells(index)
+    cells.insert(cells.size - 1, standing(peak))
+    rows.push(cells)
   }
 
-  if any_lost { :nothing } else { :whole }
-}
-
-pub fn report(before: Survey, after: Survey, top: Top) -> Text {
-  fates = before.peaks.map(peak => overlap(peak, after.landscape))
-  origins = after.peaks.map(peak => overlap(peak, before.landscape))
-  var text = before.summary() + after.summary()
-  text.add(section("Peaks that vanish", before, after, fates, :nothing, top))
-  text.add(section("Plateaus that partly vanish", before, after, fates, :part, top))
-  text.add(section("Peaks that appear", after, before, origins, :nothing, top))
-  text.add(section("Plateaus that are partly new", after, before, origins, :part, top))
-  text.add(section("Peaks that stay", before, after, fates, :whole, top))
-  text
-}
-
-// Lists the peaks of `own` that have the `wanted` overlap with `other`.
-fn section(
-  title: Str,
-  own: Survey,
-  other: Survey,
-  overlaps: [Overlap],
-  wanted: Overlap,
-  top: Top,
-) -> Text {
-  count = overlaps.count(found => found == wanted)
   if count == 0 {
     return if wanted is :part { "" } else { "\n{title}: none\n" }
   }
 
-  var columns = peak_columns(), rows = List<List<Text>>()
-  columns.insert(columns.size - 1, words("in {other.environment}"))
-  for index, found in overlaps {
-    if found != wanted or rows.size == top { continue }
-    var cells = own.peak_cells(index)
-    cells.insert(cells.size - 1, standing(own.peaks[index], other, found))
-    rows.push(cells)
-  }
-
-  "\n{title}: {count.with_commas()} of the {own.peaks.size.with_commas()} in {own.environment}\n\n"
+  var columns = peak_columns()
+  columns.insert(columns.size - 1, words("in {@other.environment}"))
+  "\n{title}: {count.with_commas()} of the {@own.peaks.size.with_commas()} in {@own.environment}\n\n"
     + format_table(columns, rows)
     + omission(count, rows.size)
 }
 
-// Says how a peak fares in the other environment.
-fn standing(peak: Peak, other: Survey, found: Overlap) -> Text {
-  landscape = other.landscape
+fn share_on_peaks(peak: Peak, other: Stuck) -> Text {
+  kept = peak.members.sum(patch => (patch.lanes & other.lanes(patch.block)).count_ones())
+  "{kept.with_commas()} of them on a peak"
+}
+
+// Names the change that would help the peak's first member most, in an environment where it isn't
+// a peak.
+fn way_up(names: GeneNames, peak: Peak, best: Change?) -> Text {
+  change = best else panic("it isn't a peak there")
   first = peak.first_member()
-  match found {
-    // Members that are all still peaks still tie, so one fitness serves for them all.
-    :whole => "fitness {landscape.score(first)}"
-    :part => {
-      kept = peak.members.sum(patch => (patch.lanes & landscape.stuck(patch.block)).count_ones())
-      "{kept.with_commas()} of them on a peak"
-    }
-    :nothing => {
-      better = paths.best_neighbor(other.landscape, first) else panic("it isn't a peak there")
-      gain = signed(landscape.score(better) - landscape.score(first))
-      place = if peak.member_count() == 1 { "" } else { " at {pattern(other.names, first)}" }
-      "{changed_gene(other.names, first, better)} helps ({gain}){place}"
+  place = if peak.member_count() == 1 { "" } else { " at {pattern(names, first)}" }
+  "{changed_gene(names, first, change.to)} helps ({signed(change.gain)}){place}"
+}
+
+data Change { to: Genotype, gain: Int }
+
+// Returns the change that helps most, or none if none helps. Of changes that tie, it's the first.
+fn best_change(landscape: Landscape, from: Genotype) -> Change? {
+  to = try paths.best_neighbor(landscape, from)
+  Change { to, gain: landscape.score(to) - landscape.score(from) }
+}
+
+// Returns the same as `best_change`, with no scores.
+fn best_change_by_effects(gene_count: GeneCount, effects: [Effect], from: Genotype) -> Change? {
+  var gains = List.filled(gene_count, 0)
+  for effect in effects {
+    unmet = (from ^ effect.wanted) & effect.mask
+    if unmet & (unmet - 1) != 0 { continue }
+    if unmet != 0 {
+      gains[u64(unmet).trailing_zeros()] += effect.amount
+    } else {
+      for gene in 0..gene_count { gains[gene] -= effect.amount * ((effect.mask >> gene) & 1) }
     }
   }
+
+  gene = try gains.find_max_by(gain => gain)
+  if gains[gene] > 0 { Change { to: from ^ (1 << gene), gain: gains[gene] } } else { none }
 }

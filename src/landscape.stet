@@ -4,7 +4,7 @@ import ./genes { Effect, Gene, GeneCount, Genotype }
 import ./neighbors
 import ./scoring
 import ./summits { Summit }
-import ./widths
+import ./widths { Width }
 
 // Each genotype's score, at that genotype's index.
 pub type Scores = bits16(List<i16>) | bits32(List<i32>) | bits64(List<Int>)
@@ -21,13 +21,26 @@ pub type Landscape { pub readonly gene_count: GeneCount, pub readonly scores: Sc
   where scores.count() == 1 << gene_count
 
 pub fn Landscape.new(gene_count: GeneCount, effects: [Effect]) -> Landscape {
-  scores: Scores = match widths.choose(effects) {
+  Landscape { gene_count, scores: Scores.new(gene_count, effects, widths.choose(effects)) }
+}
+
+fn Scores.new(gene_count: GeneCount, effects: [Effect], width: Width) -> Scores {
+  match width {
     :bits16 => :bits16(scoring.score_all<i16>(gene_count, effects))
     :bits32 => :bits32(scoring.score_all<i32>(gene_count, effects))
     :bits64 => :bits64(scoring.score_all<Int>(gene_count, effects))
   }
+}
 
-  Landscape { gene_count, scores }
+// Scores other effects in the same memory, if that's wide enough.
+pub fn Landscape.rescore(edit self, effects: [Effect]) {
+  width = widths.choose(effects)
+  match edit @scores {
+    :bits16(scores) if width is :bits16 => scoring.score_into(edit scores, effects)
+    :bits32(scores) if width is not :bits64 => scoring.score_into(edit scores, effects)
+    :bits64(scores) => scoring.score_into(edit scores, effects)
+    else => @scores = Scores.new(@gene_count, effects, width)
+  }
 }
 
 pub fn Landscape.of_scores(gene_count: GeneCount, take scores: List<Int>) -> Landscape {
@@ -60,12 +73,6 @@ pub spec fn Landscape.are_peaks(self, patch: Patch) -> Bool {
   }
 }
 
-pub spec fn Landscape.has_no_peaks(self, patch: Patch) -> Bool {
-  every lane in 0..64 {
-    if has_bit(patch.lanes, lane) { not @is_peak(patch.block * block_size + lane) }
-  }
-}
-
 // These lanes are exactly the block's peaks.
 pub spec fn Landscape.are_stuck(self, block: Int, lanes: Lanes) -> Bool {
   every lane in 0..64 { has_bit(lanes, lane) == @is_peak(block * block_size + lane) }
@@ -77,18 +84,6 @@ pub fn Landscape.summits(self) -> List<Summit> {
     :bits16(scores) => summits.find_all(scores, @gene_count)
     :bits32(scores) => summits.find_all(scores, @gene_count)
     :bits64(scores) => summits.find_all(scores, @gene_count)
-  }
-}
-
-// The genotypes of a block for which no single change helps.
-pub fn Landscape.stuck(self, block: Size) -> Lanes {
-  require block < @block_count()
-  tested claim @are_stuck(block, result)
-
-  match @scores {
-    :bits16(scores) => summits.of_block(scores, @gene_count, block).stuck
-    :bits32(scores) => summits.of_block(scores, @gene_count, block).stuck
-    :bits64(scores) => summits.of_block(scores, @gene_count, block).stuck
   }
 }
 

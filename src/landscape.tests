@@ -1,5 +1,5 @@
 import ./plain { Terrain }
-import ./widths { Width }
+import ./stuck { Stuck }
 
 fn in_width(width: Width, gene_count: GeneCount, heights: [Int]) -> Landscape {
   scores: Scores = match width {
@@ -16,6 +16,7 @@ fn has(lanes: Lanes, genotype: Int) -> Bool { (lanes >> (genotype % 64)) & 1 == 
 test "the masks agree with comparing each genotype to each neighbor" (terrain: Terrain) {
   heights = terrain.heights()
   landscape = in_width(each(Width.all), terrain.gene_count, heights)
+  stuck = Stuck.new(landscape)
   for block in 0..landscape.block_count() {
     end = min(block * 64 + 64, heights.size)
     rising_within = neighbors.rising_within(heights, block)
@@ -30,14 +31,20 @@ test "the masks agree with comparing each genotype to each neighbor" (terrain: T
       }
     }
 
-    stuck = landscape.stuck(block)
     for genotype in block * 64..end {
-      expect has(stuck, genotype)
+      expect has(stuck.lanes(block), genotype)
         == not plain.has_better_neighbor(terrain.gene_count, heights, genotype)
     }
   }
 }
 
 test "a block that's only partly used has no extra genotypes" {
-  expect Landscape.new(2, []).stuck(0) == 0b1111
+  expect Stuck.new(Landscape.new(2, [])).lanes(0) == 0b1111
+}
+
+test "a landscape can be scored again, from any width to any other" (seed: u64) {
+  var landscape = Landscape.new(4, plain.random_effects(seed, 4, 6, each(9, 1 << 20, 1 << 40)))
+  effects = plain.random_effects(~seed, 4, 6, each(9, 1 << 20, 1 << 40))
+  landscape.rescore(effects)
+  expect List.filled_by(16, genotype => landscape.score(genotype)) == plain.scores(4, effects)
 }

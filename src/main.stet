@@ -4,6 +4,7 @@ import io
 import system
 import ./climb
 import ./compare
+import ./landscape { Landscape }
 import ./model { Environment, Model, Wanted }
 import ./scores_csv
 import ./survey { Survey, Top }
@@ -91,7 +92,9 @@ fn choose_environment(model: Model, chosen: Str?) -> read Environment {
 
 fn print_peaks(file: cli.File, options: PeaksOptions) {
   model = read_model(file, only(options.environment))
-  survey = Survey.new(model.genes, choose_environment(model, options.environment))
+  environment = choose_environment(model, options.environment)
+  landscape = Landscape.new(model.genes.size, environment.effects)
+  survey = Survey.new(model.genes, environment.name, landscape)
   io.with_stdout(add => {
     add(survey.peaks_report(options.top))
     if options.members { survey.write_members(options.top, add) }
@@ -104,15 +107,17 @@ fn print_climb(file: cli.File, options: ClimbOptions) {
     fail Failure.bad_argument("--from: {problem.message()}")
   }
 
-  survey = Survey.new(model.genes, choose_environment(model, options.environment))
-  io.with_stdout(add => add(climb.report(survey, ancestor, options.top)))
+  environment = choose_environment(model, options.environment)
+  landscape = Landscape.new(model.genes.size, environment.effects)
+  survey = Survey.new(model.genes, environment.name, landscape)
+  io.with_stdout(add => add(climb.report(survey, landscape, ancestor, options.top)))
 }
 
 fn print_comparison(file: cli.File, before_name: Str, after_name: Str, top: Top) {
   model = read_model(file, :named([before_name, after_name]))
-  before = Survey.new(model.genes, choose_environment(model, before_name))
-  after = Survey.new(model.genes, choose_environment(model, after_name))
-  io.with_stdout(add => add(compare.report(before, after, top)))
+  before = choose_environment(model, before_name)
+  after = choose_environment(model, after_name)
+  io.with_stdout(add => add(compare.report(model.genes, before, after, top)))
 }
 
 fn print_scores(file: cli.File, options: ScoresOptions) {

@@ -5,7 +5,7 @@
 import ./blocks { Lanes, Patch, block_after, block_size, lane_of, lanes_after, spread }
 import ./genes { Genotype }
 import ./landscape { Landscape }
-import ./summits { Summit }
+import ./stuck { Stuck }
 
 pub data Peak {
   fitness: Int,
@@ -43,15 +43,16 @@ pub spec fn is_listed(genotype: Genotype, peaks: [Peak]) -> Bool {
 }
 
 // Returns every peak, from the highest down. Those that tie are in order of their first members.
-pub fn find_all(landscape: Landscape) -> List<Peak> {
-  tested claim are_peaks(landscape, result)
+pub fn find_all(landscape: Landscape, stuck: Stuck) -> List<Peak> {
+  tested claim if stuck.is_of(landscape) { are_peaks(landscape, result) }
   tested claim every genotype in 0..landscape.genotype_count() {
-    if landscape.is_peak(genotype) { is_listed(genotype, result) }
+    if stuck.is_of(landscape) and landscape.is_peak(genotype) { is_listed(genotype, result) }
   }
 
-  var search = Search.new(landscape), peaks = List<Peak>()
-  peaks.reserve(search.summits.size)
-  for slot in 1..search.summits.size {
+  var search = Search { stuck, unassigned: stuck.summits.map(summit => summit.stuck) }
+  var peaks = List<Peak>()
+  peaks.reserve(stuck.summits.size)
+  for slot in 0..stuck.summits.size {
     while search.unassigned[slot] != 0 { peaks.push(search.next_peak(landscape, slot)) }
   }
 
@@ -60,32 +61,25 @@ pub fn find_all(landscape: Landscape) -> List<Peak> {
 }
 
 type Search {
-  summits: List<Summit>,    // The first is empty, and stands for every block that has no peaks.
-  slots: List<u16>,         // where each block is in `summits`
+  stuck: read Stuck,
   unassigned: List<Lanes>,  // for each summit, the stuck genotypes that no peak has yet
-} where unassigned.size == summits.size
-
-fn Search.new(landscape: Landscape) -> Search {
-  var summits = landscape.summits(), slots = List.filled(landscape.block_count(), u16(0))
-  summits.insert(0, Summit { block: 0, stuck: 0, tied: 0 })
-  for slot in 1..summits.size { slots[summits[slot].block] = u16(slot) }
-  unassigned = summits.map(summit => summit.stuck)
-  Search { summits, slots, unassigned }
 }
 
 // Makes a peak of a summit's first unassigned genotype, and all the stuck ones that are joined to
 // it.
 fn Search.next_peak(edit self, landscape: Landscape, slot: Size) -> Peak {
-  first = Patch { block: @summits[slot].block, lanes: @unassigned[slot] }.first()
+  first = Patch { block: @stuck.summits[slot].block, lanes: @unassigned[slot] }.first()
   fitness = landscape.score(first)
   var members: List<Patch> = [@assign(slot, lane_of(first))]
-  if @summits[slot].tied & lane_of(first) == 0 { return Peak { fitness, members, is_open: false } }
+  if @stuck.summits[slot].tied & lane_of(first) == 0 {
+    return Peak { fitness, members, is_open: false }
+  }
 
   var next = 0
   while next < members.size {
     patch = members[next]
     for gene in blocks.block_genes..landscape.gene_count {
-      target = Int(@slots[block_after(patch.block, gene)])
+      target = Int(@stuck.slots[block_after(patch.block, gene)])
       if patch.lanes & @unassigned[target] != 0 { members.push(@assign(target, patch.lanes)) }
     }
 
@@ -101,13 +95,13 @@ fn Search.next_peak(edit self, landscape: Landscape, slot: Size) -> Peak {
 fn Search.assign(edit self, slot: Size, seeds: Lanes) -> Patch {
   lanes = spread(seeds, @unassigned[slot])
   @unassigned[slot] &= ~lanes
-  Patch { block: @summits[slot].block, lanes }
+  Patch { block: @stuck.summits[slot].block, lanes }
 }
 
 // Whether any of these genotypes ties with a neighbor that can climb.
 fn Search.has_way_off(self, landscape: Landscape, patch: Patch) -> Bool {
   for gene in 0..landscape.gene_count {
-    stuck = @summits[@slots[block_after(patch.block, gene)]].stuck
+    stuck = @stuck.lanes(block_after(patch.block, gene))
     beside_climbers = patch.lanes & ~lanes_after(stuck, gene)
     if beside_climbers != 0 and beside_climbers & landscape.level(patch.block, gene) != 0 {
       return true

@@ -1,7 +1,12 @@
 import ./plain { PlainPeak, Terrain }
 
+fn find_in(gene_count: genes.GeneCount, heights: [Int]) -> List<Peak> {
+  landscape = Landscape.of_scores(gene_count, heights)
+  find_all(landscape, Stuck.new(landscape))
+}
+
 fn peaks_of(gene_count: genes.GeneCount, heights: [Int]) -> List<PlainPeak> {
-  find_all(Landscape.of_scores(gene_count, heights)).map(peak => PlainPeak {
+  find_in(gene_count, heights).map(peak => PlainPeak {
     fitness: peak.fitness,
     members: peak.sorted_members().map(member => Int(member)),
     is_open: peak.is_open,
@@ -14,7 +19,7 @@ test "peaks that tie stay apart unless they're neighbors" {
 }
 
 test "a tie that leads higher makes an open plateau" {
-  [top, shelf] = find_all(Landscape.of_scores(2, [5, 5, 1, 9])) else panic("expected two peaks")
+  [top, shelf] = find_in(2, [5, 5, 1, 9]) else panic("expected two peaks")
   expect top.sorted_members() == [3] and not top.is_plateau()
   expect shelf.sorted_members() == [0] and shelf.is_open and shelf.is_plateau()
 }
@@ -32,7 +37,7 @@ test "the peaks match the plain version" (terrain: Terrain) {
 }
 
 test "each peak's lowest member comes first" (terrain: Terrain) {
-  for peak in find_all(Landscape.of_scores(terrain.gene_count, terrain.heights())) {
+  for peak in find_in(terrain.gene_count, terrain.heights()) {
     expect peak.sorted_members()[0] == peak.first_member()
   }
 }

@@ -178,26 +178,31 @@ inline fn store_rows<S: Plain>(edit scores: [S], first: Size, stride: Size, rows
 
 // Returns the score of each genotype, at that genotype's index.
 pub fn score_all<S: Score + Number>(gene_count: GeneCount, effects: [Effect]) -> List<S> {
-  require effects.all(effect => effect.mask < 1 << gene_count)
+  var scores = new_table<S>(1 << gene_count)
+  score_into(edit scores, effects)
+  scores
+}
 
-  // A model of few genes is scored as a whole chunk, and then cut to size.
+pub fn score_into<S: Score + Number>(edit scores: [S], effects: [Effect]) {
+  require scores.size.is_power_of_two(), effects.all(effect => effect.mask < scores.size)
+
   var scorer = Scorer<S>.new(effects)
-  var scores = new_table<S>(max(1 << gene_count, chunk_size))
+  if scores.size < chunk_size {
+    var chunk = List.filled(chunk_size, S.wrapped(0))
+    scorer.fill(edit chunk, 0)
+    return scores.copy_from(chunk[..scores.size])
+  }
+
   for number in 0..scores.size / chunk_size {
     scorer.fill(edit scores.chunk(number, chunk_size), number)
   }
-
-  scores.truncate(1 << gene_count)
-  scores
 }
 
 // A million scores take a whole number of huge pages, but with the list's header they'd take a
 // little more, and Linux then wouldn't align them to one. So the list starts just short, and grows.
 // That takes about 0.15 ms, where ordinary pages take 0.65 ms.
 fn new_table<S: Score + Number>(size: Size) -> List<S> {
-  require size >= chunk_size
-
-  spare = 256
+  spare = min(size, 256)
   var scores = List.filled(size - spare, S.wrapped(0))
   scores.reserve_exact(spare)
   scores.grow_to(size, S.wrapped(0))

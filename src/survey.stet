@@ -1,7 +1,8 @@
-// One environment's landscape and its peaks, and the report that lists them.
+// One environment's peaks, and the report that lists them.
 import ./landscape { Landscape }
-import ./model { Environment, GeneNames }
+import ./model { GeneNames }
 import ./peaks { Peak, are_peaks }
+import ./stuck { Stuck }
 import ./wording { Column, counted, format_table, genes_on, numbers, pattern, words }
 
 // The most rows that a table may have.
@@ -10,22 +11,24 @@ pub type Top = Int where it >= 1, "has to be at least 1"
 pub type Survey {
   pub readonly names: GeneNames,
   pub readonly environment: Text,
-  pub readonly landscape: Landscape,
+  pub readonly stuck: Stuck,
   pub readonly peaks: List<Peak>,  // From the highest down. Reports number them from 1.
 } where peaks.size >= 1
-  claim are_peaks(@landscape, @peaks)
 
-pub fn Survey.new(names: GeneNames, environment: Environment) -> Survey {
-  landscape = Landscape.new(names.size, environment.effects)
-  found = peaks.find_all(landscape)
-  Survey { names, environment: environment.name, landscape, peaks: found }
+pub fn Survey.new(names: GeneNames, environment: Str, landscape: Landscape) -> Survey {
+  require landscape.gene_count == names.size
+  tested claim result.stuck.is_of(landscape) and are_peaks(landscape, result.peaks)
+
+  stuck = Stuck.new(landscape)
+  found = peaks.find_all(landscape, stuck)
+  Survey { names, environment, stuck, peaks: found }
 }
 
 pub fn Survey.best_fitness(self) -> Int { @peaks[0].fitness }
 
 pub fn Survey.summary(self) -> Text {
   plateaus = @peaks.count(peak => peak.is_plateau())
-  "In {@environment}, {counted(@landscape.genotype_count(), "combination")} of "
+  "In {@environment}, {counted(1 << @names.size, "combination")} of "
     + "{counted(@names.size, "gene")} have {counted(@peaks.size, "peak")}"
     + if plateaus == 0 { ".\n" } else { ", including {counted(plateaus, "plateau")}.\n" }
 }

@@ -1,0 +1,11 @@
+import ./plain
+
+type FewGenes = Int where 1 <= it <= 6
+
+test "the effects give the same best change as the scores" (seed: u64, gene_count: FewGenes) {
+  effects = plain.random_effects(seed, gene_count, 10, each(2, 1 << 59))
+  landscape = Landscape.of_scores(gene_count, plain.scores(gene_count, effects))
+  for from in 0..1 << gene_count {
+    expect best_change_by_effects(gene_count, effects, from) == best_change(landscape, from)
+  }
+}

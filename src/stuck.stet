@@ -1,0 +1,28 @@
+// The set of a landscape's genotypes for which no single change helps.
+import ./blocks { Lanes }
+import ./landscape { Landscape }
+import ./summits { Summit }
+
+pub type Stuck {
+  // These are in order of their blocks. The first is empty, and stands for every block that has no
+  // stuck genotypes.
+  pub readonly summits: List<Summit>,
+  pub readonly slots: List<u16>,  // where each block is in `summits`
+}
+
+pub fn Stuck.new(landscape: Landscape) -> Stuck {
+  tested claim result.is_of(landscape)
+
+  var summits = landscape.summits(), slots = List.filled(landscape.block_count(), u16(0))
+  summits.insert(0, Summit { block: 0, stuck: 0, tied: 0 })
+  for slot in 1..summits.size { slots[summits[slot].block] = u16(slot) }
+  Stuck { summits, slots }
+}
+
+pub inline fn Stuck.lanes(self, block: Size) -> Lanes { @summits[@slots[block]].stuck }
+
+// It has exactly the genotypes that have no better neighbor.
+pub spec fn Stuck.is_of(self, landscape: Landscape) -> Bool {
+  @slots.size == landscape.block_count()
+    and every block in 0..@slots.size { landscape.are_stuck(block, @lanes(block)) }
+}
