@@ -14,6 +14,12 @@ pub inline fn load<S: Number>(scores: [S], block: Size) -> BlockScores<S> {
   loaded
 }
 
+// Starts to fetch a block's scores. It's two cache lines of the narrowest ones.
+pub inline fn prefetch<S: Number>(scores: [S], block: Size) {
+  scores.prefetch(block * block_size)
+  scores.prefetch(block * block_size + block_size / 2)
+}
+
 // For each of the first six genes, the genotypes of a block whose fitness rises when it changes.
 pub inline fn rising_within<S: Number>(scores: [S], block: Size) -> [Lanes; block_genes] {
   compare_within(scores, block, (here, there) => there > here)

@@ -5,10 +5,14 @@
 // shortest path is the one with the fewest reversions, and the search allows one more at a time.
 // Most peaks need none, and all that's reached with none takes a single pass over the blocks.
 import masks
+import cpu/simd512
 import ./blocks { Lanes, Patch, block_genes, block_size, lane_of, lanes_after }
-import ./genes { Genotype, distance }
+import ./genes { Genotype, distance, max_genes }
 import ./landscape { Landscape }
 import ./neighbors
+
+// Between layers, `search_back` may visit one genotype for this many of the last layer's blocks.
+const blocks_per_visit = 32
 
 pub type Reach {
   pub readonly ancestor: Genotype,
@@ -17,6 +21,9 @@ pub type Reach {
   // Layer r has each block that gained a genotype once r reversions were allowed, with all the
   // lanes that it then had. They're in order of their offsets. An empty layer is the last.
   layers: List<List<Patch>>,
+
+  dead_ends: List<Lanes> = [],  // These are known to be out of reach. It's empty until it's needed.
+  budget: Int = 0,              // how many genotypes `search_back` may visit before the next layer
 } where layers.size >= 1
 
 // A block's offset has a bit for each gene in which it differs from the ancestor's block. Only a
@@ -29,7 +36,7 @@ pub fn Reach.new(landscape: Landscape, ancestor: Genotype) -> Reach {
   var marked = List.filled(landscape.block_count(), Lanes(0))
   marked[ancestor / block_size] = lane_of(ancestor)
   first = next_layer(landscape, ancestor, none, edit marked)
-  Reach { ancestor, marked, layers: [first] }
+  Reach { ancestor, marked, budget: first.size / blocks_per_visit, layers: [first] }
 }
 
 fn Reach.is_complete(self) -> Bool { @last_layer().is_empty() }
@@ -38,6 +45,7 @@ fn Reach.last_layer(self) -> [Patch] { @layers[@layers.size - 1] }
 
 fn Reach.add_layer(edit self, landscape: Landscape) {
   layer = next_layer(landscape, @ancestor, @layers[@layers.size - 1][..], edit @marked)
+  @budget = layer.size / blocks_per_visit
   @layers.push(layer)
 }
 
@@ -65,10 +73,58 @@ fn Reach.has_marked(self, goals: [Patch]) -> Bool {
 pub fn Reach.reaches(edit self, landscape: Landscape, goals: [Patch]) -> Bool {
   while not @has_marked(goals) {
     if @is_complete() { return false }
+    if @search_back(landscape, goals) is some(is_found) { return is_found }
     @add_layer(landscape)
   }
 
   true
+}
+
+// Searches downhill from `goals` for a marked genotype, and returns whether there is one. After a
+// large layer, the few peaks that it missed are usually a step or two from it. This gives up, and
+// returns none, long before it has cost as much as another layer would.
+fn Reach.search_back(edit self, landscape: Landscape, goals: [Patch]) -> Bool? {
+  if goals.sum(patch => patch.lanes.count_ones()) > @budget { return none }
+  @dead_ends.grow_to(@marked.size, 0)
+  floor = landscape.score(@ancestor)
+  var visited = List<Genotype>(), next = 0, is_found = false
+  for patch in goals {
+    patch.each_genotype(goal => if landscape.score(goal) > floor {
+      visit(edit @dead_ends, edit visited, goal)
+    })
+  }
+
+  while next < visited.size and not is_found and @budget > 0 {
+    to = visited[next]
+    height = landscape.score(to)
+    var lower: u64 = 0
+    for gene in 0..landscape.gene_count {
+      score = landscape.score(to ^ (1 << gene))
+      lower |= u64((floor <= score) & (score < height)) << gene
+    }
+
+    while lower != 0 and not is_found {
+      from = to ^ (1 << masks.first_set_bit(lower))
+      is_found = @is_marked(from)
+      visit(edit @dead_ends, edit visited, from)
+      lower = masks.clear_first_set_bit(lower)
+    }
+
+    next += 1
+    @budget -= 1
+  }
+
+  if next == visited.size and not is_found { return false }
+
+  // What was visited has only been shown to be a dead end if the search ran its course.
+  for genotype in visited { @dead_ends[genotype / block_size] &= ~lane_of(genotype) }
+  if is_found { true } else { none }
+}
+
+inline fn visit(edit seen: [Lanes], edit visited: List<Genotype>, genotype: Genotype) {
+  if seen[genotype / block_size] & lane_of(genotype) != 0 { return }
+  seen[genotype / block_size] |= lane_of(genotype)
+  visited.push(genotype)
 }
 
 // Returns whichever of `goals` takes the fewest steps, or none if they're all out of reach. Of
@@ -108,7 +164,8 @@ fn next_layer(
 }
 
 // A bit for the offset of each block that has gained genotypes, whose steps haven't been tried.
-type Waiting = [u64; (1 << genes.max_genes) / block_size / 64]
+type Waiting = [u64; waiting_words]
+const waiting_words = (1 << max_genes) / block_size / 64
 
 simd fn next_layer_in<S: Number>(
   scores: [S],
@@ -116,46 +173,76 @@ simd fn next_layer_in<S: Number>(
   previous: [Patch]?,
   edit marked: [Lanes],
 ) -> List<Patch> {
-  var waiting: Waiting = [0; 256], layer = List<Patch>()
+  simd512.enable()
+  var waiting: Waiting = [0; waiting_words], layer = List<Patch>()
   if previous is some(patches) {
-    for patch in patches { revert(scores, ancestor, patch, edit marked, edit waiting) }
+    for index, patch in patches {
+      upcoming = patches[min(index + 2, patches.size - 1)].block
+      revert(scores, ancestor, patch, upcoming, edit marked, edit waiting)
+    }
   } else {
     waiting[0] = 1
   }
 
+  departures = departures_from(ancestor)
   for word in 0..marked.size.ceil_div(64) {
     while waiting[word] != 0 {
       offset = word * 64 + masks.first_set_bit(waiting[word])
       waiting[word] = masks.clear_first_set_bit(waiting[word])
       block = offset_of(offset, ancestor)
-      patch = Patch { block, lanes: climb_within(scores, ancestor, block, marked[block]) }
+      rising = neighbors.rising_within(scores, block)
+      patch = Patch { block, lanes: climb_within(marked[block], rising, departures) }
       marked[block] = patch.lanes
       layer.push(patch)
-      step_across(scores, ancestor, patch, ~offset & (marked.size - 1), edit marked, edit waiting)
+      upcoming =
+        offset_of(word * 64 + masks.clear_first_set_bit(waiting[word]).trailing_zeros(), ancestor)
+      step_across(
+        scores,
+        ancestor,
+        patch,
+        upcoming,
+        ~offset & (marked.size - 1),
+        edit marked,
+        edit waiting,
+      )
     }
   }
 
   layer
 }
 
-// Adds the lanes that uphill paths lead to with no reversion, and without leaving the block.
-inline fn climb_within<S: Number>(
-  scores: [S],
-  ancestor: Genotype,
-  block: Size,
-  start: Lanes,
-) -> Lanes {
-  var movable = neighbors.rising_within(scores, block), turns = [0; block_genes]
+// For one of the first six genes, the lanes in which it's as the ancestor has it, and how far to
+// rotate those to change it.
+data Departure { lanes: Lanes, turn: Turn }
+type Turn = Int where 0 <= it < block_size
+
+fn departures_from(ancestor: Genotype) -> [Departure; block_genes] {
+  var departures = [Departure { lanes: 0, turn: 0 }; block_genes]
   for gene in 0..block_genes {
-    is_on = ancestor & (1 << gene) != 0
-    movable[gene] &= if is_on { ~blocks.lanes_without[gene] } else { blocks.lanes_without[gene] }
-    turns[gene] = if is_on { block_size - (1 << gene) } else { 1 << gene }
+    off = blocks.lanes_without[gene]
+    departures[gene] = if ancestor & (1 << gene) == 0 {
+      Departure { lanes: off, turn: 1 << gene }
+    } else {
+      Departure { lanes: ~off, turn: block_size - (1 << gene) }
+    }
   }
 
+  departures
+}
+
+// Adds the lanes that uphill paths lead to with no reversion, and without leaving the block.
+inline fn climb_within(
+  start: Lanes,
+  rising: [Lanes; block_genes],
+  departures: [Departure; block_genes],
+) -> Lanes {
   var lanes = start
   loop {
     before = lanes
-    for gene in 0..block_genes { lanes |= (lanes & movable[gene]).rotate_left(turns[gene]) }
+    for gene in 0..block_genes {
+      lanes |= (lanes & (rising[gene] & departures[gene].lanes)).rotate_left(departures[gene].turn)
+    }
+
     if lanes == before { return lanes }
   }
 }
@@ -165,6 +252,7 @@ inline fn revert<S: Number>(
   scores: [S],
   ancestor: Genotype,
   patch: Patch,
+  upcoming: Size,
   edit marked: [Lanes],
   edit waiting: Waiting,
 ) {
@@ -173,15 +261,24 @@ inline fn revert<S: Number>(
   var lanes: Lanes = 0
   for gene in 0..block_genes { lanes |= lanes_after(patch.lanes & rising[gene], gene) }
   mark(ancestor, patch.block, lanes, edit marked, edit waiting)
-  step_across(scores, ancestor, patch, offset_of(patch.block, ancestor), edit marked, edit waiting)
+  step_across(
+    scores,
+    ancestor,
+    patch,
+    upcoming,
+    offset_of(patch.block, ancestor),
+    edit marked,
+    edit waiting,
+  )
 }
 
 // Takes each step that helps a genotype of the patch, and changes one of `bits` in its block's
-// number.
+// number. The `upcoming` block will soon take much the same steps, so its targets are fetched now.
 inline fn step_across<S: Number>(
   scores: [S],
   ancestor: Genotype,
   patch: Patch,
+  upcoming: Size,
   bits: Size,
   edit marked: [Lanes],
   edit waiting: Waiting,
@@ -189,6 +286,7 @@ inline fn step_across<S: Number>(
   var left = bits
   while left != 0 {
     target = patch.block ^ (left & -left)
+    neighbors.prefetch(scores, upcoming ^ (left & -left))
     lanes = patch.lanes & neighbors.rising_to(scores, patch.block, target)
     mark(ancestor, target, lanes, edit marked, edit waiting)
     left &= left - 1
