@@ -20,7 +20,7 @@ pub const lanes_without: [Lanes; block_genes] = [
 ]
 
 // Returns the block that a block's genotypes are in once `gene` has changed.
-pub inline fn block_after(block: Size, gene: Gene) -> Size { block ^ ((1 << gene) / block_size) }
+pub inline fn block_after(block: Size, gene: Gene) -> Size { block ^ ((1 << gene) >> block_genes) }
 
 // Returns the lanes that these genotypes are in once `gene` has changed.
 pub inline fn lanes_after(lanes: Lanes, gene: Gene) -> Lanes {

@@ -103,11 +103,11 @@ fn reachable_peaks(survey: Survey, landscape: Landscape, ancestor: Genotype, top
   var reach = Reach.new(landscape, ancestor)
   var rows = List<List<Text>>(), count = 0, reaches_top = false
   for index, peak in survey.peaks {
-    if not reach.reaches(landscape, peak.members) { continue }
+    if not reach.reaches(landscape, peak.members()) { continue }
     count += 1
     if peak.fitness == survey.best_fitness() { reaches_top = true }
     if rows.size == top { continue }
-    goal = reach.nearest(landscape, peak.members) else panic("the peak is within reach")
+    goal = reach.nearest(landscape, peak.members()) else panic("the peak is within reach")
     path = paths.shortest(landscape, reach, goal)
     rows.push(["{index + 1}", "{peak.fitness}", kind(peak), one_line(survey, landscape, path)])
   }

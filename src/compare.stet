@@ -13,14 +13,14 @@ type Overlap = whole | part | nothing
 
 fn overlap(peak: Peak, other: Stuck) -> Overlap {
   claim (result == :whole)
-    == every patch in peak.members { patch.lanes & other.lanes(patch.block) == patch.lanes }
+    == every patch in peak.members() { patch.lanes & other.lanes(patch.block) == patch.lanes }
 
   claim (result == :nothing)
-    == every patch in peak.members { patch.lanes & other.lanes(patch.block) == 0 }
+    == every patch in peak.members() { patch.lanes & other.lanes(patch.block) == 0 }
 
-  if peak.members.all(patch => patch.lanes & other.lanes(patch.block) == patch.lanes) {
+  if peak.members().all(patch => patch.lanes & other.lanes(patch.block) == patch.lanes) {
     :whole
-  } else if peak.members.any(patch => patch.lanes & other.lanes(patch.block) != 0) {
+  } else if peak.members().any(patch => patch.lanes & other.lanes(patch.block) != 0) {
     :part
   } else {
     :nothing
@@ -105,7 +105,7 @@ fn Listing.section(self, title: Str, wanted: Overlap, standing: fn(Peak) -> Text
 }
 
 fn share_on_peaks(peak: Peak, other: Stuck) -> Text {
-  kept = peak.members.sum(patch => (patch.lanes & other.lanes(patch.block)).count_ones())
+  kept = peak.members().sum(patch => (patch.lanes & other.lanes(patch.block)).count_ones())
   "{kept.with_commas()} of them on a peak"
 }
 

@@ -7,20 +7,31 @@ import ./genes { Genotype }
 import ./landscape { Landscape }
 import ./stuck { Stuck }
 
-pub data Peak {
-  fitness: Int,
-  members: List<Patch>,  // The lowest comes first, and the rest are in no particular order.
-  is_open: Bool,         // A member ties with a neighbor from which some change does help.
-} where members.size >= 1
+pub type Peak {
+  pub readonly fitness: Int,
+  pub readonly is_open: Bool,  // A member ties with a neighbor from which some change does help.
+  patches: Patches,
+}
 
-pub fn Peak.first_member(self) -> Genotype { @members[0].first() }
+// A rugged landscape has thousands of lone peaks, so those do without a list.
+type Patches = one([Patch; 1]) | many(List<Patch>)
 
-pub fn Peak.member_count(self) -> Int { @members.sum(patch => patch.lanes.count_ones()) }
+// The lowest comes first, and the rest are in no particular order.
+pub inline fn Peak.members(self) -> [Patch] {
+  match @patches {
+    :one(only) => only[..]
+    :many(patches) => patches[..]
+  }
+}
 
-pub fn Peak.has(self, genotype: Int) -> Bool { @members.any(patch => patch.has(genotype)) }
+pub fn Peak.first_member(self) -> Genotype { @members()[0].first() }
+
+pub fn Peak.member_count(self) -> Int { @members().sum(patch => patch.lanes.count_ones()) }
+
+pub fn Peak.has(self, genotype: Int) -> Bool { @members().any(patch => patch.has(genotype)) }
 
 pub inline fn Peak.each_member(self, visit: fn(Genotype)) {
-  for patch in @members { patch.each_genotype(visit) }
+  for patch in @members() { patch.each_genotype(visit) }
 }
 
 pub fn Peak.sorted_members(self) -> List<Genotype> {
@@ -34,7 +45,7 @@ pub fn Peak.is_plateau(self) -> Bool { @member_count() > 1 or @is_open }
 // No genotype on any of these peaks has a better neighbor.
 pub spec fn are_peaks(landscape: Landscape, peaks: [Peak]) -> Bool {
   every peak in peaks {
-    every patch in peak.members { landscape.are_peaks(patch) }
+    every patch in peak.members() { landscape.are_peaks(patch) }
   }
 }
 
@@ -70,12 +81,12 @@ type Search {
 fn Search.next_peak(edit self, landscape: Landscape, slot: Size) -> Peak {
   first = Patch { block: @stuck.summits[slot].block, lanes: @unassigned[slot] }.first()
   fitness = landscape.score(first)
-  var members: List<Patch> = [@assign(slot, lane_of(first))]
+  start = @assign(slot, lane_of(first))
   if @stuck.summits[slot].tied & lane_of(first) == 0 {
-    return Peak { fitness, members, is_open: false }
+    return Peak { fitness, is_open: false, patches: :one([start]) }
   }
 
-  var next = 0
+  var members: List<Patch> = [start], next = 0
   while next < members.size {
     patch = members[next]
     for gene in blocks.block_genes..landscape.gene_count {
@@ -87,7 +98,7 @@ fn Search.next_peak(edit self, landscape: Landscape, slot: Size) -> Peak {
   }
 
   is_open = members.any(patch => @has_way_off(landscape, patch))
-  Peak { fitness, members, is_open }
+  Peak { fitness, is_open, patches: :many(members) }
 }
 
 // Takes the unassigned `seeds`, and all that are joined to them within their block. Taking those at

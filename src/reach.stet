@@ -176,11 +176,13 @@ simd fn next_layer_in<S: Number>(
   simd512.enable()
   var waiting: Waiting = [0; waiting_words], layer = List<Patch>()
   if previous is some(patches) {
+    layer.reserve(patches.size)
     for index, patch in patches {
       upcoming = patches[min(index + 2, patches.size - 1)].block
       revert(scores, ancestor, patch, upcoming, edit marked, edit waiting)
     }
   } else {
+    layer.reserve(marked.size)
     waiting[0] = 1
   }
 

@@ -38,6 +38,7 @@ pub fn Scorer.new<S: Score + Number>(effects: [Effect]) -> Scorer<S> {
   }
 
   var scorer = Scorer { totals: List.filled(chunk_size, S.wrapped(0)) }
+  scorer.amounts.reserve(effects.size)
   for link in latest {
     if link != 0 { scorer.add_section(effects, previous, link) }
   }
@@ -193,7 +194,8 @@ pub fn score_into<S: Score + Number>(edit scores: [S], effects: [Effect]) {
     return scores.copy_from(chunk[..scores.size])
   }
 
-  for number in 0..scores.size / chunk_size {
+  // The system has just cleared the table from its start, so its end is likelier to be cached.
+  for number in reverse 0..scores.size / chunk_size {
     scorer.fill(edit scores.chunk(number, chunk_size), number)
   }
 }

@@ -37,17 +37,19 @@ pub simd fn find_all<S: Number>(scores: [S], gene_count: GeneCount) -> List<Summ
     batch = scores.chunk(number, 1 << batch_genes)
     first = number * batch_blocks
     left.count = 0
-    for group in 0..batch_blocks / group_blocks { left.add_group(batch, group) }
+    for group in 0..batch_blocks / group_blocks {
+      ahead = first + (group + 4) * group_blocks
+      for block in 0..group_blocks { neighbors.prefetch(scores, ahead + block) }
+      left.add_group(batch, group)
+    }
+
     left.sift(block => unbeaten(batch, block, best_across(batch, block, group_genes, batch_genes)))
     left.sift(block => unbeaten(batch, block, best_within(batch, block)))
     if gene_count > batch_genes {
-      left.sift(
-        block => unbeaten(
-          scores,
-          first + block,
-          best_across(scores, first + block, batch_genes, gene_count),
-        )
-      )
+      left.sift(block => {
+        best = best_across(scores, first + block, batch_genes, gene_count)
+        unbeaten(batch, block, best)
+      })
     }
 
     for index in 0..left.count {
