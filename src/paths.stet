@@ -49,24 +49,25 @@ pub fn shortest(landscape: Landscape, reach: Reach, goal: Genotype) -> List<Geno
   claim is_uphill(landscape, result)
   claim result[0] == reach.ancestor and result[result.size - 1] == goal
 
+  steps = reach.steps(goal) else panic("the search has reached the goal")
   var path: List<Genotype> = [goal]
   while path[path.size - 1] != reach.ancestor {
     invariant every i in 1..path.size { is_step(landscape, path[i], path[i - 1]) }
 
-    path.push(step_before(landscape, reach, path[path.size - 1]))
+    path.push(step_before(landscape, reach, path[path.size - 1], steps - path.size))
   }
 
   path.reverse()
   path
 }
 
-fn step_before(landscape: Landscape, reach: Reach, to: Genotype) -> Genotype {
+// Returns the first lower neighbor that takes `steps` to reach, which is one fewer than `to` does.
+fn step_before(landscape: Landscape, reach: Reach, to: Genotype, steps: Int) -> Genotype {
   claim is_step(landscape, result, to)
 
   for gene in 0..landscape.gene_count {
     from = to ^ (1 << gene)
-    if landscape.score(from) >= landscape.score(to) { continue }
-    if reach.steps(from) is some(steps) and reach.steps(to) == steps + 1 { return from }
+    if landscape.score(from) < landscape.score(to) and reach.takes(steps, from) { return from }
   }
 
   panic("each genotype within reach was reached from a lower neighbor")

@@ -52,13 +52,22 @@ fn Reach.add_layer(edit self, landscape: Landscape) {
 // The fewest steps to a genotype, or none if the search hasn't reached it so far.
 pub fn Reach.steps(self, genotype: Genotype) -> Int? {
   if not @is_marked(genotype) { return none }
-  offset = offset_of(genotype / block_size, @ancestor)
-  reversions = @layers.find_where(layer => {
-    at = layer.partition_point(patch => offset_of(patch.block, @ancestor) < offset)
-    layer.get(at) is some(patch) and patch.has(genotype)
-  }) else panic("each marked genotype is in a layer")
-
+  reversions = @layers.find_where(layer => @layer_has(layer, genotype))
+    else panic("each marked genotype is in a layer")
   distance(@ancestor, genotype) + 2 * reversions
+}
+
+// Whether it takes this many steps to reach a genotype that's known to take no fewer. Unlike
+// `steps`, this looks in only one layer.
+pub fn Reach.takes(self, steps: Int, genotype: Genotype) -> Bool {
+  extra = steps - distance(@ancestor, genotype)
+  extra % 2 == 0 and @layers.get(extra / 2) is some(layer) and @layer_has(layer, genotype)
+}
+
+fn Reach.layer_has(self, layer: [Patch], genotype: Genotype) -> Bool {
+  offset = offset_of(genotype / block_size, @ancestor)
+  at = layer.partition_point(patch => offset_of(patch.block, @ancestor) < offset)
+  layer.get(at) is some(patch) and patch.has(genotype)
 }
 
 inline fn Reach.is_marked(self, genotype: Genotype) -> Bool {
@@ -137,7 +146,7 @@ pub fn Reach.nearest(edit self, landscape: Landscape, goals: [Patch]) -> Genotyp
     var best = (Int.max_value(), 0)
     for patch in goals {
       patch.each_genotype(goal => {
-        if @is_marked(goal) or not @is_complete() {
+        if distance(@ancestor, goal) <= best.0 and (@is_marked(goal) or not @is_complete()) {
           best = min(best, (@steps(goal) else (distance(@ancestor, goal) + 2 * @layers.size), goal))
         }
       })

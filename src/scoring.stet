@@ -4,6 +4,7 @@
 // and the rest pick the chunk. An effect is masked to the lanes that it applies to, and added to
 // just the first row that has its genes on. Each row then gets the sum of the rows whose genes are
 // a subset of its own. That takes four additions a row, however many effects there are.
+import cpu/simd512
 import ./genes { Effect, GeneCount, max_genes, scores_fit }
 import ./widths { Score }
 
@@ -111,6 +112,7 @@ inline fn add_masked<S: Score + Number>(edit row: Row<S>, effect: Effect, amount
 pub simd fn Scorer.fill<S: Score + Number>(edit self, edit chunk: [S], number: Size) {
   require chunk.size == chunk_size
 
+  simd512.enable()
   for edit section in @sections {
     applies = number & section.mask == section.wanted
     if replace(edit section.is_included, applies) == applies { continue }

@@ -1,6 +1,7 @@
 #!/usr/bin/env python3
 # Runs the built program, $PROGRAM, on models of twenty genes, and compares all 1,048,576
 # combinations with a plain version. Only the built program uses the real vector instructions.
+import itertools
 import math
 import os
 import pathlib
@@ -103,6 +104,33 @@ for seed, largest in [(1, 3), (2, 1 << 56)]:
     scores = plain_scores(effects)
     check_scores(scores)
     check_climb(scores, check_peaks(scores), rng.choice(ALL))
+
+# Each gene has a table of effects with five others. That makes a file of several pieces, with scores
+# of 32 bits, and paths that reach most of the landscape.
+rng = random.Random(3)
+effects, scores = [], [0] * len(ALL)
+for _ in range(GENES):
+    genes = rng.sample(range(GENES), 6)
+    table = {}
+    for state in itertools.product([False, True], repeat=len(genes)):
+        on = [gene for gene, is_on in zip(genes, state) if is_on]
+        off = [gene for gene in genes if gene not in on]
+        effects.append((rng.randint(-9999, 9999), on, off))
+        table[sum(BITS[gene] for gene in on)] = effects[-1][0]
+    mask = sum(BITS[gene] for gene in genes)
+    scores = [score + table[genotype & mask] for genotype, score in enumerate(scores)]
+write_model(effects)
+check_scores(scores)
+check_climb(scores, check_peaks(scores), rng.choice(ALL))
+
+# The only way up is a path of 1,534 steps, which undoes its own changes hundreds of times.
+path = [0, 1]
+for gene in range(1, GENES - 1, 2):
+    path += [path[-1] | BITS[gene]] + [g | BITS[gene] | BITS[gene + 1] for g in reversed(path)]
+states = [[[gene for gene in range(GENES) if g >> gene & 1 == bit] for bit in (1, 0)] for g in path]
+write_model([(step + 1, on, off) for step, (on, off) in enumerate(states)])
+last_line = run("climb", "model").splitlines()[-1]
+assert [int(n) for n in re.findall(r"g\d+ (\d+)", last_line)] == list(range(2, len(path) + 1))
 
 # With no effects, everything ties.
 write_model([])
