@@ -50,6 +50,10 @@ pub fn spread(seeds: Lanes, allowed: Lanes) -> Lanes {
   }
 }
 
+pub spec fn is_among(genotype: Int, block: Int, lanes: Lanes) -> Bool {
+  has_bit(lanes, genotype - block * block_size)
+}
+
 // Some of one block's genotypes.
 pub data Patch { block: Size, lanes: Lanes } where lanes != 0
 

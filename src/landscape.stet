@@ -1,5 +1,5 @@
 // Every genotype's fitness in one environment.
-import ./blocks { Lanes, Patch, block_size }
+import ./blocks { Lanes, block_size }
 import ./genes { Effect, Gene, GeneCount, Genotype }
 import ./neighbors
 import ./scoring
@@ -67,19 +67,43 @@ pub spec fn Landscape.is_peak(self, genotype: Int) -> Bool {
     and every gene in 0..@gene_count { @score(genotype ^ (1 << gene)) <= @score(genotype) }
 }
 
-pub spec fn Landscape.are_peaks(self, patch: Patch) -> Bool {
-  every lane in 0..64 {
-    if has_bit(patch.lanes, lane) { @is_peak(patch.block * block_size + lane) }
-  }
-}
-
 // These lanes are exactly the block's peaks.
 pub spec fn Landscape.are_stuck(self, block: Int, lanes: Lanes) -> Bool {
   every lane in 0..64 { has_bit(lanes, lane) == @is_peak(block * block_size + lane) }
 }
 
+// The same rule as `is_peak`, as summits.stet has it for one width.
+spec fn Landscape.is_unbeaten(self, genotype: Int) -> Bool {
+  match @scores {
+    :bits16(scores) => summits.is_unbeaten(scores, genotype, 0, @gene_count)
+    :bits32(scores) => summits.is_unbeaten(scores, genotype, 0, @gene_count)
+    :bits64(scores) => summits.is_unbeaten(scores, genotype, 0, @gene_count)
+  }
+}
+
+proof fn peaks_are_unbeaten(landscape: Landscape, genotype: Int) {
+  claim landscape.is_peak(genotype) == landscape.is_unbeaten(genotype)
+
+  if 0 <= genotype < landscape.genotype_count() {
+    prove every gene in 0..landscape.gene_count {
+      0 <= genotype ^ (1 << gene) < landscape.genotype_count()
+    }
+  }
+}
+
 // Returns the summit of each block that has any peaks, in order.
 pub fn Landscape.summits(self) -> List<Summit> {
+  claim every summit in result { @are_stuck(summit.block, summit.stuck) }
+  claim every genotype: Int {
+    if @is_peak(genotype) {
+      any summit in result { summit.block == genotype / block_size }
+    }
+  }
+
+  prove every genotype: Int { @is_peak(genotype) == @is_unbeaten(genotype) } by {
+    peaks_are_unbeaten(self, genotype)
+  }
+
   match @scores {
     :bits16(scores) => summits.find_all(scores, @gene_count)
     :bits32(scores) => summits.find_all(scores, @gene_count)

@@ -2,7 +2,7 @@
 //
 // Two such neighbors always tie, since neither is better than the other. So joining them needs only
 // the masks, and no scores.
-import ./blocks { Lanes, Patch, block_after, block_size, lane_of, lanes_after, spread }
+import ./blocks { Lanes, Patch, block_after, is_among, lane_of, lanes_after, spread }
 import ./genes { Genotype }
 import ./landscape { Landscape }
 import ./stuck { Stuck }
@@ -12,6 +12,7 @@ pub type Peak {
   pub readonly is_open: Bool,  // A member ties with a neighbor from which some change does help.
   patches: Patches,
 }
+  claim @members().size >= 1
 
 // A rugged landscape has thousands of lone peaks, so those do without a list.
 type Patches = one([Patch; 1]) | many(List<Patch>)
@@ -42,29 +43,37 @@ pub fn Peak.sorted_members(self) -> List<Genotype> {
 
 pub fn Peak.is_plateau(self) -> Bool { @member_count() > 1 or @is_open }
 
-// No genotype on any of these peaks has a better neighbor.
-pub spec fn are_peaks(landscape: Landscape, peaks: [Peak]) -> Bool {
-  every peak in peaks {
-    every patch in peak.members() { landscape.are_peaks(patch) }
-  }
+pub spec fn are_among(genotype: Int, patches: [Patch]) -> Bool {
+  any patch in patches { is_among(genotype, patch.block, patch.lanes) }
 }
 
-pub spec fn is_listed(genotype: Genotype, peaks: [Peak]) -> Bool {
-  any peak in peaks { peak.has(genotype) }
+pub spec fn is_listed(genotype: Int, peaks: [Peak]) -> Bool {
+  any peak in peaks { are_among(genotype, peak.members()) }
 }
 
 // Returns every peak, from the highest down. Those that tie are in order of their first members.
 pub fn find_all(landscape: Landscape, stuck: Stuck) -> List<Peak> {
-  tested claim if stuck.is_of(landscape) { are_peaks(landscape, result) }
-  tested claim every genotype in 0..landscape.genotype_count() {
-    if stuck.is_of(landscape) and landscape.is_peak(genotype) { is_listed(genotype, result) }
-  }
+  claim every genotype: Int { is_listed(genotype, result) == stuck.has(genotype) }
 
   var search = Search { stuck, unassigned: stuck.summits.map(summit => summit.stuck) }
   var peaks = List<Peak>()
   peaks.reserve(stuck.summits.size)
   for slot in 0..stuck.summits.size {
-    while search.unassigned[slot] != 0 { peaks.push(search.next_peak(landscape, slot)) }
+    invariant search.stuck.summits == stuck.summits
+    invariant every done in 0..slot { search.unassigned[done] == 0 }
+    invariant every genotype: Int {
+      stuck.has(genotype) == (search.is_unassigned(genotype) or is_listed(genotype, peaks))
+    }
+
+    while search.unassigned[slot] != 0 {
+      invariant search.stuck.summits == stuck.summits
+      invariant every done in 0..slot { search.unassigned[done] == 0 }
+      invariant every genotype: Int {
+        stuck.has(genotype) == (search.is_unassigned(genotype) or is_listed(genotype, peaks))
+      }
+
+      peaks.push(search.next_peak(landscape, slot))
+    }
   }
 
   peaks.sort_by_int(peak => -peak.fitness)
@@ -74,11 +83,30 @@ pub fn find_all(landscape: Landscape, stuck: Stuck) -> List<Peak> {
 type Search {
   stuck: read Stuck,
   unassigned: List<Lanes>,  // for each summit, the stuck genotypes that no peak has yet
+} where unassigned.size == stuck.summits.size
+
+spec fn Search.is_unassigned(self, genotype: Int) -> Bool {
+  any slot in 0..@unassigned.size {
+    is_among(genotype, @stuck.summits[slot].block, @unassigned[slot])
+  }
+}
+
+// Since `before`, just the genotypes in `taken` have been assigned.
+spec fn Search.follows(self, before: Search, taken: [Patch]) -> Bool {
+  @stuck.summits == before.stuck.summits
+    and every slot in 0..@unassigned.size {
+      if before.unassigned[slot] == 0 { @unassigned[slot] == 0 }
+    }
+    and every genotype: Int {
+      before.is_unassigned(genotype) == (@is_unassigned(genotype) or are_among(genotype, taken))
+    }
 }
 
 // Makes a peak of a summit's first unassigned genotype, and all the stuck ones that are joined to
 // it.
 fn Search.next_peak(edit self, landscape: Landscape, slot: Size) -> Peak {
+  claim @follows(old self, result.members())
+
   first = Patch { block: @stuck.summits[slot].block, lanes: @unassigned[slot] }.first()
   fitness = landscape.score(first)
   start = @assign(slot, lane_of(first))
@@ -88,8 +116,12 @@ fn Search.next_peak(edit self, landscape: Landscape, slot: Size) -> Peak {
 
   var members: List<Patch> = [start], next = 0
   while next < members.size {
+    invariant @follows(old self, members)
+
     patch = members[next]
     for gene in blocks.block_genes..landscape.gene_count {
+      invariant @follows(old self, members)
+
       target = Int(@stuck.slots[block_after(patch.block, gene)])
       if patch.lanes & @unassigned[target] != 0 { members.push(@assign(target, patch.lanes)) }
     }
@@ -104,6 +136,8 @@ fn Search.next_peak(edit self, landscape: Landscape, slot: Size) -> Peak {
 // Takes the unassigned `seeds`, and all that are joined to them within their block. Taking those at
 // once keeps a wide plateau from being visited a genotype at a time.
 fn Search.assign(edit self, slot: Size, seeds: Lanes) -> Patch {
+  claim @follows(old self, [result])
+
   lanes = spread(seeds, @unassigned[slot])
   @unassigned[slot] &= ~lanes
   Patch { block: @stuck.summits[slot].block, lanes }

@@ -1,5 +1,5 @@
 // The set of a landscape's genotypes for which no single change helps.
-import ./blocks { Lanes }
+import ./blocks { Lanes, is_among }
 import ./landscape { Landscape }
 import ./summits { Summit }
 
@@ -11,18 +11,37 @@ pub type Stuck {
 }
 
 pub fn Stuck.new(landscape: Landscape) -> Stuck {
-  tested claim result.is_of(landscape)
+  claim result.is_of(landscape)
 
   var summits = landscape.summits(), slots = List.filled(landscape.block_count(), u16(0))
   summits.insert(0, Summit { block: 0, stuck: 0, tied: 0 })
-  for slot in 1..summits.size { slots[summits[slot].block] = u16(slot) }
+  for slot in 1..summits.size {
+    invariant every block in 0..slots.size {
+      slots[block] < slot
+        and if slots[block] == 0 {
+          every done in 1..slot { summits[done].block != block }
+        } else {
+          summits[slots[block]].block == block
+        }
+    }
+
+    slots[summits[slot].block] = u16(slot)
+  }
+
   Stuck { summits, slots }
 }
 
 pub inline fn Stuck.lanes(self, block: Size) -> Lanes { @summits[@slots[block]].stuck }
 
-// It has exactly the genotypes that have no better neighbor.
+pub spec fn Stuck.has(self, genotype: Int) -> Bool {
+  any summit in @summits { is_among(genotype, summit.block, summit.stuck) }
+}
+
+// It has exactly the genotypes that have no better neighbor, and `lanes` finds them.
 pub spec fn Stuck.is_of(self, landscape: Landscape) -> Bool {
   @slots.size == landscape.block_count()
-    and every block in 0..@slots.size { landscape.are_stuck(block, @lanes(block)) }
+    and every genotype: Int { @has(genotype) == landscape.is_peak(genotype) }
+    and every block in 0..@slots.size {
+      @slots[block] < @summits.size and landscape.are_stuck(block, @summits[@slots[block]].stuck)
+    }
 }

@@ -1,7 +1,7 @@
 // One environment's peaks, and the report that lists them.
 import ./landscape { Landscape }
 import ./model { GeneNames }
-import ./peaks { Peak, are_peaks }
+import ./peaks { Peak, is_listed }
 import ./stuck { Stuck }
 import ./wording { Column, counted, format_table, genes_on, numbers, pattern, words }
 
@@ -17,7 +17,10 @@ pub type Survey {
 
 pub fn Survey.new(names: GeneNames, environment: Str, landscape: Landscape) -> Survey {
   require landscape.gene_count == names.size
-  tested claim result.stuck.is_of(landscape) and are_peaks(landscape, result.peaks)
+  claim result.stuck.is_of(landscape)
+  claim every genotype: Int {
+    is_listed(genotype, result.peaks) == landscape.is_peak(genotype)
+  }
 
   stuck = Stuck.new(landscape)
   found = peaks.find_all(landscape, stuck)
