@@ -35,6 +35,9 @@ pub fn best_neighbor(landscape: Landscape, from: Genotype) -> Genotype? {
   var best = from
   for gene in 0..landscape.gene_count {
     invariant best == from or is_step(landscape, from, best)
+
+    // No neighbor so far is fitter than `best`, so `from` is a peak if it's still the best at the
+    // end.
     invariant every done in 0..gene { landscape.score(from ^ (1 << done)) <= landscape.score(best) }
 
     neighbor = from ^ (1 << gene)

@@ -59,18 +59,12 @@ pub fn find_all(landscape: Landscape, stuck: Stuck) -> List<Peak> {
   var peaks = List<Peak>()
   peaks.reserve(stuck.summits.size)
   for slot in 0..stuck.summits.size {
-    invariant search.stuck.summits == stuck.summits
-    invariant every done in 0..slot { search.unassigned[done] == 0 }
     invariant every genotype: Int {
       stuck.has(genotype) == (search.is_unassigned(genotype) or is_listed(genotype, peaks))
     }
 
     while search.unassigned[slot] != 0 {
-      invariant search.stuck.summits == stuck.summits
       invariant every done in 0..slot { search.unassigned[done] == 0 }
-      invariant every genotype: Int {
-        stuck.has(genotype) == (search.is_unassigned(genotype) or is_listed(genotype, peaks))
-      }
 
       peaks.push(search.next_peak(landscape, slot))
     }
@@ -120,8 +114,6 @@ fn Search.next_peak(edit self, landscape: Landscape, slot: Size) -> Peak {
 
     patch = members[next]
     for gene in blocks.block_genes..landscape.gene_count {
-      invariant @follows(old self, members)
-
       target = Int(@stuck.slots[block_after(patch.block, gene)])
       if patch.lanes & @unassigned[target] != 0 { members.push(@assign(target, patch.lanes)) }
     }

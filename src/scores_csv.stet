@@ -84,6 +84,7 @@ simd fn format_batch<S: Score + Number>(
   later[..16].copy_from(columns[first / batch_size % batch_size])
   later[16..].copy_from(columns[first / batch_size / batch_size])
   for index, score in scores {
+    // This shows that each line has room, so that the loop needs no guard.
     invariant at <= index * max_line_size
 
     edit line = out[at..at + 64]

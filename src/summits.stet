@@ -131,8 +131,6 @@ inline fn Candidates.sift_batch<S: Number>(
 
   @count = 0
   for group in 0..batch_blocks / group_blocks {
-    invariant @keeps(scores, gene_count, first, group * group_blocks * block_size)
-
     ahead = first + (group + 4) * group_blocks
     for block in 0..group_blocks { neighbors.prefetch(scores, ahead + block) }
     @add_group(scores, gene_count, first, group)
@@ -275,11 +273,7 @@ fn best_neighbor<S: Number>(scores: [S], gene_count: GeneCount, genotype: Size) 
   claim (scores[genotype] >= result) == is_unbeaten(scores, genotype, 0, gene_count)
 
   var best = scores[genotype ^ 1]
-  for gene in 1..gene_count {
-    invariant (scores[genotype] >= best) == is_unbeaten(scores, genotype, 0, gene)
-
-    best = max(best, scores[genotype ^ (1 << gene)])
-  }
+  for gene in 1..gene_count { best = max(best, scores[genotype ^ (1 << gene)]) }
 
   best
 }
