@@ -39,11 +39,11 @@ pub fn Reach.new(landscape: Landscape, ancestor: Genotype) -> Reach {
   Reach { ancestor, marked, budget: first.size / blocks_per_visit, layers: [first] }
 }
 
-fn Reach.is_complete(self) -> Bool { @last_layer().is_empty() }
-
-fn Reach.last_layer(self) -> [Patch] { @layers[@layers.size - 1] }
+fn Reach.is_complete(self) -> Bool { @layers[@layers.size - 1].is_empty() }
 
 fn Reach.add_layer(edit self, landscape: Landscape) {
+  require not @is_complete()
+
   layer = next_layer(landscape, @ancestor, @layers[@layers.size - 1][..], edit @marked)
   @budget = layer.size / blocks_per_visit
   @layers.push(layer)

@@ -1,5 +1,4 @@
 // Writes every genotype's score as CSV, with a column of 0 or 1 for each gene.
-import hint
 import ./genes { Effect, GeneCount }
 import ./model { GeneNames }
 import ./scoring { Scorer, chunk_size }
@@ -102,7 +101,6 @@ inline fn write_score(edit out: [u8], score: Int, edit texts: [ScoreText]) -> Sc
   short = i16.of(score) else return format_score(edit out, score)
   var text = texts[u16.wrap(short)]
   if text == 0 {
-    hint.cold_path()
     size = format_score(edit out, score)
     text = (out.load_le64(0) & ((1 << 56) - 1)) | (u64(size) << 61)
     texts[u16.wrap(short)] = text
@@ -124,7 +122,6 @@ inline fn format_score(edit out: [u8], score: Int) -> ScoreSize {
   require out.size >= 24
 
   if not -100_000_000 < score < 100_000_000 {
-    hint.cold_path()
     text = "{score}\n"
     out[..text.size].copy_from(text)
     return text.size
