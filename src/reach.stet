@@ -52,8 +52,8 @@ fn Reach.add_layer(edit self, landscape: Landscape) {
 // The fewest steps to a genotype, or none if the search hasn't reached it so far.
 pub fn Reach.steps(self, genotype: Genotype) -> Int? {
   if not @is_marked(genotype) { return none }
-  reversions = @layers.find_where(layer => @layer_has(layer, genotype))
-    else panic("each marked genotype is in a layer")
+  var reversions = 0
+  while not @is_in_layer(reversions, genotype) { reversions += 1 }
   distance(@ancestor, genotype) + 2 * reversions
 }
 
@@ -61,10 +61,13 @@ pub fn Reach.steps(self, genotype: Genotype) -> Int? {
 // `steps`, this looks in only one layer.
 pub fn Reach.takes(self, steps: Int, genotype: Genotype) -> Bool {
   extra = steps - distance(@ancestor, genotype)
-  extra % 2 == 0 and @layers.get(extra / 2) is some(layer) and @layer_has(layer, genotype)
+  extra % 2 == 0 and 0 <= extra / 2 < @layers.size and @is_in_layer(extra / 2, genotype)
 }
 
-fn Reach.layer_has(self, layer: [Patch], genotype: Genotype) -> Bool {
+// The genotype has to be in no earlier layer.
+fn Reach.is_in_layer(self, reversions: Int, genotype: Genotype) -> Bool {
+  if reversions == @layers.size - 1 { return @is_marked(genotype) }
+  layer = @layers[reversions]
   offset = offset_of(genotype / block_size, @ancestor)
   at = layer.partition_point(patch => offset_of(patch.block, @ancestor) < offset)
   layer.get(at) is some(patch) and patch.has(genotype)
