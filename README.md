@@ -1,6 +1,6 @@
 # Fitness Landscape Classroom
 
-`landscape` scores every combination of up to twenty genes, finds the peaks where no single change helps, and shows why evolution can get stuck on a lesser one. On the twenty-gene example, with its million combinations, a report takes about 10 ms.
+`landscape` scores every combination of up to twenty genes, finds the peaks where no single change helps, and shows why evolution can get stuck on a lesser one. On the twenty-gene example, with its million combinations, a report takes about 1 ms and 3 MB.
 
     stet build -o tmp/landscape
 
@@ -66,14 +66,23 @@ Given the scores, for any landscape:
 - The peak search returns every combination that has no better neighbor, and no other. That includes the vector code that compares neighbors.
 - A peak is classed as vanishing exactly when each of its combinations has a better neighbor in the other environment, and as staying exactly when none has.
 
-The proofs cover runs that finish. Index and overflow checks that aren't proved are made at run time, except for the scoring sum, which can't overflow once the model's total has been checked.
+The proofs cover runs that finish. Index and overflow checks that aren't proved are made at run time, except in scoring. Its sums may wrap on their way, and come out exact because the type was chosen to hold every score. That choice is only tested.
 
 ## What's only tested
 These are compared with plain versions, on generated models:
-- The scores. test/twenty_genes.py also compares all 1,048,576 scores of two models, with their peaks and paths, on the built program.
+- The scores, and the choice of 16, 32 or 64 bits to keep them in. test/twenty_genes.py also compares all 1,048,576 scores of three models, with their peaks and paths, on the built program.
 - Joining ties into plateaus, telling whether one is open, and ranking the peaks.
 - That the steepest path takes the best change, that the other paths are shortest, and that no peak within reach is missed.
-- Reading a model, and turning the results into the printed reports.
+- That `compare` gives each environment its own scores in the table that they share, and names the change that helps most.
+- Reading a model, both plainly and by the quick path, and turning the results into the printed reports.
 
 ## How it's fast
-src/scoring.stet adds each effect to 16 scores at a time under a mask, and skips the rows that it can't match. src/landscape.stet then compares neighbors 64 at a time, and keeps one bit for each change that helps. The searches in src/peaks.stet and src/paths.stet work on those bits, a word at a time.
+A command is short enough that starting threads or touching fresh memory would take most of its time. So it runs on one core, and keeps one table of scores, in the narrowest type that holds them.
+
+- src/quick_effects.stet matches each line against the genes of the line before, a vector at a time. It leaves any unusual line to the plain reader.
+- src/scoring.stet adds each effect to a row of 32 scores under a mask, and then spreads the rows by subset sums, at a cost that hardly depends on the number of effects.
+- src/summits.stet compares 64 combinations at a time with their best neighbors, and drops a block as soon as all of it is beaten.
+- src/reach.stet first follows only the paths that never undo a change, which takes one pass and reaches most peaks. It goes further only for the peaks that are left.
+- src/scores_csv.stet scores 8,192 combinations at a time, and never holds the rest.
+
+`bench/homework.py tmp/landscape` times a class's homework, of 480 commands on 40 twenty-gene models. With two builds, it also checks that they print the same. It takes about 1.3 s, of which a third is the system writing 40 files of 46 MB, and no command needs more than 5 MB.
