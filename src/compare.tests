@@ -1,4 +1,6 @@
 import ./plain
+import ./plain_reports { World, compare_lines, tidied }
+import ./widths
 
 type FewGenes = Int where 1 <= it <= 6
 
@@ -7,5 +9,43 @@ test "the effects give the same best change as the scores" (seed: u64, gene_coun
   landscape = Landscape.of_scores(gene_count, plain.scores(gene_count, effects))
   for from in 0..1 << gene_count {
     expect best_change_by_effects(gene_count, effects, from) == best_change(landscape, from)
+  }
+}
+
+fn compared(gene_count: GeneCount, x: [Effect], y: [Effect], top: Top) -> List<Text> {
+  (first, second) = (Environment { name: "x", effects: x }, Environment { name: "y", effects: y })
+  tidied(report(plain.gene_names(gene_count), first, second, top))
+}
+
+fn when_on(amount: Int, mask: Genotype) -> Effect { Effect { amount, mask, wanted: mask } }
+
+test "every effect counts in the gain of a peak that appears" {
+  x = [when_on(3, 0b001), when_on(4, 0b001)]
+  y = [when_on(-1, 0b001), when_on(-1, 0b010), when_on(-1, 0b100)]
+  expect compared(3, x, y, 10).has("1 0 lone peak 000 +g0 helps (+7) none")
+}
+
+test "a plateau that changes in part is counted in the other environment" {
+  row = "1 0 plateau of 2 * 1 of them on a peak none (optional: g0)"
+  expect compared(1, [when_on(1, 1)], [], 10).has(row)
+  expect compared(1, [], [when_on(1, 1)], 10).has(row)
+}
+
+// With one row, a larger model's gains come from its effects, and with many from its scores. The
+// environments' own amounts may need different widths.
+test "the whole comparison matches the plain version" (
+  seed: u64,
+  gene_count: FewGenes,
+  x_width: widths.Width,
+  y_width: widths.Width,
+) {
+  largest = [2, 1 << 20, 1 << 40]
+  shared = plain.random_effects(seed, gene_count, 8, 2)
+  x = shared + plain.random_effects(seed +% 1, gene_count, 3, largest[Int(x_width)])
+  y = shared + plain.random_effects(seed +% 2, gene_count, 3, largest[Int(y_width)])
+  before = World { name: "x", gene_count, heights: plain.scores(gene_count, x) }
+  after = World { name: "y", gene_count, heights: plain.scores(gene_count, y) }
+  for top in [1, 99] {
+    expect compared(gene_count, x, y, top) == compare_lines(before, after, top)
   }
 }

@@ -38,9 +38,11 @@ pub fn random_effects(seed: u64, gene_count: GeneCount, count: Int, largest: Int
   effects
 }
 
+pub fn gene_names(gene_count: Int) -> List<Text> { List.filled_by(gene_count, gene => "g{gene}") }
+
 // Writes a model whose genes are named g0, g1 and so on.
 pub fn model_text(gene_count: Int, effects: [Effect]) -> Text {
-  "genes {List.filled_by(gene_count, gene => "g{gene}").join(" ")}\n{effect_lines(gene_count, effects)}"
+  "genes {gene_names(gene_count).join(" ")}\n{effect_lines(gene_count, effects)}"
 }
 
 pub fn effect_lines(gene_count: Int, effects: [Effect]) -> Text {

@@ -1,0 +1,214 @@
+// What each report has to say, worked out from the plain scores. Nothing here calls the code that
+// it's compared with. The layout of the tables is left to the examples in main.tests.
+import ./plain { PlainPeak }
+
+// Returns a report's lines that aren't blank, with one space between words.
+pub fn tidied(report: Str) -> List<Text> {
+  report.lines().filter(line => not line.is_blank()).map(line => line.words().list().join(" "))
+}
+
+// One environment of a model whose genes are named g0, g1 and so on.
+pub data World { name: Text, gene_count: Int, heights: List<Int> }
+
+fn World.peaks(self) -> List<PlainPeak> { plain.peaks(@gene_count, @heights) }
+
+fn World.genes_where(self, test: fn(Int) -> Bool) -> List<Int> {
+  List.filled_by(@gene_count, gene => Int(gene)).filter(test)
+}
+
+fn World.differences(self, a: Int, b: Int) -> List<Int> {
+  @genes_where(gene => plain.is_on(a, gene) != plain.is_on(b, gene))
+}
+
+fn World.pattern(self, genotype: Int, free: [Int] = []) -> Text {
+  List
+    .filled_by(@gene_count, gene => if free.has(gene) {
+      "*"
+    } else {
+      "{Int(plain.is_on(genotype, gene))}"
+    })
+    .join("")
+}
+
+fn named(genes: [Int]) -> Text {
+  if genes.is_empty() { "none" } else { genes.map(gene => "g{gene}").join(" ") }
+}
+
+fn World.genes_on(self, genotype: Int) -> Text {
+  named(@genes_where(gene => plain.is_on(genotype, gene)))
+}
+
+fn change(from: Int, gene: Int) -> Text {
+  "{if plain.is_on(from, gene) { "-" } else { "+" }}g{gene}"
+}
+
+fn World.gain(self, from: Int, gene: Int) -> Int {
+  @heights[plain.neighbor(from, gene)] - @heights[from]
+}
+
+// The first of the genes whose change helps most.
+fn World.best_gene(self, from: Int) -> Int? {
+  helpful = @genes_where(gene => @gain(from, gene) > 0)
+  helpful.first_where(gene => helpful.all(other => @gain(from, other) <= @gain(from, gene)))
+}
+
+fn kind(peak: PlainPeak) -> Text {
+  if peak.is_open { return "open plateau of {peak.members.size}" }
+  if peak.members.size == 1 { "lone peak" } else { "plateau of {peak.members.size}" }
+}
+
+fn World.summary(self) -> Text {
+  peaks = @peaks()
+  plateaus = peaks.count(peak => kind(peak) != "lone peak")
+  "In {@name}, {@heights.size} combinations of {@gene_count.with_noun("gene", "genes")} have "
+    + peaks.size.with_noun("peak", "peaks")
+    + if plateaus == 0 { "." } else { ", including {plateaus.with_noun("plateau", "plateaus")}." }
+}
+
+fn table_lines(heading: Str, rows: [Text], top: Int) -> List<Text> {
+  var lines: List<Text> = [heading]
+  lines.extend(rows.first_items(top))
+  if rows.size > top {
+    lines.push("... and {rows.size - top} more. To see them all, add --top {rows.size}.")
+  }
+
+  lines
+}
+
+// A peak's row, with `remarks` between its pattern and its genes.
+fn World.peak_row(self, index: Int, peak: PlainPeak, remarks: [Text]) -> Text {
+  first = peak.members[0]
+  free = @genes_where(gene => peak.members.any(member => @differences(first, member).has(gene)))
+  (pattern, genes) = if free.is_empty() {
+    (@pattern(first), @genes_on(first))
+  } else if peak.members.size == 2.pow(free.size) {
+    (@pattern(first, free), "{@genes_on(first)} (optional: {named(free)})")
+  } else {
+    (@pattern(first), "for example: {@genes_on(first)}")
+  }
+
+  (["{index + 1} {peak.fitness} {kind(peak)} {pattern}"] + remarks + [genes]).join(" ")
+}
+
+const open_note =
+  "No single change helps on an open plateau, but it ties with a neighbor that can climb."
+
+pub fn World.peaks_lines(self, top: Int) -> List<Text> {
+  peaks = @peaks()
+  rows = List.filled_by(peaks.size, index => @peak_row(index, peaks[index], []))
+  var lines = [@summary()] + table_lines("peak fitness kind pattern genes on", rows, top)
+  if peaks.first_items(top).any(peak => peak.is_open) { lines.push(open_note) }
+  lines
+}
+
+pub fn World.climb_lines(self, ancestor: Int, top: Int) -> List<Text> {
+  var here = ancestor
+  var step = 0
+  var lines: List<Text> = [
+    @summary(),
+    "The steepest path, which always takes the change that helps most:",
+    "step change gain fitness pattern genes on",
+    "0 ancestor {@heights[ancestor]} {@pattern(ancestor)} {@genes_on(ancestor)}",
+  ]
+  while @best_gene(here) is some(gene) {
+    next = plain.neighbor(here, gene)
+    step += 1
+    lines.push(
+      "{step} {change(here, gene)} +{@gain(here, gene)} "
+        + "{@heights[next]} {@pattern(next)} {@genes_on(next)}"
+    )
+    here = next
+  }
+
+  lines + @verdict_lines(here) + @reach_lines(ancestor, top)
+}
+
+fn World.verdict_lines(self, end: Int) -> List<Text> {
+  peaks = @peaks()
+  index = peaks.find_where(peak => peak.members.has(end)) else panic("a path ends on a peak")
+  place = "peak {index + 1} ({kind(peaks[index])})"
+  best = List
+    .filled_by(@heights.size, genotype => Int(genotype))
+    .sorted_by(
+      genotype => (
+        -@heights[genotype],
+        @differences(end, genotype).size,
+        peaks.find_where(peak => peak.members.has(genotype)) else peaks.size,
+      )
+    )[0]
+  if best == end { return ["It ends on {place}, and nothing is higher."] }
+
+  var lines: List<Text> = ["It's stuck on {place}, {@heights[best] - @heights[end]} below the top."]
+  if peaks[index].is_open { lines.push(open_note) }
+  genes = @differences(end, best)
+  lines.push(
+    "These {genes.size} changes together would reach the top, at {@pattern(best)}, "
+      + "but none helps alone:"
+  )
+  lines.push("change gain alone")
+  lines + genes.map(gene => "{change(end, gene)} {@gain(end, gene)}")
+}
+
+fn World.reach_lines(self, ancestor: Int, top: Int) -> List<Text> {
+  peaks = @peaks()
+  steps = plain.steps_from(@gene_count, @heights, ancestor)
+  var rows = List<Text>(), outlook = "and the top is out of reach"
+  for index, peak in peaks {
+    reached = peak.members.filter(member => steps.has(member))
+    goal = reached.min_by(member => steps[member]) else continue
+    rows.push("{index + 1} {peak.fitness} {kind(peak)} {@path_to(goal, steps)}")
+    if @heights.max() == peak.fitness { outlook = "including the top" }
+  }
+
+  share = "{rows.size} of {peaks.size.with_noun("peak", "peaks")}"
+  ["Uphill paths from this ancestor reach {share}, {outlook}."]
+    + table_lines("peak fitness kind a shortest uphill path", rows, top)
+}
+
+// Of the shortest paths, this is the one whose last step changes the earliest gene, and so on back.
+fn World.path_to(self, goal: Int, steps: Map<Int, Int>) -> Text {
+  last_steps = @genes_where(
+    gene => @gain(goal, gene) < 0 and steps.get(plain.neighbor(goal, gene)) == steps[goal] - 1
+  )
+  gene = last_steps.first() else return "start {@heights[goal]}"
+  from = plain.neighbor(goal, gene)
+  "{@path_to(from, steps)}, {change(from, gene)} {@heights[goal]}"
+}
+
+type Fate = lost | split | kept
+
+pub fn compare_lines(before: World, after: World, top: Int) -> List<Text> {
+  [before.summary(), after.summary()]
+    + section_lines("Peaks that vanish", before, after, :lost, top)
+    + section_lines("Plateaus that partly vanish", before, after, :split, top)
+    + section_lines("Peaks that appear", after, before, :lost, top)
+    + section_lines("Plateaus that are partly new", after, before, :split, top)
+    + section_lines("Peaks that stay", before, after, :kept, top)
+}
+
+fn section_lines(title: Str, own: World, other: World, wanted: Fate, top: Int) -> List<Text> {
+  peaks = own.peaks()
+  var rows = List<Text>()
+  for index, peak in peaks {
+    (fate, remark) = other.fate_of(peak)
+    if fate == wanted { rows.push(own.peak_row(index, peak, [remark])) }
+  }
+
+  if rows.is_empty() {
+    return if wanted is :split { [] } else { ["{title}: none"] }
+  }
+
+  ["{title}: {rows.size} of the {peaks.size} in {own.name}"]
+    + table_lines("peak fitness kind pattern in {other.name} genes on", rows, top)
+}
+
+// Says what becomes of another environment's peak in this one.
+fn World.fate_of(self, peak: PlainPeak) -> (Fate, Text) {
+  first = peak.members[0]
+  kept = peak.members.count(member => @best_gene(member) is none)
+  if kept == peak.members.size { return (:kept, "fitness {@heights[first]}") }
+  if kept > 0 { return (:split, "{kept} of them on a peak") }
+  gene = @best_gene(first) else panic("no member is a peak")
+  place = if peak.members.size == 1 { "" } else { " at {@pattern(first)}" }
+  (:lost, "{change(first, gene)} helps (+{@gain(first, gene)}){place}")
+}
