@@ -19,6 +19,8 @@ pub type Model {
   pub readonly environment_names: List<Text>,
   environments: List<Environment>,  // just the wanted ones, each with the shared effects too
 }
+  // There's always a first environment, for a command that doesn't name one.
+  claim @environment_names.size >= 1
 
 // The environments whose effects are worth keeping. The others are only checked.
 pub type Wanted = all | first | named(List<Text>)
