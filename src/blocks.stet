@@ -54,6 +54,15 @@ pub spec fn is_among(genotype: Int, block: Int, lanes: Lanes) -> Bool {
   has_bit(lanes, genotype - block * block_size)
 }
 
+// Names a genotype of any lanes that aren't empty.
+pub spec fn first_among(block: Size, lanes: Lanes) -> Int {
+  opaque
+
+  claim if lanes != 0 { is_among(result, block, lanes) }
+
+  block * block_size + masks.first_set_bit(lanes)
+}
+
 // Some of one block's genotypes.
 pub data Patch { block: Size, lanes: Lanes } where lanes != 0
 

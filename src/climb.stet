@@ -8,6 +8,8 @@ import ./survey { Survey, Top, kind, omission, open_plateau_note }
 import ./wording { changed_gene, counted, format_table, genes_on, numbers, pattern, signed, words }
 
 pub fn report(survey: Survey, landscape: Landscape, ancestor: Genotype, top: Top) -> Text {
+  proved require survey.is_of(landscape)
+
   path = paths.steepest(landscape, ancestor)
   [
     survey.summary(),
@@ -56,6 +58,8 @@ fn steepest_table(survey: Survey, landscape: Landscape, path: [Genotype]) -> Tex
 
 // Says where the path stopped. On a lesser peak, it shows why the way to the top is closed.
 fn verdict(survey: Survey, landscape: Landscape, end: Genotype) -> Text {
+  proved require survey.is_of(landscape)
+
   index = survey.peaks.find_where(peak => peak.has(end))
     else panic("a path ends where no single change helps")
   peak = survey.peaks[index]
@@ -100,6 +104,8 @@ fn barrier(survey: Survey, landscape: Landscape, end: Genotype, best: Genotype) 
 }
 
 fn reachable_peaks(survey: Survey, landscape: Landscape, ancestor: Genotype, top: Top) -> Text {
+  proved require survey.is_of(landscape)
+
   var reach = Reach.new(landscape, ancestor)
   var rows = List<List<Text>>(), count = 0, reaches_top = false
   for index, peak in survey.peaks {

@@ -1,4 +1,5 @@
 // The report on which peaks vanish or appear when the environment changes.
+import ./blocks { first_among, is_among }
 import ./genes { Effect, GeneCount, Genotype }
 import ./landscape { Landscape }
 import ./model { Environment, GeneNames }
@@ -11,16 +12,38 @@ import ./wording { changed_gene, format_table, pattern, signed, words }
 // How much of a peak is also a peak in another environment. Only a plateau can be one in part.
 type Overlap = whole | part | nothing
 
-fn overlap(peak: Peak, other: Stuck) -> Overlap {
-  claim (result == :whole)
-    == every patch in peak.members() { patch.lanes & other.lanes(patch.block) == patch.lanes }
+fn overlap(peak: Peak, other: Survey) -> Overlap {
+  proved require every patch in peak.members() { patch.block < other.stuck.slots.size }
 
-  claim (result == :nothing)
-    == every patch in peak.members() { patch.lanes & other.lanes(patch.block) == 0 }
+  // It stays exactly when none of its members has a better neighbor there.
+  claim (result == :whole) == every member: Int {
+    if peak.includes(member) { other.landscape.is_peak(member) }
+  }
 
-  if peak.members().all(patch => patch.lanes & other.lanes(patch.block) == patch.lanes) {
+  // It vanishes exactly when each of them has one.
+  claim (result == :nothing) == every member: Int {
+    if peak.includes(member) { not other.landscape.is_peak(member) }
+  }
+
+  prove every patch in peak.members() {
+    stuck = other.stuck.lanes(patch.block)
+    lost = first_among(patch.block, patch.lanes & ~stuck)
+    if patch.lanes & stuck != patch.lanes {
+      is_among(lost, patch.block, patch.lanes) and not other.landscape.is_peak(lost)
+    }
+  }
+
+  prove every patch in peak.members() {
+    stuck = other.stuck.lanes(patch.block)
+    kept = first_among(patch.block, patch.lanes & stuck)
+    if patch.lanes & stuck != 0 {
+      is_among(kept, patch.block, patch.lanes) and other.landscape.is_peak(kept)
+    }
+  }
+
+  if peak.members().all(patch => patch.lanes & other.stuck.lanes(patch.block) == patch.lanes) {
     :whole
-  } else if peak.members().any(patch => patch.lanes & other.lanes(patch.block) != 0) {
+  } else if peak.members().any(patch => patch.lanes & other.stuck.lanes(patch.block) != 0) {
     :part
   } else {
     :nothing
@@ -83,9 +106,16 @@ data Listing { own: read Survey, other: read Survey, top: Top }
 
 // Lists the peaks that have the `wanted` overlap. `standing` says how one fares in `other`.
 fn Listing.section(self, title: Str, wanted: Overlap, standing: fn(Peak) -> Text) -> Text {
+  proved require @own.names.size == @other.names.size
+
   var rows = List<List<Text>>(), count = 0
   for index, peak in @own.peaks {
-    if overlap(peak, @other.stuck) != wanted { continue }
+    prove every patch in peak.members() { patch.block < @other.stuck.slots.size } by {
+      prove peak.includes(first_among(patch.block, patch.lanes))
+      prove @own.landscape.is_peak(first_among(patch.block, patch.lanes))
+    }
+
+    if overlap(peak, @other) != wanted { continue }
     count += 1
     if rows.size == @top { continue }
     var cells = @own.peak_cells(index)

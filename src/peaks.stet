@@ -47,8 +47,10 @@ pub spec fn are_among(genotype: Int, patches: [Patch]) -> Bool {
   any patch in patches { is_among(genotype, patch.block, patch.lanes) }
 }
 
+pub spec fn Peak.includes(self, genotype: Int) -> Bool { are_among(genotype, @members()) }
+
 pub spec fn is_listed(genotype: Int, peaks: [Peak]) -> Bool {
-  any peak in peaks { are_among(genotype, peak.members()) }
+  any peak in peaks { peak.includes(genotype) }
 }
 
 // Returns every peak, from the highest down. Those that tie are in order of their first members.

@@ -13,18 +13,24 @@ pub type Survey {
   pub readonly environment: Text,
   pub readonly stuck: Stuck,
   pub readonly peaks: List<Peak>,  // From the highest down. Reports number them from 1.
+
+  // The scores aren't kept, since `compare` reuses their memory.
+  pub readonly landscape: ProofOnly<Landscape>,
 } where peaks.size >= 1
+  claim @landscape.gene_count == @names.size and @stuck.is_of(@landscape)
+
+  // The peaks have every combination that has no better neighbor, and no other.
+  claim every genotype: Int { is_listed(genotype, @peaks) == @landscape.is_peak(genotype) }
+
+pub spec fn Survey.is_of(self, landscape: Landscape) -> Bool { identical(@landscape, landscape) }
 
 pub fn Survey.new(names: GeneNames, environment: Str, landscape: Landscape) -> Survey {
   require landscape.gene_count == names.size
-  claim result.stuck.is_of(landscape)
-  claim every genotype: Int {
-    is_listed(genotype, result.peaks) == landscape.is_peak(genotype)
-  }
+  claim result.is_of(landscape)
 
   stuck = Stuck.new(landscape)
   found = peaks.find_all(landscape, stuck)
-  Survey { names, environment, stuck, peaks: found }
+  Survey { names, environment, stuck, peaks: found, landscape: proof_only(landscape) }
 }
 
 pub fn Survey.best_fitness(self) -> Int { @peaks[0].fitness }
