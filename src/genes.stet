@@ -16,6 +16,16 @@ pub inline fn distance(a: Genotype, b: Genotype) -> Int { u64(a ^ b).count_ones(
 // Adds `amount` to each genotype in which the genes in `mask` are as they are in `wanted`.
 pub data Effect { amount: Int, mask: Genotype, wanted: Genotype } where wanted & mask == wanted
 
+// What an effect adds to one genotype's score.
+pub spec fn Effect.share(self, genotype: Genotype) -> Int {
+  if genotype & @mask == @wanted { @amount } else { 0 }
+}
+
+// A genotype's score as it's worked out by hand, in whole numbers that never wrap.
+pub spec fn fitness(effects: [Effect], genotype: Genotype) -> Int {
+  effects.sum(effect => effect.share(genotype))
+}
+
 // Adds an amount, without its sign, to a total of such amounts. While that total fits in an Int, so
 // does every score, and every difference between two scores.
 pub fn add_magnitude(total: Int, amount: Int) -> Int? {

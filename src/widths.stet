@@ -1,5 +1,5 @@
 // The integer types that scores are kept in. A narrower one puts more scores in each vector.
-import ./genes { Effect, max_genes, scores_fit }
+import ./genes { Effect, Genotype, fitness, max_genes, scores_fit }
 
 pub trait Score {
   // These wrap, since a sum that wraps on its way is still exact if its end fits the type.
@@ -33,15 +33,28 @@ pub Int is Score {
 
 pub type Width = bits16 | bits32 | bits64
 
+pub spec fn Width.holds(self, score: Int) -> Bool {
+  match self {
+    :bits16 => -(1 << 15) <= score < 1 << 15
+    :bits32 => -(1 << 31) <= score < 1 << 31
+    :bits64 => -(1 << 63) <= score < 1 << 63
+  }
+}
+
 // Returns a narrow type that holds every score.
 pub fn choose(effects: [Effect]) -> Width {
   require scores_fit(effects)
+  claim every genotype: Genotype { result.holds(fitness(effects, genotype)) }
 
   if width_for(loose_bounds(effects)) is :bits16 { :bits16 } else { width_for(bounds(effects)) }
 }
 
 // No score is below `low` or above `high`.
 data Bounds { low: Int = 0, high: Int = 0 }
+
+spec fn Bounds.cover(self, effects: [Effect]) -> Bool {
+  every genotype: Genotype { @low <= fitness(effects, genotype) <= @high }
+}
 
 fn width_for(limits: Bounds) -> Width {
   if i16.min_value() <= limits.low and limits.high <= i16.max_value() { return :bits16 }
@@ -50,6 +63,8 @@ fn width_for(limits: Bounds) -> Width {
 
 // Supposes that all the benefits could apply together, or all the costs.
 fn loose_bounds(effects: [Effect]) -> Bounds {
+  claim result.cover(effects)
+
   Bounds {
     low: effects.sum(effect => min(effect.amount, 0)),
     high: effects.sum(effect => max(effect.amount, 0)),
@@ -59,17 +74,34 @@ fn loose_bounds(effects: [Effect]) -> Bounds {
 // A *table* is a run of effects that ask for different states of the same genes. At most one of
 // them applies, so only its extremes count.
 fn bounds(effects: [Effect]) -> Bounds {
+  claim result.cover(effects)
+
   var total = Bounds {}, seen = List.filled((1 << max_genes) / 64, u64(0)), at = 0
   while at < effects.size {
+    invariant total.cover(effects[..at])
+
     start = at
     var extremes = Bounds {}
     while at < effects.size and effects[at].mask == effects[start].mask {
+      invariant extremes.low <= 0 <= extremes.high
+      invariant every genotype: Genotype {
+        added = fitness(effects[..at], genotype) - fitness(effects[..start], genotype)
+        state = genotype & effects[start].mask
+        extremes.low <= added <= extremes.high
+          and (added == 0 or has_bit(seen[state / 64], state % 64))
+      }
+
       effect = effects[at]
       bit = u64(1) << (effect.wanted % 64)
       if seen[effect.wanted / 64] & bit != 0 { break }
       seen[effect.wanted / 64] |= bit
       extremes.low = min(extremes.low, effect.amount)
       extremes.high = max(extremes.high, effect.amount)
+      prove every genotype: Genotype {
+        fitness(effects[..at + 1], genotype)
+          == fitness(effects[..at], genotype) + effect.share(genotype)
+      }
+
       at += 1
     }
 
