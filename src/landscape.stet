@@ -1,6 +1,6 @@
 // Every genotype's fitness in one environment.
 import ./blocks { Lanes, block_size }
-import ./genes { Effect, Gene, GeneCount, Genotype }
+import ./genes { Effect, Gene, GeneCount, Genotype, fitness }
 import ./neighbors
 import ./scoring
 import ./summits { Summit }
@@ -20,7 +20,14 @@ fn Scores.count(self) -> Size {
 pub type Landscape { pub readonly gene_count: GeneCount, pub readonly scores: Scores }
   where scores.count() == 1 << gene_count
 
+// Every genotype's score is exactly the sum of the effects that apply to it.
+pub spec fn Landscape.is_of(self, effects: [Effect]) -> Bool {
+  every genotype in 0..@genotype_count() { @score(genotype) == fitness(effects, genotype) }
+}
+
 pub fn Landscape.new(gene_count: GeneCount, effects: [Effect]) -> Landscape {
+  claim result.gene_count == gene_count and result.is_of(effects)
+
   Landscape { gene_count, scores: Scores.new(gene_count, effects, widths.choose(effects)) }
 }
 
@@ -34,6 +41,8 @@ fn Scores.new(gene_count: GeneCount, effects: [Effect], width: Width) -> Scores 
 
 // Scores other effects in the same memory, if that's wide enough.
 pub fn Landscape.rescore(edit self, effects: [Effect]) {
+  claim @gene_count == old @gene_count and @is_of(effects)
+
   width = widths.choose(effects)
   match edit @scores {
     :bits16(scores) if width is :bits16 => scoring.score_into(edit scores, effects)

@@ -1,5 +1,5 @@
 // Writes every genotype's score as CSV, with a column of 0 or 1 for each gene.
-import ./genes { Effect, GeneCount }
+import ./genes { Effect, GeneCount, Genotype, fitness }
 import ./model { GeneNames }
 import ./scoring { Scorer, chunk_size }
 import ./widths { Score }
@@ -30,12 +30,28 @@ fn write_lines<S: Score + Number, E>(
   take scorer: Scorer<S>,
   add: fn([u8]) fails E,
 ) {
+  proved require every genotype: Genotype { S.width().holds(fitness(scorer.effects, genotype)) }
+
+  // Every score that's formatted is exact.
+  claim before format_batch<S>(_, _, start, batch, _) {
+    every at, score in batch {
+      start + at < 1 << gene_count and score.widened() == fitness((old scorer).effects, start + at)
+    }
+  }
+
   line_count = 1 << gene_count
   var chunk = List.filled(chunk_size, S.wrapped(0))
   var buffer = List.filled(max(header.size, piece_size) + (batch_size + 1) * max_line_size, u8(0))
   var texts = List.filled(remembered_scores, ScoreText(0)), size = header.size
   buffer[..size].copy_from(header)
   for first in 0..line_count by batch_size {
+    invariant scorer.effects == (old scorer).effects
+    invariant first % chunk_size == 0 or every at in 0..chunk_size {
+      chunk[at].widened() == fitness(scorer.effects, first / chunk_size * chunk_size + at)
+    }
+
+    prove first % batch_size == 0
+    prove first + min(batch_size, line_count) <= line_count by { cases gene_count }
     if first % chunk_size == 0 { scorer.fill(edit chunk, first / chunk_size) }
     scores = chunk[first % chunk_size..][..min(batch_size, line_count)]
     size += format_batch(edit buffer[size..], gene_count, first, scores, edit texts)

@@ -8,6 +8,16 @@ pub trait Score {
   wrapping_sub(self, other: Self) -> Self
 
   widened(self) -> Int
+  width() -> Width
+}
+
+// These two numbers wrap to the same `S`.
+pub spec fn are_alike<S: Score>(a: Int, b: Int) -> Bool {
+  match S.width() {
+    :bits16 => (a - b).floor_mod(1 << 16) == 0
+    :bits32 => (a - b).floor_mod(1 << 32) == 0
+    :bits64 => (a - b).floor_mod(1 << 64) == 0
+  }
 }
 
 pub i16 is Score {
@@ -15,6 +25,7 @@ pub i16 is Score {
   fn wrapping_add(self, other: i16) -> i16 { self +% other }
   fn wrapping_sub(self, other: i16) -> i16 { self -% other }
   fn widened(self) -> Int { self }
+  fn width() -> Width { :bits16 }
 }
 
 pub i32 is Score {
@@ -22,6 +33,7 @@ pub i32 is Score {
   fn wrapping_add(self, other: i32) -> i32 { self +% other }
   fn wrapping_sub(self, other: i32) -> i32 { self -% other }
   fn widened(self) -> Int { self }
+  fn width() -> Width { :bits32 }
 }
 
 pub Int is Score {
@@ -29,6 +41,7 @@ pub Int is Score {
   fn wrapping_add(self, other: Int) -> Int { self +% other }
   fn wrapping_sub(self, other: Int) -> Int { self -% other }
   fn widened(self) -> Int { self }
+  fn width() -> Width { :bits64 }
 }
 
 pub type Width = bits16 | bits32 | bits64
