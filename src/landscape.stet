@@ -76,6 +76,20 @@ pub spec fn Landscape.is_peak(self, genotype: Int) -> Bool {
     and every gene in 0..@gene_count { @score(genotype ^ (1 << gene)) <= @score(genotype) }
 }
 
+// Every single change does harm.
+pub spec fn Landscape.is_strict_peak(self, genotype: Int) -> Bool {
+  0 <= genotype < @genotype_count()
+    and every gene in 0..@gene_count { @score(genotype ^ (1 << gene)) < @score(genotype) }
+}
+
+pub spec fn Landscape.has_ties_marked(self, summit: Summit) -> Bool {
+  every lane in 0..64 {
+    if has_bit(summit.stuck, lane) and not has_bit(summit.tied, lane) {
+      @is_strict_peak(summit.block * block_size + lane)
+    }
+  }
+}
+
 // These lanes are exactly the block's peaks.
 pub spec fn Landscape.are_stuck(self, block: Int, lanes: Lanes) -> Bool {
   every lane in 0..64 { has_bit(lanes, lane) == @is_peak(block * block_size + lane) }
@@ -103,6 +117,8 @@ proof fn peaks_are_unbeaten(landscape: Landscape, genotype: Int) {
 // Returns the summit of each block that has any peaks, in order.
 pub fn Landscape.summits(self) -> List<Summit> {
   claim every summit in result { @are_stuck(summit.block, summit.stuck) }
+  claim every summit in result { @has_ties_marked(summit) }
+  claim summits.are_in_order(result)
   claim every genotype: Int {
     if @is_peak(genotype) {
       any summit in result { summit.block == genotype / block_size }

@@ -39,6 +39,30 @@ spec fn are_unbeaten<S: Number>(
   }
 }
 
+// Each of the genes from `start` up to `end` leads to a lower neighbor.
+pub spec fn is_above_all<S: Number>(scores: [S], genotype: Int, start: Int, end: Int) -> Bool {
+  0 <= genotype < min(scores.size, 1 << max_genes) and every gene in 0..max_genes {
+    if start <= gene < end {
+      genotype ^ (1 << gene) < scores.size and scores[genotype ^ (1 << gene)] < scores[genotype]
+    }
+  }
+}
+
+// A stuck genotype that isn't marked as tied is higher than all of its neighbors.
+pub spec fn Summit.marks_ties<S: Number>(self, scores: [S], gene_count: Int) -> Bool {
+  every lane in 0..64 {
+    if has_bit(@stuck, lane) and not has_bit(@tied, lane) {
+      is_above_all(scores, @block * block_size + lane, 0, gene_count)
+    }
+  }
+}
+
+pub spec fn are_in_order(summits: [Summit]) -> Bool {
+  every later in 0..summits.size {
+    every at in 0..later { summits[at].block < summits[later].block }
+  }
+}
+
 // Returns the summit of each block that has any stuck genotypes, in order.
 pub simd fn find_all<S: Number>(scores: [S], gene_count: GeneCount) -> List<Summit> {
   require scores.size == 1 << gene_count
@@ -52,9 +76,13 @@ pub simd fn find_all<S: Number>(scores: [S], gene_count: GeneCount) -> List<Summ
     }
   }
 
+  claim are_in_order(result)
+  claim every summit in result { summit.marks_ties(scores, gene_count) }
+
   var found = List<Summit>()
   if gene_count < batch_genes {
     for block in 0..scores.size.ceil_div(block_size) {
+      invariant are_in_order(found) and every summit in found { summit.block < block }
       invariant every genotype in 0..block * block_size {
         if is_unbeaten(scores, genotype, 0, gene_count) {
           any summit in found { summit.block == genotype / block_size }
@@ -70,6 +98,7 @@ pub simd fn find_all<S: Number>(scores: [S], gene_count: GeneCount) -> List<Summ
 
   var left = Candidates {}
   for number in 0..scores.size >> batch_genes {
+    invariant are_in_order(found) and every summit in found { summit.block < number * batch_blocks }
     invariant every genotype in 0..number << batch_genes {
       if is_unbeaten(scores, genotype, 0, gene_count) {
         any summit in found { summit.block == genotype / block_size }
@@ -80,6 +109,11 @@ pub simd fn find_all<S: Number>(scores: [S], gene_count: GeneCount) -> List<Summ
     left.sift_batch(scores, gene_count, first)
     spec earlier = found
     for index in 0..left.count {
+      invariant are_in_order(found) and every summit in found {
+        summit.block
+          < first + if index < left.count { Int(left.blocks[index]) } else { batch_blocks }
+      }
+
       invariant every summit in earlier { found.has(summit) }
       invariant every done in 0..index {
         any summit in found { summit.block == first + left.blocks[done] }
@@ -106,6 +140,15 @@ spec fn Candidates.has(self, genotype: Int, start: Int, end: Int) -> Bool {
   }
 }
 
+// The entries are in order of their blocks, which are all below `limit`.
+spec fn Candidates.are_below(self, limit: Int) -> Bool {
+  @count <= batch_blocks
+    and every at in 0..@count { @blocks[at] < limit }
+    and every later in 0..@count {
+      every at in 0..later { @blocks[at] < @blocks[later] }
+    }
+}
+
 // No stuck genotype has been dropped, of the first `size` from the block `first` on.
 spec fn Candidates.keeps<S: Number>(
   self,
@@ -128,9 +171,12 @@ inline fn Candidates.sift_batch<S: Number>(
   require gene_count >= batch_genes, scores.size == 1 << gene_count
   require first % batch_blocks == 0, first + batch_blocks <= scores.size / block_size
   claim @keeps(scores, gene_count, first, 1 << batch_genes)
+  claim @are_below(batch_blocks)
 
   @count = 0
   for group in 0..batch_blocks / group_blocks {
+    invariant @are_below(group * group_blocks)
+
     ahead = first + (group + 4) * group_blocks
     for block in 0..group_blocks { neighbors.prefetch(scores, ahead + block) }
     @add_group(scores, gene_count, first, group)
@@ -148,6 +194,7 @@ inline fn Candidates.add(edit self, block: Size, lanes: Lanes) {
     @has(at, 0, @count) == ((old self).has(at, 0, old @count) or is_among(at, block, lanes))
   }
 
+  claim if (old self).are_below(block) { @are_below(block + 1) }
   claim @count <= old @count + 1
   claim every index in old @count + 1..batch_blocks {
     @blocks[index] == (old @blocks)[index] and @lanes[index] == (old @lanes)[index]
@@ -170,8 +217,11 @@ inline fn Candidates.add_group<S: Number>(
     first % batch_blocks == 0
   proved require @keeps(scores, gene_count, first, group * group_blocks * block_size)
   claim @keeps(scores, gene_count, first, (group + 1) * group_blocks * block_size)
+  proved require @are_below(group * group_blocks)
+  claim @are_below((group + 1) * group_blocks)
 
   for block in 0..group_blocks {
+    invariant @are_below(group * group_blocks + block)
     invariant @keeps(scores, gene_count, first, (group * group_blocks + block) * block_size)
 
     @add(
@@ -215,10 +265,14 @@ inline fn Candidates.sift<S: Number>(
     if start == 0 { end == block_genes }
   proved require @keeps(scores, gene_count, first, 1 << batch_genes)
   claim @keeps(scores, gene_count, first, 1 << batch_genes)
+  proved require @are_below(batch_blocks)
+  claim @are_below(batch_blocks)
 
   count = replace(edit @count, 0)
   for index in 0..count {
     invariant @count <= index
+    invariant every at in index..count { @blocks[at] == (old @blocks)[at] }
+    invariant @are_below(if index < count { Int((old @blocks)[index]) } else { batch_blocks })
     invariant every at in 0..1 << batch_genes {
       if is_unbeaten(scores, first * block_size + at, 0, gene_count) {
         @has(at, 0, @count) or @has(at, index, count)
@@ -240,6 +294,7 @@ inline fn Candidates.sift<S: Number>(
 simd fn of_block<S: Number>(scores: [S], gene_count: GeneCount, block: Size) -> Summit {
   require scores.size == 1 << gene_count, block < scores.size.ceil_div(block_size)
   claim result.block == block and are_unbeaten(scores, block, result.stuck, 0, gene_count)
+  claim result.marks_ties(scores, gene_count)
 
   if gene_count <= block_genes { return of_few(scores, gene_count) }
   here = scores.chunk(block, block_size)
@@ -256,6 +311,7 @@ simd fn of_block<S: Number>(scores: [S], gene_count: GeneCount, block: Size) -> 
 fn of_few<S: Number>(scores: [S], gene_count: GeneCount) -> Summit {
   require gene_count <= block_genes, scores.size == 1 << gene_count
   claim result.block == 0 and are_unbeaten(scores, 0, result.stuck, 0, gene_count)
+  claim result.marks_ties(scores, gene_count)
 
   Summit {
     block: 0,
@@ -271,6 +327,7 @@ fn of_few<S: Number>(scores: [S], gene_count: GeneCount) -> Summit {
 fn best_neighbor<S: Number>(scores: [S], gene_count: GeneCount, genotype: Size) -> S {
   require scores.size == 1 << gene_count, genotype < scores.size
   claim (scores[genotype] >= result) == is_unbeaten(scores, genotype, 0, gene_count)
+  claim (scores[genotype] > result) == is_above_all(scores, genotype, 0, gene_count)
 
   var best = scores[genotype ^ 1]
   for gene in 1..gene_count { best = max(best, scores[genotype ^ (1 << gene)]) }
@@ -279,6 +336,7 @@ fn best_neighbor<S: Number>(scores: [S], gene_count: GeneCount, genotype: Size) 
 }
 
 // A genotype of the block is no lower than its entry in `best` exactly when these genes don't help.
+// If it's higher, they all do harm.
 spec fn is_best<S: Number>(
   scores: [S],
   block: Int,
@@ -286,10 +344,16 @@ spec fn is_best<S: Number>(
   start: Int,
   end: Int,
 ) -> Bool {
-  0 <= block < scores.size / block_size and every k in 0..64 {
-    (scores[block * block_size + k] >= best[k])
-      == is_unbeaten(scores, block * block_size + k, start, end)
-  }
+  0 <= block < scores.size / block_size
+    and every k in 0..64 {
+      (scores[block * block_size + k] >= best[k])
+        == is_unbeaten(scores, block * block_size + k, start, end)
+    }
+    and every k in 0..64 {
+      if scores[block * block_size + k] > best[k] {
+        is_above_all(scores, block * block_size + k, start, end)
+      }
+    }
 }
 
 // Each genotype's best neighbor in its own block.
