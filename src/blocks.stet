@@ -1,7 +1,9 @@
 // Sets of genotypes, 64 to a word. A block is the 64 genotypes that differ only in their first six
 // genes, and genotype g is lane g % 64 of block g / 64.
+part proofs/spread
+
 import masks
-import ./genes { Gene, Genotype }
+import ./genes { Gene, Genotype, flipped }
 
 pub const block_size = 64
 pub const block_genes = 6
@@ -37,21 +39,83 @@ pub spec fn is_subset(part: Lanes, whole: Lanes) -> Bool {
   }
 }
 
+// No single change leads from these lanes to another that's allowed.
+pub spec fn is_closed(lanes: Lanes, allowed: Lanes) -> Bool {
+  every gene in 0..block_genes { lanes_after(lanes, gene) & allowed & ~lanes == 0 }
+}
+
 // Returns the `allowed` lanes that single changes lead to from `seeds`, through allowed lanes
 // alone.
 pub fn spread(seeds: Lanes, allowed: Lanes) -> Lanes {
-  claim is_subset(result, allowed)
+  claim is_subset(result, allowed) and is_subset(seeds & allowed, result)
+  claim is_closed(result, allowed)
+  claim every set: Lanes {
+    if seeds & allowed & ~set == 0 and is_closed(set, allowed) { result & ~set == 0 }
+  }
 
   var lanes = seeds & allowed
   loop {
+    invariant lanes & ~allowed == 0 and seeds & allowed & ~lanes == 0
+    invariant every set: Lanes {
+      if seeds & allowed & ~set == 0 and is_closed(set, allowed) { lanes & ~set == 0 }
+    }
+
     before = lanes
-    for gene in 0..block_genes { lanes = (lanes | lanes_after(lanes, gene)) & allowed }
+    for gene in 0..block_genes {
+      invariant lanes & ~allowed == 0 and seeds & allowed & ~lanes == 0 and before <= lanes
+      invariant every set: Lanes {
+        if seeds & allowed & ~set == 0 and is_closed(set, allowed) { lanes & ~set == 0 }
+      }
+
+      invariant if lanes == before {
+        every done in 0..gene { lanes_after(lanes, done) & allowed & ~lanes == 0 }
+      }
+
+      lanes = spread_by(gene, lanes, allowed)
+    }
+
     if lanes == before { return lanes }
   }
 }
 
+inline fn spread_by(gene: Gene, lanes: Lanes, allowed: Lanes) -> Lanes {
+  proved require gene < block_genes, lanes & ~allowed == 0
+  claim result & ~allowed == 0 and lanes & ~result == 0 and lanes <= result
+  claim if result == lanes { lanes_after(lanes, gene) & allowed & ~lanes == 0 }
+  claim every set: Lanes {
+    if lanes & ~set == 0 and is_closed(set, allowed) { result & ~set == 0 }
+  } by {
+    moves_keep_subsets(lanes, set, gene)
+    stays_within(lanes, lanes_after(lanes, gene), set, lanes_after(set, gene), allowed)
+  }
+
+  proof only_grows(lanes, lanes_after(lanes, gene), allowed)
+  (lanes | lanes_after(lanes, gene)) & allowed
+}
+
 pub spec fn is_among(genotype: Int, block: Int, lanes: Lanes) -> Bool {
   has_bit(lanes, genotype - block * block_size)
+}
+
+// A block's genotypes move as each one would alone.
+pub proof fn lanes_move(genotype: Genotype, gene: Gene, lanes: Lanes) {
+  spec neighbor = flipped(genotype, gene)
+  claim neighbor / block_size == block_after(genotype / block_size, gene) by bits
+  claim if gene < block_genes {
+    neighbor / block_size == genotype / block_size
+  } else {
+    neighbor % block_size == genotype % block_size
+  } by bits
+
+  claim has_bit(lanes_after(lanes, gene), neighbor % block_size)
+      == has_bit(lanes, genotype % block_size) by {
+    cases gene
+  }
+
+  claim has_bit(lanes_after(lanes, gene), genotype % block_size)
+      == has_bit(lanes, neighbor % block_size) by {
+    cases gene
+  }
 }
 
 // Names a genotype of any lanes that aren't empty.

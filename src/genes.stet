@@ -10,6 +10,23 @@ pub type Gene = Int where 0 <= it < max_genes
 // A combination of genes, with a bit set for each one that's on.
 pub type Genotype = Int where 0 <= it < 1 << max_genes
 
+// The neighbor that differs in just this gene.
+pub spec fn flipped(genotype: Genotype, gene: Gene) -> Genotype {
+  opaque
+
+  genotype ^ (1 << gene)
+}
+
+pub proof fn flips_back(genotype: Genotype, gene: Gene) {
+  claim flipped(flipped(genotype, gene), gene) == genotype
+}
+
+pub proof fn flip_stays_inside(genotype: Genotype, gene: Gene, gene_count: GeneCount) {
+  claim if gene < gene_count {
+    (flipped(genotype, gene) < 1 << gene_count) == (genotype < 1 << gene_count)
+  }
+}
+
 // How many genes differ.
 pub inline fn distance(a: Genotype, b: Genotype) -> Int { u64(a ^ b).count_ones() }
 

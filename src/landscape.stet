@@ -1,6 +1,6 @@
 // Every genotype's fitness in one environment.
 import ./blocks { Lanes, block_size }
-import ./genes { Effect, Gene, GeneCount, Genotype, fitness }
+import ./genes { Effect, Gene, GeneCount, Genotype, fitness, flipped }
 import ./neighbors
 import ./scoring
 import ./summits { Summit }
@@ -76,6 +76,14 @@ pub spec fn Landscape.is_peak(self, genotype: Int) -> Bool {
     and every gene in 0..@gene_count { @score(genotype ^ (1 << gene)) <= @score(genotype) }
 }
 
+// Changing this gene leaves the fitness as it was.
+pub spec fn Landscape.is_tie(self, genotype: Genotype, gene: Gene) -> Bool {
+  neighbor = flipped(genotype, gene)
+  genotype < @genotype_count()
+    and neighbor < @genotype_count()
+    and @score(neighbor) == @score(genotype)
+}
+
 // Every single change does harm.
 pub spec fn Landscape.is_strict_peak(self, genotype: Int) -> Bool {
   0 <= genotype < @genotype_count()
@@ -138,6 +146,12 @@ pub fn Landscape.summits(self) -> List<Summit> {
 
 // The genotypes of a block whose fitness stays the same when `gene` changes.
 pub fn Landscape.level(self, block: Size, gene: Gene) -> Lanes {
+  claim every genotype: Genotype {
+    if genotype / block_size == block and genotype < @genotype_count() {
+      has_bit(result, genotype % block_size) == @is_tie(genotype, gene)
+    }
+  }
+
   match @scores {
     :bits16(scores) => neighbors.level(scores, block, gene)
     :bits32(scores) => neighbors.level(scores, block, gene)

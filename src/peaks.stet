@@ -2,8 +2,13 @@
 //
 // Two such neighbors always tie, since neither is better than the other. So joining them needs only
 // the masks, and no scores.
-import ./blocks { Lanes, Patch, block_after, is_among, lane_of, lanes_after, spread }
-import ./genes { Genotype }
+part proofs/plateaus
+
+import ./blocks {
+  Lanes, Patch, block_after, block_genes, block_size, first_among, is_among, lane_of, lanes_after,
+  lanes_move, spread,
+}
+import ./genes { Gene, Genotype, flipped, flips_back, flip_stays_inside }
 import ./landscape { Landscape }
 import ./stuck { Stuck }
 
@@ -53,99 +58,327 @@ pub spec fn is_listed(genotype: Int, peaks: [Peak]) -> Bool {
   any peak in peaks { peak.includes(genotype) }
 }
 
+// Each peak that's next to a member is a member too, so a plateau is never split.
+pub spec fn Peak.is_whole(self, landscape: Landscape) -> Bool {
+  every member: Genotype {
+    every gene in 0..landscape.gene_count {
+      if @includes(member) and landscape.is_peak(flipped(member, gene)) {
+        @includes(flipped(member, gene))
+      }
+    }
+  }
+}
+
+// This change ties, and leads to a neighbor that can climb.
+pub spec fn is_way_off(landscape: Landscape, genotype: Genotype, gene: Gene) -> Bool {
+  landscape.is_tie(genotype, gene) and not landscape.is_peak(flipped(genotype, gene))
+}
+
+pub spec fn Peak.has_way_off(self, landscape: Landscape) -> Bool {
+  any member: Genotype {
+    any gene in 0..landscape.gene_count {
+      @includes(member) and is_way_off(landscape, member, gene)
+    }
+  }
+}
+
+pub spec fn Peak.is_of(self, landscape: Landscape) -> Bool {
+  opaque
+
+  @is_whole(landscape)
+    and @is_open == @has_way_off(landscape)
+    and are_peaks_at(@members(), landscape, @fitness)
+}
+
+// Each of these genotypes is a peak with this fitness.
+pub spec fn are_peaks_at(patches: [Patch], landscape: Landscape, fitness: Int) -> Bool {
+  every member: Int {
+    if are_among(member, patches) { is_peak_at(member, landscape, fitness) }
+  }
+}
+
+pub spec fn is_peak_at(genotype: Int, landscape: Landscape, fitness: Int) -> Bool {
+  landscape.is_peak(genotype) and landscape.score(genotype) == fitness
+}
+
+// A peak that isn't a plateau has one member, which is higher than all of its neighbors.
+pub proof fn a_lone_peak_has_no_tie(peak: Peak, landscape: Landscape, member: Genotype) {
+  require peak.is_of(landscape), peak.includes(member), not peak.is_plateau()
+  claim landscape.is_strict_peak(member)
+  claim every other: Int {
+    if peak.includes(other) { other == member }
+  }
+
+  prove every other: Int {
+    if peak.includes(other) { other == member }
+  } by {
+    only_member(peak.members(), member, other)
+  }
+
+  prove is_peak_at(member, landscape, peak.fitness)
+  prove every gene in 0..landscape.gene_count {
+    landscape.score(member ^ (1 << gene)) < landscape.score(member)
+  } by {
+    flip_stays_inside(member, gene, landscape.gene_count)
+    prove flipped(member, gene) == member ^ (1 << gene) and flipped(member, gene) != member
+    prove not landscape.is_peak(flipped(member, gene))
+    prove not is_way_off(landscape, member, gene)
+  }
+}
+
+pub spec fn are_ranked(peaks: [Peak]) -> Bool {
+  every later in 0..peaks.size {
+    every at in 0..later { peaks[at].fitness >= peaks[later].fitness }
+  }
+}
+
+// No genotype is in two of these peaks.
+pub spec fn are_apart(peaks: [Peak]) -> Bool {
+  every genotype: Int { peaks.count(peak => peak.includes(genotype)) <= 1 }
+}
+
 // Returns every peak, from the highest down. Those that tie are in order of their first members.
 pub fn find_all(landscape: Landscape, stuck: Stuck) -> List<Peak> {
+  proved require stuck.is_of(landscape)
   claim every genotype: Int { is_listed(genotype, result) == stuck.has(genotype) }
+  claim every peak in result { peak.is_of(landscape) }
+  claim are_apart(result) and are_ranked(result)
 
-  var search = Search { stuck, unassigned: stuck.summits.map(summit => summit.stuck) }
+  var search = Search {
+    stuck,
+    unassigned: stuck.summits.map(summit => summit.stuck),
+    landscape: proof_only(landscape),
+  }
+
   var peaks = List<Peak>()
   peaks.reserve(stuck.summits.size)
+  prove every genotype: Int {
+    search.is_unassigned(genotype) == landscape.is_peak(genotype)
+  } by {
+    stuck_lane(stuck, landscape, genotype)
+  }
+
   for slot in 0..stuck.summits.size {
+    invariant identical(search.landscape, landscape)
+      and identical(search.stuck, stuck)
+      and search.has_whole_plateaus()
+    invariant every genotype: Int {
+      peaks.count(peak => peak.includes(genotype)) + Int(search.is_unassigned(genotype)) <= 1
+    }
+
+    invariant every peak in peaks { peak.is_of(landscape) }
     invariant every genotype: Int {
       stuck.has(genotype) == (search.is_unassigned(genotype) or is_listed(genotype, peaks))
     }
 
     while search.unassigned[slot] != 0 {
+      invariant identical(search.landscape, landscape)
+        and identical(search.stuck, stuck)
+        and search.has_whole_plateaus()
+      invariant every peak in peaks { peak.is_of(landscape) }
+      invariant every genotype: Int {
+        peaks.count(peak => peak.includes(genotype)) + Int(search.is_unassigned(genotype)) <= 1
+      }
+
       invariant every done in 0..slot { search.unassigned[done] == 0 }
 
       peaks.push(search.next_peak(landscape, slot))
     }
   }
 
-  peaks.sort_by_int(peak => -peak.fitness)
+  peaks.sort_by_int(peak => -1 - peak.fitness)  // Unlike a plain minus, this can't overflow.
   peaks
 }
 
 type Search {
   stuck: read Stuck,
   unassigned: List<Lanes>,  // for each summit, the stuck genotypes that no peak has yet
+  landscape: ProofOnly<Landscape>,
 } where unassigned.size == stuck.summits.size
-
-spec fn Search.is_unassigned(self, genotype: Int) -> Bool {
-  any slot in 0..@unassigned.size {
-    is_among(genotype, @stuck.summits[slot].block, @unassigned[slot])
-  }
-}
-
-// Since `before`, just the genotypes in `taken` have been assigned.
-spec fn Search.follows(self, before: Search, taken: [Patch]) -> Bool {
-  @stuck.summits == before.stuck.summits
-    and every slot in 0..@unassigned.size {
-      if before.unassigned[slot] == 0 { @unassigned[slot] == 0 }
-    }
-    and every genotype: Int {
-      before.is_unassigned(genotype) == (@is_unassigned(genotype) or are_among(genotype, taken))
-    }
-}
+  claim @stuck.is_of(@landscape)
+  claim every slot in 0..@unassigned.size { @unassigned[slot] & ~@stuck.summits[slot].stuck == 0 }
 
 // Makes a peak of a summit's first unassigned genotype, and all the stuck ones that are joined to
 // it.
 fn Search.next_peak(edit self, landscape: Landscape, slot: Size) -> Peak {
-  claim @follows(old self, result.members())
+  proved require identical(@landscape, landscape), @has_whole_plateaus()
+  claim @follows(old self, result.members()) and @has_whole_plateaus()
+  claim result.is_of(landscape)
 
   first = Patch { block: @stuck.summits[slot].block, lanes: @unassigned[slot] }.first()
   fitness = landscape.score(first)
-  start = @assign(slot, lane_of(first))
+  proof first_is_peak(self, slot, first)
   if @stuck.summits[slot].tied & lane_of(first) == 0 {
-    return Peak { fitness, is_open: false, patches: :one([start]) }
+    start = @remove(slot, lane_of(first))
+    lone = Peak { fitness, is_open: false, patches: :one([start]) }
+    prove landscape.is_strict_peak(first)
+    prove lone.members() == [start]
+    proof strict_peak_is_whole(old self, self, lone, first)
+    return lone
   }
 
-  var members: List<Patch> = [start], next = 0
+  var members: List<Patch> = [@assign(slot, lane_of(first), proof_only(fitness))], next = 0
   while next < members.size {
-    invariant @follows(old self, members)
+    invariant @follows(old self, members) and are_peaks_at(members, landscape, fitness)
+    invariant every patch in members { @has_joined(patch, block_genes) }
+    invariant every done in 0..next { @has_joined(members[done], landscape.gene_count) }
 
-    patch = members[next]
-    for gene in blocks.block_genes..landscape.gene_count {
-      target = Int(@stuck.slots[block_after(patch.block, gene)])
-      if patch.lanes & @unassigned[target] != 0 { members.push(@assign(target, patch.lanes)) }
-    }
-
+    @join_across(landscape, edit members, next, proof_only(old self), proof_only(fitness))
     next += 1
   }
 
+  prove every patch in members { is_inside(patch, landscape) } by {
+    prove are_among(first_among(patch.block, patch.lanes), members)
+    prove every genotype: Int {
+      if is_among(genotype, patch.block, patch.lanes) { are_among(genotype, members) }
+    }
+  }
+
   is_open = members.any(patch => @has_way_off(landscape, patch))
-  Peak { fitness, is_open, patches: :many(members) }
+  plateau = Peak { fitness, is_open, patches: :many(members) }
+  proof joined_is_whole(old self, self, plateau)
+  prove plateau.is_open == plateau.has_way_off(landscape)
+  plateau
+}
+
+// Adds the unassigned neighbors that one patch of `members` has in other blocks.
+inline fn Search.join_across(
+  edit self,
+  landscape: Landscape,
+  edit members: List<Patch>,
+  at: Size,
+  before: ProofOnly<Search>,
+  fitness: ProofOnly<Int>,
+) {
+  require at < members.size
+  proved require identical(@landscape, landscape),
+    @follows(before, members),
+    are_peaks_at(members, landscape, fitness)
+  proved require every patch in members { @has_joined(patch, block_genes) }
+  claim @follows(before, members) and are_peaks_at(members, landscape, fitness)
+  claim every patch in members { @has_joined(patch, block_genes) }
+  claim (old members).is_prefix_of(members) and @is_within(old self)
+  claim @has_joined((old members)[at], landscape.gene_count)
+
+  from = members[at]
+  for gene in block_genes..landscape.gene_count {
+    invariant @follows(before, members) and are_peaks_at(members, landscape, fitness)
+    invariant every patch in members { @has_joined(patch, block_genes) }
+    invariant (old members).is_prefix_of(members) and @is_within(old self)
+    invariant @has_joined(from, gene)
+
+    target = Int(@stuck.slots[block_after(from.block, gene)])
+    prove every genotype: Int {
+      if is_among(genotype, from.block, from.lanes) { are_among(genotype, old members) }
+    }
+
+    spec earlier = self
+    spec listed = members
+    if from.lanes & @unassigned[target] != 0 {
+      proof neighbors_tie(self, from, gene, target, fitness)
+      patch = @assign(target, from.lanes, fitness)
+      members.push(patch)
+      proof one_more_patch(before, earlier, self, listed, patch, fitness)
+    }
+
+    proof one_more_gene(earlier, self, from, gene, target)
+  }
 }
 
 // Takes the unassigned `seeds`, and all that are joined to them within their block. Taking those at
 // once keeps a wide plateau from being visited a genotype at a time.
-fn Search.assign(edit self, slot: Size, seeds: Lanes) -> Patch {
+fn Search.assign(edit self, slot: Size, seeds: Lanes, fitness: ProofOnly<Int>) -> Patch {
+  require slot < @unassigned.size
+  proved require are_level(
+    @landscape,
+    @stuck.summits[slot].block,
+    seeds & @unassigned[slot],
+    fitness,
+  )
   claim @follows(old self, [result])
+  claim @has_joined(result, block_genes) and seeds & @unassigned[slot] == 0
+  claim are_level(@landscape, result.block, result.lanes, fitness)
 
   lanes = spread(seeds, @unassigned[slot])
+  proof spread_stays_level(self, slot, seeds, lanes, fitness)
+  patch = @remove(slot, lanes)
+  proof closed_is_joined(old self, self, slot, patch)
+  patch
+}
+
+inline fn Search.remove(edit self, slot: Size, lanes: Lanes) -> Patch {
+  require slot < @unassigned.size
+  proved require lanes & ~@unassigned[slot] == 0
+  claim @follows(old self, [result])
+  claim result.block == @stuck.summits[slot].block and result.lanes == lanes
+  claim @unassigned[slot] == (old @unassigned)[slot] & ~lanes
+
+  patch = Patch { block: @stuck.summits[slot].block, lanes }
   @unassigned[slot] &= ~lanes
-  Patch { block: @stuck.summits[slot].block, lanes }
+  prove slot != 0 and patch.block < @stuck.slots.size and @stuck.slots[patch.block] == slot
+  prove every genotype: Int {
+    @is_unassigned(genotype)
+      == ((old self).is_unassigned(genotype) and not is_among(genotype, patch.block, lanes))
+  }
+
+  prove every genotype: Int {
+    if is_among(genotype, patch.block, lanes) { (old self).is_unassigned(genotype) }
+  }
+
+  patch
 }
 
 // Whether any of these genotypes ties with a neighbor that can climb.
 fn Search.has_way_off(self, landscape: Landscape, patch: Patch) -> Bool {
-  for gene in 0..landscape.gene_count {
-    stuck = @stuck.lanes(block_after(patch.block, gene))
-    beside_climbers = patch.lanes & ~lanes_after(stuck, gene)
-    if beside_climbers != 0 and beside_climbers & landscape.level(patch.block, gene) != 0 {
-      return true
+  claim if identical(@landscape, landscape) and is_inside(patch, landscape) {
+    result == any member: Genotype {
+      any gene in 0..landscape.gene_count {
+        is_among(member, patch.block, patch.lanes) and is_way_off(landscape, member, gene)
+      }
     }
   }
 
+  for gene in 0..landscape.gene_count {
+    invariant if identical(@landscape, landscape) and is_inside(patch, landscape) {
+      every member: Genotype {
+        every done in 0..gene {
+          not (is_among(member, patch.block, patch.lanes) and is_way_off(landscape, member, done))
+        }
+      }
+    }
+
+    lanes = @ways_off(landscape, patch, gene)
+    prove if lanes != 0 {
+      is_among(first_among(patch.block, lanes), patch.block, lanes)
+    }
+
+    if lanes != 0 { return true }
+  }
+
   false
+}
+
+inline fn Search.ways_off(self, landscape: Landscape, patch: Patch, gene: Gene) -> Lanes {
+  claim if identical(@landscape, landscape)
+      and is_inside(patch, landscape)
+      and gene < landscape.gene_count {
+    every member: Genotype {
+      is_among(member, patch.block, result)
+        == (is_among(member, patch.block, patch.lanes) and is_way_off(landscape, member, gene))
+    }
+  }
+
+  stuck = @stuck.lanes(block_after(patch.block, gene))
+  prove every member: Genotype {
+    if member / block_size == patch.block {
+      has_bit(lanes_after(stuck, gene), member % block_size)
+        == @landscape.is_peak(flipped(member, gene))
+    }
+  } by {
+    lanes_move(member, gene, stuck)
+    stuck_lane(@stuck, @landscape, flipped(member, gene))
+  }
+
+  beside_climbers = patch.lanes & ~lanes_after(stuck, gene)
+  if beside_climbers == 0 { 0 } else { beside_climbers & landscape.level(patch.block, gene) }
 }

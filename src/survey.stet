@@ -1,7 +1,7 @@
 // One environment's peaks, and the report that lists them.
 import ./landscape { Landscape }
 import ./model { GeneNames }
-import ./peaks { Peak, is_listed }
+import ./peaks { Peak, are_apart, are_ranked, is_listed }
 import ./stuck { Stuck }
 import ./wording { Column, counted, format_table, genes_on, numbers, pattern, words }
 
@@ -21,6 +21,10 @@ pub type Survey {
 
   // The peaks have every combination that has no better neighbor, and no other.
   claim every genotype: Int { is_listed(genotype, @peaks) == @landscape.is_peak(genotype) }
+
+  // Neighbors are on the same plateau, which has their fitness, and none is listed twice.
+  claim every peak in @peaks { peak.is_of(@landscape) }
+  claim are_apart(@peaks) and are_ranked(@peaks)
 
 pub spec fn Survey.is_of(self, landscape: Landscape) -> Bool { identical(@landscape, landscape) }
 
@@ -82,6 +86,8 @@ pub fn Survey.peak_cells(self, index: Size) -> List<Text> {
 }
 
 pub fn kind(peak: Peak) -> Text {
+  claim if peak.is_plateau() { result != "lone peak" }
+
   if not peak.is_plateau() { return "lone peak" }
   "{if peak.is_open { "open " } else { "" }}plateau of {peak.member_count().with_commas()}"
 }
