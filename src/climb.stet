@@ -1,7 +1,7 @@
 // The report on where evolution can go from one ancestor, and why it stops there.
 import ./genes { Genotype, distance }
 import ./landscape { Landscape }
-import ./paths { is_uphill }
+import ./paths { is_out_of_reach, is_uphill }
 import ./peaks { Peak }
 import ./reach { Reach }
 import ./survey { Survey, Top, kind, omission, open_plateau_note }
@@ -109,6 +109,9 @@ fn reachable_peaks(survey: Survey, landscape: Landscape, ancestor: Genotype, top
   var reach = Reach.new(landscape, ancestor)
   var rows = List<List<Text>>(), count = 0, reaches_top = false
   for index, peak in survey.peaks {
+    invariant reach.is_from(landscape, ancestor)
+    invariant misses_none(survey, survey.peaks[..index], ancestor, count, reaches_top)
+
     if not reach.reaches(landscape, peak.members()) { continue }
     count += 1
     if peak.fitness == survey.best_fitness() { reaches_top = true }
@@ -119,11 +122,44 @@ fn reachable_peaks(survey: Survey, landscape: Landscape, ancestor: Genotype, top
   }
 
   columns = [numbers("peak"), numbers("fitness"), words("kind"), words("a shortest uphill path")]
+  reach_summary(survey, proof_only(ancestor), count, reaches_top)
+    + format_table(columns, rows)
+    + omission(count, rows.size)
+}
+
+spec fn is_beyond(landscape: Landscape, ancestor: Genotype, peak: Peak) -> Bool {
+  every member: Genotype {
+    if peak.includes(member) { is_out_of_reach(landscape, ancestor, member) }
+  }
+}
+
+// Each of these peaks that an uphill path leads to has been counted, and noted if it's the top.
+spec fn misses_none(
+  survey: Survey,
+  among: [Peak],
+  ancestor: Genotype,
+  count: Int,
+  reaches_top: Bool,
+) -> Bool {
+  count >= among.count(peak => not is_beyond(survey.landscape, ancestor, peak))
+    and every peak in among {
+      if peak.fitness == survey.peaks[0].fitness {
+        reaches_top or is_beyond(survey.landscape, ancestor, peak)
+      }
+    }
+}
+
+fn reach_summary(
+  survey: Survey,
+  ancestor: ProofOnly<Genotype>,
+  count: Int,
+  reaches_top: Bool,
+) -> Text {
+  proved require misses_none(survey, survey.peaks, ancestor, count, reaches_top)
+
   share = "{count.with_commas()} of {counted(survey.peaks.size, "peak")}"
   outlook = if reaches_top { "including the top" } else { "and the top is out of reach" }
   "Uphill paths from this ancestor reach {share}, {outlook}.\n\n"
-    + format_table(columns, rows)
-    + omission(count, rows.size)
 }
 
 // Writes each change, and the fitness that it leads to.

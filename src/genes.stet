@@ -22,6 +22,7 @@ pub proof fn flips_back(genotype: Genotype, gene: Gene) {
 }
 
 pub proof fn flip_stays_inside(genotype: Genotype, gene: Gene, gene_count: GeneCount) {
+  claim if max(genotype, flipped(genotype, gene)) < 1 << gene_count { gene < gene_count }
   claim if gene < gene_count {
     (flipped(genotype, gene) < 1 << gene_count) == (genotype < 1 << gene_count)
   }

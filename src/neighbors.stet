@@ -45,11 +45,21 @@ pub inline fn prefetch<S: Number>(scores: [S], block: Size) {
 
 // For each of the first six genes, the genotypes of a block whose fitness rises when it changes.
 pub inline fn rising_within<S: Number>(scores: [S], block: Size) -> [Lanes; block_genes] {
+  claim if is_block_of(scores, block) {
+    every gene in 0..block_genes {
+      are_passing(scores, block, gene, result[gene], (a, b) => b > a)
+    }
+  }
+
   compare_within(scores, block, (here, there) => there > here)
 }
 
 // The lanes in which the block `to` is higher than the block `from`.
 pub inline fn rising_to<S: Number>(scores: [S], from: Size, to: Size) -> Lanes {
+  claim every lane in 0..64 {
+    has_bit(result, lane) == (scores[to * block_size + lane] > scores[from * block_size + lane])
+  }
+
   (here, there) = (load(scores, from), load(scores, to))
   masks.bitmask_x64(k => there[k] > here[k])
 }

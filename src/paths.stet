@@ -15,6 +15,15 @@ pub spec fn is_step(landscape: Landscape, from: Genotype, to: Genotype) -> Bool 
     and landscape.score(to) > landscape.score(from)
 }
 
+// No uphill path from the ancestor comes to this genotype.
+pub spec fn is_out_of_reach(landscape: Landscape, ancestor: Genotype, genotype: Genotype) -> Bool {
+  opaque
+
+  every path: List<Genotype> {
+    if is_uphill(landscape, path) and path[0] == ancestor { not path.has(genotype) }
+  }
+}
+
 // Takes the change that helps most, until none helps. Of changes that tie, it takes the first.
 pub fn steepest(landscape: Landscape, ancestor: Genotype) -> List<Genotype> {
   require ancestor < landscape.genotype_count()
