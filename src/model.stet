@@ -139,6 +139,8 @@ type Draft {
   current: Part = Part {},
   shared: Part = Part {},  // This is set once the first environment starts.
 }
+  // Both readers give a gene the same number.
+  claim @reader.names.is_prefix_of(@genes)
 
 type SomeGeneNames = List<Text> where it.size <= max_genes
 

@@ -3,7 +3,12 @@
 // It takes only a line that's laid out in the usual way, as in "+8 pump and not wall". It gives no
 // verdict on any other, and leaves those to model.stet.
 import masks
+import ./digits { leading_digits }
 import ./genes { Effect, Gene, Genotype, max_genes }
+import ./usual_lines {
+  are_blanks, are_spaces, awaits_term, is_amount, is_condition, is_line_end, is_term, one_more_term,
+  spells,
+}
 
 // How many bytes have to follow the lines, since they're read a vector at a time.
 pub const margin = 64
@@ -24,6 +29,29 @@ pub type EffectReader {
   latest: [Term; max_genes] = [Term {}; max_genes],
   latest_count: TermCount = 0,
   latest_mask: Genotype = 0,
+
+  pub readonly names: ProofOnly<List<Text>>,
+
+  // What `latest_mask` was before each of the latest genes, and after them all.
+  masks_so_far: ProofOnly<List<Genotype>> = proof_only([0]),
+}
+  claim every gene in 0..32 {
+    @sizes[gene] == 0
+      or (gene < max_genes
+        and @terms[gene].is_of(@names)
+        and @terms[gene].name_size == @sizes[gene])
+  }
+
+  claim every at in 0..@latest_count { @latest[at].is_of(@names) }
+  claim @masks_so_far.size == @latest_count + 1
+    and @masks_so_far[0] == 0
+    and @masks_so_far[@latest_count] == @latest_mask
+    and every at in 0..@latest_count {
+      adds_gene(@masks_so_far[at], @latest[at].gene, @masks_so_far[at + 1])
+    }
+
+spec fn adds_gene(before: Genotype, gene: Gene, after: Genotype) -> Bool {
+  before & (1 << gene) == 0 and after == before | (1 << gene)
 }
 
 type TermCount = Int where 0 <= it <= max_genes
@@ -38,11 +66,26 @@ data Term {
   gene: Gene = 0,
 }
 
+spec fn Term.is_of(self, names: [Text]) -> Bool {
+  opaque
+
+  @gene < names.size
+    and @name_size == names[@gene].size
+    and @name_size > 0
+    and every at in 0..@name_size { @text[at] == names[@gene][at] }
+    and every at in 0..joint.size { @text[@name_size + at] == joint[at] }
+    and every at in 0..term_room { has_bit(@name_mask, at) == (at < @name_size) }
+    and every at in 0..term_room { has_bit(@text_mask, at) == (at < @name_size + joint.size) }
+}
+
 pub fn EffectReader.new(names: [Text]) -> EffectReader {
   require names.size <= max_genes, names.all(name => not name.is_empty())
+  claim result.names == names
 
-  var reader = EffectReader {}
+  var reader = EffectReader { names: proof_only(names) }
   for gene, name in names {
+    invariant identical(reader.names, names)
+
     name_size = NameSize.of(name.size) else continue
     text_size = name_size + joint.size
     var term = Term {
@@ -54,6 +97,7 @@ pub fn EffectReader.new(names: [Text]) -> EffectReader {
 
     term.text[..name_size].copy_from(name)
     term.text[name_size..text_size].copy_from(joint)
+    prove term.is_of(names)
     reader.terms[gene] = term
     reader.first_bytes[gene] = name[0]
     reader.last_bytes[gene] = name[name_size - 1]
@@ -63,7 +107,11 @@ pub fn EffectReader.new(names: [Text]) -> EffectReader {
   reader
 }
 
-fn low_bits(count: Int) -> u32 { u32((1 << count) - 1) }
+fn low_bits(count: Int) -> u32 {
+  claim every at in 0..32 { has_bit(result, at) == (at < count) }
+
+  u32((1 << count) - 1)
+}
 
 // Calls `add` with the effect on each line from `start` on, and returns where it met a line that it
 // doesn't take, or else `end`. There has to be a newline just before `end`.
@@ -75,84 +123,198 @@ pub simd fn EffectReader.read<E>(
   add: fn(Effect) fails E,
 ) -> Size {
   require end + margin <= text.size
+  claim @names == old @names
 
   var line = start
   while line < end {
     (amount, at) = amount_at(text, line) else break
     (off, next_line) = @same_genes_at(text, at) else @any_genes_at(text, at) else break
-    add(Effect { amount, mask: @latest_mask, wanted: @latest_mask & ~off })
+    effect = Effect { amount, mask: @latest_mask, wanted: @latest_mask & ~off }
+    prove effect.mask ^ effect.wanted == off
+    @pass_on(effect, text, line, next_line, add)
     line = next_line
   }
 
   line
 }
 
+// An effect is only passed on if its line spells it.
+inline fn EffectReader.pass_on<E>(
+  self,
+  effect: Effect,
+  text: [u8],
+  start: Size,
+  end: Size,
+  add: fn(Effect) fails E,
+) {
+  proved require spells(text, @names, start, end, effect)
+
+  add(effect)
+}
+
+// The rest of a line is a condition on the latest genes, which wants those of `off` to be off.
+spec fn EffectReader.has_read(self, text: [u8], start: Int, end: Int, off: Genotype) -> Bool {
+  off & ~@latest_mask == 0 and any rest in start..end {
+    is_condition(text, @names, start, rest, @latest_mask, off) and is_line_end(text, rest, end)
+  }
+}
+
 const not_word: u32 = "not ".bytes.load_le32(0)
 
 // Reads a condition on the same genes as the latest. Returns those that it wants off, and where the
 // next line starts.
-inline fn EffectReader.same_genes_at(self, text: [u8], start: Size) -> (Int, Size)? {
+inline fn EffectReader.same_genes_at(self, text: [u8], start: Size) -> (Genotype, Size)? {
+  claim if result is some((off, end)) { @has_read(text, start, end, off) }
+
   if @latest_count == 0 { return none }
-  var at = start, off = 0
-  for term in @latest[..@latest_count - 1] {
-    at = (try term.read_name(text, at, term.text_mask, edit off)) + joint.size
+  var at = start, off: Genotype = 0
+  for index, term in @latest[..@latest_count - 1] {
+    invariant start <= at and off & ~@masks_so_far[index] == 0
+    invariant awaits_term(text, @names, start, at, @masks_so_far[index], off)
+
+    (end, is_off) = try term.read_name(text, at, term.text_mask, @names)
+    proof one_more_term(text, @names, start, at, end, @masks_so_far[index], off, term.gene, is_off)
+    off |= Int(is_off) << term.gene
+    at = end + joint.size
   }
 
   last = @latest[@latest_count - 1]
-  at = try last.read_name(text, at, last.name_mask, edit off)
-  (off, try next_line_at(text, at))
+  (end, is_off) = try last.read_name(text, at, last.name_mask, @names)
+  proof one_more_term(
+    text,
+    @names,
+    start,
+    at,
+    end,
+    @masks_so_far[@latest_count - 1],
+    off,
+    last.gene,
+    is_off,
+  )
+  (off | (Int(is_off) << last.gene), try next_line_at(text, end))
 }
 
-// Returns where the name ends, if the term's bytes under `mask` are at `at`, or follow a "not"
-// there. In that case it adds the gene to `off`. A table's "not"s are regular enough to predict, so
-// this is faster with branches than without.
-inline fn Term.read_name(self, text: [u8], at: Size, mask: u32, edit off: Int) -> Size? {
+// Returns where the name ends, and whether it follows a "not", if the term's bytes under `mask` are
+// at `at` or follow a "not" there. A table's "not"s are regular enough to predict, so this is
+// faster with branches than without.
+inline fn Term.read_name(
+  self,
+  text: [u8],
+  at: Size,
+  mask: u32,
+  names: ProofOnly<List<Text>>,
+) -> (Size, Bool)? {
+  proved require @is_of(names), mask == @name_mask or mask == @text_mask
+  claim if result is some((end, is_off)) {
+    at < end
+      and is_term(text, names, at, end, @gene, is_off)
+      and if mask == @text_mask { appears_at(text, joint, end) }
+  }
+
   window = text[at..at + 4 + term_room]
-  if @matches(window[..term_room], mask) { return at + @name_size }
-  if window.load_le32(0) != not_word or not @matches(window[4..], mask) { return none }
-  off |= 1 << @gene
-  at + 4 + @name_size
+  if @matches(window, 0, mask) {
+    proof matched_name(self, names, text, at, mask)
+    return (at + @name_size, false)
+  }
+
+  if not has_not(window, 0) or not @matches(window, 4, mask) { return none }
+  proof matched_name(self, names, text, at + 4, mask)
+  (at + 4 + @name_size, true)
 }
 
-inline fn Term.matches(self, word: [u8], mask: u32) -> Bool {
-  require word.size == term_room
+inline fn has_not(text: [u8], at: Size) -> Bool {
+  claim if result { appears_at(text, "not ", at) }
 
+  text.load_le32(at) == not_word
+}
+
+inline fn Term.matches(self, text: [u8], at: Size, mask: u32) -> Bool {
+  claim if result { @agrees(text, at, mask) }
+
+  word = text[at..at + term_room]
   mask & ~masks.bitmask_x32(k => word[k] == @text[k]) == 0
 }
 
+spec fn Term.agrees(self, text: [u8], at: Int, mask: u32) -> Bool {
+  0 <= at and at + term_room <= text.size and every k in 0..term_room {
+    if has_bit(mask, k) { text[at + k] == @text[k] }
+  }
+}
+
+proof fn matched_name(term: Term, names: [Text], text: [u8], at: Int, mask: u32) {
+  require term.is_of(names),
+    term.agrees(text, at, mask),
+    mask == term.name_mask or mask == term.text_mask
+  claim term.gene < names.size
+    and term.name_size == names[term.gene].size
+    and term.name_size > 0
+    and appears_at(text, names[term.gene], at)
+  claim if mask == term.text_mask { appears_at(text, joint, at + term.name_size) }
+
+  prove every k in 0..term.name_size { text[at + k] == names[term.gene][k] }
+  prove if mask == term.text_mask {
+    every k in 0..joint.size { text[at + term.name_size + k] == joint[k] }
+  }
+}
+
 // Reads a condition on any genes, which becomes the latest. Returns the same as `same_genes_at`.
-inline fn EffectReader.any_genes_at(edit self, text: [u8], start: Size) -> (Int, Size)? {
-  (@latest_count, @latest_mask) = (0, 0)
-  var at = start, off = 0
+inline fn EffectReader.any_genes_at(edit self, text: [u8], start: Size) -> (Genotype, Size)? {
+  claim @names == old @names
+  claim if result is some((off, end)) { @has_read(text, start, end, off) }
+
+  (@latest_count, @latest_mask, @masks_so_far) = (0, 0, proof_only([0]))
+  var at = start, off: Genotype = 0
   loop {
-    is_off = Int(text.load_le32(at) == not_word)
-    word = text[at + 4 * is_off..][..term_room]
+    invariant @names == old @names and start <= at and off & ~@latest_mask == 0
+    invariant awaits_term(text, @names, start, at, @latest_mask, off)
+
+    is_off = has_not(text, at)
+    name_start = at + 4 * Int(is_off)
+    word = text[name_start..name_start + term_room]
     size = masks.bitmask_x32(k => word[k] <= ' ').trailing_zeros()
     if size == 0 { return none }
     term = @terms[try @find_gene(word, size)]
     if @latest_mask & (1 << term.gene) != 0 { return none }
-    @latest[@latest_count] = term
-    @latest_count += 1
-    @latest_mask |= 1 << term.gene
+    end = name_start + size
+    proof matched_name(term, @names, text, name_start, term.name_mask)
+    proof one_more_term(text, @names, start, at, end, @latest_mask, off, term.gene, is_off)
+    @add_to_latest(term)
 
-    off |= is_off << term.gene
-    at += 4 * is_off + size
-    if not term.matches(word, term.text_mask) { return (off, try next_line_at(text, at)) }
-    at += joint.size
+    off |= Int(is_off) << term.gene
+    if not term.matches(word, 0, term.text_mask) { return (off, try next_line_at(text, end)) }
+    proof matched_name(term, @names, text, name_start, term.text_mask)
+    at = end + joint.size
   }
+}
+
+inline fn EffectReader.add_to_latest(edit self, term: Term) {
+  proved require term.is_of(@names), @latest_mask & (1 << term.gene) == 0
+  claim @names == old @names and @latest_mask == old @latest_mask | (1 << term.gene)
+
+  @latest[@latest_count] = term
+  @latest_count += 1
+  @latest_mask |= 1 << term.gene
+  @masks_so_far = proof_only(@masks_so_far + [@latest_mask])
 }
 
 // Returns the gene that the first `size` bytes of `word` name.
 inline fn EffectReader.find_gene(self, word: [u8], size: Size) -> Gene? {
   require word.size == term_room, 1 <= size <= term_room
+  claim if result is some(gene) {
+    @sizes[gene] == size and @terms[gene].agrees(word, 0, @terms[gene].name_mask)
+  }
 
   (first, last) = (word[0], word[size - 1])
   var candidates: u64 = masks.bitmask_x32(k => @first_bytes[k] == first)
     & masks.bitmask_x32(k => @last_bytes[k] == last)
     & masks.bitmask_x32(k => @sizes[k] == u8(size))
   while candidates != 0 {
-    term = @terms[masks.first_set_bit(candidates)]
-    if term.matches(word, term.name_mask) { return term.gene }
+    invariant every k in 0..64 {
+      if has_bit(candidates, k) { k < 32 and @sizes[k] == size }
+    }
+
+    gene = masks.first_set_bit(candidates)
+    if @terms[gene].matches(word, 0, @terms[gene].name_mask) { return gene }
     candidates = masks.clear_first_set_bit(candidates)
   }
 
@@ -163,23 +325,35 @@ const blanks = ascii_set(" \t\r")
 
 // Returns where the next line starts, if the rest of this one has only blanks and a comment.
 inline fn next_line_at(text: [u8], start: Size) -> Size? {
+  claim if result is some(end) { is_line_end(text, start, end) }
+
+  prove if start <= text.size { are_blanks(text, start, start) }
   if text[start] == '\n' { return start + 1 }
   at = text.skip(start, blanks)
+  prove are_blanks(text, start, at)
   if text[at] == '\n' { return at + 1 }
   if text[at] != '#' { return none }
-  (comment, _) = text[at..].cut('\n')
+  (comment, some(_)) = text[at..].cut('\n') else return none
+  prove comment == text[at..at + comment.size]
   at + (try comment.utf8()).size + 1
 }
 
 // Reads a line's amount, and also returns where its condition starts.
 inline fn amount_at(text: [u8], line: Size) -> (Int, Size)? {
+  claim if result is some((amount, end)) { is_amount(text, line, end, amount) }
+
   start = skip_spaces(text, line)
   (amount, size) = try leading_amount(text[start..start + 16])
+  prove text[start..start + 16][..size] == text[start..start + size]
   if text[start + size] != ' ' { return none }
-  (amount, skip_spaces(text, start + size + 1))
+  end = skip_spaces(text, start + size + 1)
+  prove are_spaces(text, start + size, end)
+  (amount, end)
 }
 
 inline fn skip_spaces(text: [u8], start: Size) -> Size {
+  claim start <= result <= text.size and are_spaces(text, start, result)
+
   var at = start
   while text[at] == ' ' { at += 1 }
   at
@@ -188,21 +362,13 @@ inline fn skip_spaces(text: [u8], start: Size) -> Size {
 // Reads a sign and up to eight digits, and also returns how many bytes they take.
 inline fn leading_amount(text: [u8]) -> (Int, Size)? {
   require text.size == 16
+  claim if result is some((amount, size)) { 0 < size < 16 and parsed_int(text[..size]) == amount }
 
   is_negative = text[0] == '-'
   sign_size = Int(is_negative | (text[0] == '+'))
-  values = text.load_le64(sign_size) ^ 0x3030_3030_3030_3030
-
-  // A byte is a digit if its value is below 10. Only the first that isn't matters, so neither does
-  // a carry out of it.
-  others = (values | (values +% 0x7676_7676_7676_7676)) & 0x8080_8080_8080_8080
-  count = others.trailing_zeros() / 8
-  if count == 0 { return none }
-
-  // Neighboring digits are joined into pairs, then fours, and then all eight.
-  digits = values <<% (64 - 8 * count)
-  pairs = ((digits *% 10) +% (digits >> 8)) & 0x00ff_00ff_00ff_00ff
-  fours = ((pairs *% 100) +% (pairs >> 16)) & 0x0000_ffff_0000_ffff
-  number = Int(((fours *% 10_000) +% (fours >> 32)) & 0xffff_ffff)
+  (number, count) = try leading_digits(text[sign_size..sign_size + 8])
+  prove text[..sign_size + count][sign_size..] == text[sign_size..sign_size + 8][..count]
+  prove text[..sign_size + count].starts_with("-") == is_negative
+  prove text[..sign_size + count].starts_with("+") == (text[0] == '+')
   (number * (1 - 2 * Int(is_negative)), sign_size + count)
 }
