@@ -195,3 +195,40 @@ test "the quick reader takes and refuses the same models as the plain one" (seed
 test "a comment has to be UTF-8 too" {
   expect read_quickly(concat(["genes a\n+1 a # ", [0xff]]), 100) is none
 }
+
+// The quick reader compares a name's bytes whole, where the plain one first splits the line.
+test "no name has a character at which the plain reader would split it" {
+  for code in 0..=0x10_ffff {
+    if Char.of(u32(code)) is some(c) and (c.is_space() or c == '#') { expect not is_name_char(c) }
+  }
+}
+
+// The line before decides whether the quick reader expects the same genes, or looks them up.
+fn expect_read_alike(before: Str, line: [u8]) {
+  text = concat(["genes a an notch\n{before}\n", line, "\n-2 an\n"])
+  expect read_quickly(text, 100) == read_plainly(text)
+}
+
+test "the readers agree on every line that's one byte from a usual one" {
+  set_time_limit(120s)
+  line = each("-19 not a and notch #c", "12345678 an").bytes
+  before = each("1 a and notch", "1 an")
+  for at in 0..=line.size {
+    rest = line[min(at + 1, line.size)..]
+    expect_read_alike(before, concat([line[..at], rest]))
+    for byte in 0..256 {
+      expect_read_alike(before, concat([line[..at], [u8(byte)], rest]))
+      expect_read_alike(before, concat([line[..at], [u8(byte)], line[at..]]))
+    }
+  }
+}
+
+test "the readers agree on every condition of up to five words" {
+  set_time_limit(120s)
+  before = each("1 a", "1 a and an")
+  var lines: List<Text> = ["3"]
+  for _ in 0..5 {
+    lines = lines.flat_map(line => ["a", "an", "and", "not", "always"].map(word => "{line} {word}"))
+    for line in lines { expect_read_alike(before, line) }
+  }
+}
