@@ -13,7 +13,9 @@ import ./wording { changed_gene, format_table, pattern, signed, words }
 type Overlap = whole | part | nothing
 
 fn overlap(peak: Peak, other: Survey) -> Overlap {
-  proved require every patch in peak.members() { patch.block < other.stuck.slots.size }
+  proved require every member: Int {
+    if peak.includes(member) { member < other.landscape.genotype_count() }
+  }
 
   // It stays exactly when none of its members has a better neighbor there.
   claim (result == :whole) == every member: Int {
@@ -23,6 +25,10 @@ fn overlap(peak: Peak, other: Survey) -> Overlap {
   // It vanishes exactly when each of them has one.
   claim (result == :nothing) == every member: Int {
     if peak.includes(member) { not other.landscape.is_peak(member) }
+  }
+
+  prove every patch in peak.members() { patch.block < other.stuck.slots.size } by {
+    prove peak.includes(first_among(patch.block, patch.lanes))
   }
 
   prove every patch in peak.members() {
@@ -52,6 +58,12 @@ fn overlap(peak: Peak, other: Survey) -> Overlap {
 
 // The environments take turns in one table of scores.
 pub fn report(names: GeneNames, first: Environment, second: Environment, top: Top) -> Text {
+  // Each environment's peaks are found in its own scores.
+  claim before Survey.new(_, name, scores) {
+    (name == first.name and scores.is_of(first.effects))
+      or (name == second.name and scores.is_of(second.effects))
+  }
+
   var landscape = Landscape.new(names.size, first.effects)
   before = Survey.new(names, first.name, landscape)
   landscape.rescore(second.effects)
@@ -90,31 +102,21 @@ pub fn report(names: GeneNames, first: Environment, second: Environment, top: To
     before.summary(),
     after.summary(),
     vanishing,
-    fates.section("Plateaus that partly vanish", :part, peak => share_on_peaks(peak, after.stuck)),
+    fates.partial_section("Plateaus that partly vanish"),
     appearing,
-    origins.section(
-      "Plateaus that are partly new",
-      :part,
-      peak => share_on_peaks(peak, before.stuck),
-    ),
+    origins.partial_section("Plateaus that are partly new"),
     staying,
   ].join("")
 }
 
 // How to list the peaks of `own` by their overlap with `other`.
-data Listing { own: read Survey, other: read Survey, top: Top }
+type Listing { own: read Survey, other: read Survey, top: Top }
+  claim @own.names.size == @other.names.size
 
 // Lists the peaks that have the `wanted` overlap. `standing` says how one fares in `other`.
 fn Listing.section(self, title: Str, wanted: Overlap, standing: fn(Peak) -> Text) -> Text {
-  proved require @own.names.size == @other.names.size
-
   var rows = List<List<Text>>(), count = 0
   for index, peak in @own.peaks {
-    prove every patch in peak.members() { patch.block < @other.stuck.slots.size } by {
-      prove peak.includes(first_among(patch.block, patch.lanes))
-      prove @own.landscape.is_peak(first_among(patch.block, patch.lanes))
-    }
-
     if overlap(peak, @other) != wanted { continue }
     count += 1
     if rows.size == @top { continue }
@@ -134,9 +136,12 @@ fn Listing.section(self, title: Str, wanted: Overlap, standing: fn(Peak) -> Text
     + omission(count, rows.size)
 }
 
-fn share_on_peaks(peak: Peak, other: Stuck) -> Text {
-  kept = peak.members().sum(patch => (patch.lanes & other.lanes(patch.block)).count_ones())
-  "{kept.with_commas()} of them on a peak"
+// Lists the plateaus that are only partly on peaks in `other`.
+fn Listing.partial_section(self, title: Str) -> Text {
+  @section(title, :part, peak => {
+    kept = peak.members().sum(patch => (patch.lanes & @other.stuck.lanes(patch.block)).count_ones())
+    "{kept.with_commas()} of them on a peak"
+  })
 }
 
 // Names the change that would help the peak's first member most, in an environment where it isn't
