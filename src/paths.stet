@@ -15,6 +15,13 @@ pub spec fn is_step(landscape: Landscape, from: Genotype, to: Genotype) -> Bool 
     and landscape.score(to) > landscape.score(from)
 }
 
+// No neighbor of `from` is fitter than `to`.
+pub spec fn is_best_change(landscape: Landscape, from: Genotype, to: Genotype) -> Bool {
+  is_step(landscape, from, to) and every gene in 0..landscape.gene_count {
+    landscape.score(from ^ (1 << gene)) <= landscape.score(to)
+  }
+}
+
 // No uphill path from the ancestor comes to this genotype.
 pub spec fn is_out_of_reach(landscape: Landscape, ancestor: Genotype, genotype: Genotype) -> Bool {
   opaque
@@ -29,6 +36,7 @@ pub fn steepest(landscape: Landscape, ancestor: Genotype) -> List<Genotype> {
   require ancestor < landscape.genotype_count()
   claim is_uphill(landscape, result) and result[0] == ancestor
   claim landscape.is_peak(result[result.size - 1])
+  claim every i in 1..result.size { is_best_change(landscape, result[i - 1], result[i]) }
 
   var path: List<Genotype> = [ancestor]
   while best_neighbor(landscape, path[path.size - 1]) is some(next) { path.push(next) }
@@ -40,6 +48,7 @@ pub fn steepest(landscape: Landscape, ancestor: Genotype) -> List<Genotype> {
 pub fn best_neighbor(landscape: Landscape, from: Genotype) -> Genotype? {
   require from < landscape.genotype_count()
   claim if result is some(to) { is_step(landscape, from, to) } else { landscape.is_peak(from) }
+  claim if result is some(to) { is_best_change(landscape, from, to) }
 
   var best = from
   for gene in 0..landscape.gene_count {
