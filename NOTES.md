@@ -20,6 +20,7 @@
 - An environment's effects, with the shared ones and without their signs, may add up to at most 2^63 - 1, so that every score and every gain is exact.
 - A model with no `environment` line has one environment, named `default`.
 - Only the first mistake in a model is reported.
+- A gene that's named twice in `--from` is simply on.
 - A plateau counts as one peak. Peaks that tie but aren't neighbors are listed apart, and all that have the highest fitness count as the top.
 - A peak has the same number in every report on its environment. Peaks that tie are in the order of their first combinations in `scores`, where the first gene changes fastest.
 - A plateau is shown with `*` only if everything that fits the pattern is on it. Otherwise one member is shown, as an example.

@@ -406,3 +406,21 @@ test "the widest gap between scores is printed exactly" with scenarios {
     expect run_command("compare m x y").stdout.contains("-a helps (+9223372036854775807)")
   })
 }
+
+test "a gene that's named twice in an ancestor is still on" with scenarios {
+  with_tool(() => {
+    expect run_command("climb bacteria.txt --from pump,pump")
+      == run_command("climb bacteria.txt --from 10000")
+  })
+}
+
+test "a mistake is found far into a file, in an environment that isn't asked for" with scenarios {
+  with_tool(() => {
+    write_file(
+      "m",
+      "genes a b\nenvironment x\nenvironment y\n{"+1 a and not b\n".repeat(2500)}+1 a or b",
+    )
+    expect run_command("peaks m -e x")
+      == refusal(1, `m:2504: expected a condition such as "always", "pump" or "pump and not wall"`)
+  })
+}

@@ -45,3 +45,11 @@ test "a path may have to revert a gene" {
   expect reach.reaches(landscape, [Patch { block: 0, lanes: lane_of(0b110) }])
   expect reach.steps(0b110) == 4
 }
+
+test "a goal that's close but out of reach gives way to a distant one" {
+  var heights = List.filled(128, -1)
+  for steps in 0..=7 { heights[(1 << steps) - 1] = steps }
+  landscape = Landscape.of_scores(7, heights)
+  var reach = Reach.new(landscape, 0)
+  expect reach.nearest(landscape, [Patch { block: 1, lanes: lane_of(64) | lane_of(127) }]) == 127
+}
