@@ -63,6 +63,9 @@ pub inline fn Landscape.genotype_count(self) -> Size { 1 << @gene_count }
 pub fn Landscape.block_count(self) -> Size { @genotype_count().ceil_div(block_size) }
 
 pub inline fn Landscape.score(self, genotype: Int) -> Int {
+  require 0 <= genotype < @scores.count()
+  claim never panics
+
   match @scores {
     :bits16(scores) => Int(scores[genotype])
     :bits32(scores) => Int(scores[genotype])

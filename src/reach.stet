@@ -52,7 +52,7 @@ pub spec fn Reach.misses(self, goals: [Patch]) -> Bool {
 
 // A block's offset has a bit for each gene in which it differs from the ancestor's block. Only a
 // reversion leads to a lower offset.
-inline fn offset_of(block: Size, ancestor: Genotype) -> Size { block ^ (ancestor / block_size) }
+inline fn offset_of(block: Size, ancestor: Genotype) -> Int { block ^ (ancestor / block_size) }
 
 pub fn Reach.new(landscape: Landscape, ancestor: Genotype) -> Reach {
   require ancestor < landscape.genotype_count()
