@@ -55,17 +55,9 @@ pub fn spread(seeds: Lanes, allowed: Lanes) -> Lanes {
 
   var lanes = seeds & allowed
   loop {
-    invariant lanes & ~allowed == 0 and seeds & allowed & ~lanes == 0
-    invariant every set: Lanes {
-      if seeds & allowed & ~set == 0 and is_closed(set, allowed) { lanes & ~set == 0 }
-    }
-
     before = lanes
     for gene in 0..block_genes {
       invariant lanes & ~allowed == 0 and seeds & allowed & ~lanes == 0 and before <= lanes
-      invariant every set: Lanes {
-        if seeds & allowed & ~set == 0 and is_closed(set, allowed) { lanes & ~set == 0 }
-      }
 
       invariant if lanes == before {
         every done in 0..gene { lanes_after(lanes, done) & allowed & ~lanes == 0 }
@@ -85,7 +77,6 @@ inline fn spread_by(gene: Gene, lanes: Lanes, allowed: Lanes) -> Lanes {
   claim every set: Lanes {
     if lanes & ~set == 0 and is_closed(set, allowed) { result & ~set == 0 }
   } by {
-    moves_keep_subsets(lanes, set, gene)
     stays_within(lanes, lanes_after(lanes, gene), set, lanes_after(set, gene), allowed)
   }
 

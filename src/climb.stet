@@ -109,7 +109,6 @@ fn reachable_peaks(survey: Survey, landscape: Landscape, ancestor: Genotype, top
   var reach = Reach.new(landscape, ancestor)
   var rows = List<List<Text>>(), count = 0, reaches_top = false
   for index, peak in survey.peaks {
-    invariant reach.is_from(landscape, ancestor)
     invariant misses_none(survey, survey.peaks[..index], ancestor, count, reaches_top)
 
     if not reach.reaches(landscape, peak.members()) { continue }

@@ -50,7 +50,7 @@ inline fn digit_count(values: u64) -> Size {
 // Neighboring digits are joined into pairs, then fours, and then all eight.
 inline fn joined(digits: u64) -> Int {
   proved require every at in 0..8 { byte_of(digits, at) < 10 }
-  claim result == value_of(digits, 8) by { unfold value_of(digits, 8) 9 }
+  claim result == value_of(digits, 8)
 
   pairs = ((digits *% 10) +% (digits >> 8)) & 0x00ff_00ff_00ff_00ff
   prove every at in 0..4 {
@@ -79,8 +79,6 @@ proof fn shifted_bytes(values: u64, count: Int) {
   require 0 < count <= 8
   claim every at in 0..8 {
     byte_of(values <<% (64 - 8 * count), at) == byte_of(values, at + count - 8)
-  } by {
-    cases count
   }
 }
 

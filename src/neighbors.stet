@@ -76,8 +76,6 @@ pub simd fn level<S: Number>(scores: [S], block: Size, gene: Gene) -> Lanes {
   prove every genotype: Genotype {
     flipped(genotype, gene)
       == block_after(genotype / block_size, gene) * block_size + genotype % block_size
-  } by {
-    blocks.lanes_move(genotype, gene, 0)
   }
 
   masks.bitmask_x64(k => there[k] == here[k])
@@ -120,8 +118,6 @@ fn compare_few<S: Number>(scores: [S], test: fn(S, S) -> Bool) -> [Lanes; block_
 
   var lanes = [Lanes(0); block_genes]
   for gene in 0..block_genes {
-    invariant every done in 0..gene { are_passing(scores, 0, done, lanes[done], test) }
-
     lanes[gene] = masks.bitmask_x64(
       k => max(k, k ^ (1 << gene)) < scores.size and test(scores[k], scores[k ^ (1 << gene)])
     )

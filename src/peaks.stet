@@ -121,8 +121,6 @@ pub proof fn a_lone_peak_has_no_tie(peak: Peak, landscape: Landscape, member: Ge
   } by {
     flip_stays_inside(member, gene, landscape.gene_count)
     prove flipped(member, gene) == member ^ (1 << gene) and flipped(member, gene) != member
-    prove not landscape.is_peak(flipped(member, gene))
-    prove not is_way_off(landscape, member, gene)
   }
 }
 
@@ -154,27 +152,18 @@ pub fn find_all(landscape: Landscape, stuck: Stuck) -> List<Peak> {
   peaks.reserve(stuck.summits.size)
   prove every genotype: Int {
     search.is_unassigned(genotype) == landscape.is_peak(genotype)
-  } by {
-    stuck_lane(stuck, landscape, genotype)
   }
 
   for slot in 0..stuck.summits.size {
     invariant identical(search.landscape, landscape)
       and identical(search.stuck, stuck)
       and search.has_whole_plateaus()
-    invariant every genotype: Int {
-      peaks.count(peak => peak.includes(genotype)) + Int(search.is_unassigned(genotype)) <= 1
-    }
 
-    invariant every peak in peaks { peak.is_of(landscape) }
     invariant every genotype: Int {
       stuck.has(genotype) == (search.is_unassigned(genotype) or is_listed(genotype, peaks))
     }
 
     while search.unassigned[slot] != 0 {
-      invariant identical(search.landscape, landscape)
-        and identical(search.stuck, stuck)
-        and search.has_whole_plateaus()
       invariant every peak in peaks { peak.is_of(landscape) }
       invariant every genotype: Int {
         peaks.count(peak => peak.includes(genotype)) + Int(search.is_unassigned(genotype)) <= 1
@@ -207,20 +196,16 @@ fn Search.next_peak(edit self, landscape: Landscape, slot: Size) -> Peak {
 
   first = Patch { block: @stuck.summits[slot].block, lanes: @unassigned[slot] }.first()
   fitness = landscape.score(first)
-  proof first_is_peak(self, slot, first)
   if @stuck.summits[slot].tied & lane_of(first) == 0 {
     start = @remove(slot, lane_of(first))
     lone = Peak { fitness, is_open: false, patches: :one([start]) }
-    prove landscape.is_strict_peak(first)
-    prove lone.members() == [start]
     proof strict_peak_is_whole(old self, self, lone, first)
     return lone
   }
 
   var members: List<Patch> = [@assign(slot, lane_of(first), proof_only(fitness))], next = 0
   while next < members.size {
-    invariant @follows(old self, members) and are_peaks_at(members, landscape, fitness)
-    invariant every patch in members { @has_joined(patch, block_genes) }
+    // The patches before `next` have no unassigned neighbors left, so the plateau ends up whole.
     invariant every done in 0..next { @has_joined(members[done], landscape.gene_count) }
 
     @join_across(landscape, edit members, next, proof_only(old self), proof_only(fitness))
@@ -229,9 +214,6 @@ fn Search.next_peak(edit self, landscape: Landscape, slot: Size) -> Peak {
 
   prove every patch in members { is_inside(patch, landscape) } by {
     prove are_among(first_among(patch.block, patch.lanes), members)
-    prove every genotype: Int {
-      if is_among(genotype, patch.block, patch.lanes) { are_among(genotype, members) }
-    }
   }
 
   is_open = members.any(patch => @has_way_off(landscape, patch))
@@ -262,15 +244,7 @@ inline fn Search.join_across(
 
   from = members[at]
   for gene in block_genes..landscape.gene_count {
-    invariant @follows(before, members) and are_peaks_at(members, landscape, fitness)
-    invariant every patch in members { @has_joined(patch, block_genes) }
-    invariant (old members).is_prefix_of(members) and @is_within(old self)
-    invariant @has_joined(from, gene)
-
     target = Int(@stuck.slots[block_after(from.block, gene)])
-    prove every genotype: Int {
-      if is_among(genotype, from.block, from.lanes) { are_among(genotype, old members) }
-    }
 
     spec earlier = self
     spec listed = members
@@ -321,10 +295,6 @@ inline fn Search.remove(edit self, slot: Size, lanes: Lanes) -> Patch {
       == ((old self).is_unassigned(genotype) and not is_among(genotype, patch.block, lanes))
   }
 
-  prove every genotype: Int {
-    if is_among(genotype, patch.block, lanes) { (old self).is_unassigned(genotype) }
-  }
-
   patch
 }
 
@@ -339,18 +309,7 @@ fn Search.has_way_off(self, landscape: Landscape, patch: Patch) -> Bool {
   }
 
   for gene in 0..landscape.gene_count {
-    invariant if identical(@landscape, landscape) and is_inside(patch, landscape) {
-      every member: Genotype {
-        every done in 0..gene {
-          not (is_among(member, patch.block, patch.lanes) and is_way_off(landscape, member, done))
-        }
-      }
-    }
-
     lanes = @ways_off(landscape, patch, gene)
-    prove if lanes != 0 {
-      is_among(first_among(patch.block, lanes), patch.block, lanes)
-    }
 
     if lanes != 0 { return true }
   }
@@ -376,7 +335,6 @@ inline fn Search.ways_off(self, landscape: Landscape, patch: Patch, gene: Gene) 
     }
   } by {
     lanes_move(member, gene, stuck)
-    stuck_lane(@stuck, @landscape, flipped(member, gene))
   }
 
   beside_climbers = patch.lanes & ~lanes_after(stuck, gene)

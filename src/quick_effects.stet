@@ -35,6 +35,7 @@ pub type EffectReader {
   // What `latest_mask` was before each of the latest genes, and after them all.
   masks_so_far: ProofOnly<List<Genotype>> = proof_only([0]),
 }
+  // Each term spells its gene's name, and the latest condition has no gene twice.
   claim every gene in 0..32 {
     @sizes[gene] == 0
       or (gene < max_genes
@@ -84,8 +85,6 @@ pub fn EffectReader.new(names: [Text]) -> EffectReader {
 
   var reader = EffectReader { names: proof_only(names) }
   for gene, name in names {
-    invariant identical(reader.names, names)
-
     name_size = NameSize.of(name.size) else continue
     text_size = name_size + joint.size
     var term = Term {
@@ -97,7 +96,6 @@ pub fn EffectReader.new(names: [Text]) -> EffectReader {
 
     term.text[..name_size].copy_from(name)
     term.text[name_size..text_size].copy_from(joint)
-    prove term.is_of(names)
     reader.terms[gene] = term
     reader.first_bytes[gene] = name[0]
     reader.last_bytes[gene] = name[name_size - 1]
@@ -169,9 +167,6 @@ inline fn EffectReader.same_genes_at(self, text: [u8], start: Size) -> (Genotype
   if @latest_count == 0 { return none }
   var at = start, off: Genotype = 0
   for index, term in @latest[..@latest_count - 1] {
-    invariant start <= at and off & ~@masks_so_far[index] == 0
-    invariant awaits_term(text, @names, start, at, @masks_so_far[index], off)
-
     (end, is_off) = try term.read_name(text, at, term.text_mask, @names)
     proof one_more_term(text, @names, start, at, end, @masks_so_far[index], off, term.gene, is_off)
     off |= Int(is_off) << term.gene
@@ -212,13 +207,9 @@ inline fn Term.read_name(
   }
 
   window = text[at..at + 4 + term_room]
-  if @matches(window, 0, mask) {
-    proof matched_name(self, names, text, at, mask)
-    return (at + @name_size, false)
-  }
+  if @matches(window, 0, mask) { return (at + @name_size, false) }
 
   if not has_not(window, 0) or not @matches(window, 4, mask) { return none }
-  proof matched_name(self, names, text, at + 4, mask)
   (at + 4 + @name_size, true)
 }
 
@@ -250,11 +241,6 @@ proof fn matched_name(term: Term, names: [Text], text: [u8], at: Int, mask: u32)
     and term.name_size > 0
     and appears_at(text, names[term.gene], at)
   claim if mask == term.text_mask { appears_at(text, joint, at + term.name_size) }
-
-  prove every k in 0..term.name_size { text[at + k] == names[term.gene][k] }
-  prove if mask == term.text_mask {
-    every k in 0..joint.size { text[at + term.name_size + k] == joint[k] }
-  }
 }
 
 // Reads a condition on any genes, which becomes the latest. Returns the same as `same_genes_at`.
@@ -266,7 +252,6 @@ inline fn EffectReader.any_genes_at(edit self, text: [u8], start: Size) -> (Geno
   var at = start, off: Genotype = 0
   loop {
     invariant @names == old @names and start <= at and off & ~@latest_mask == 0
-    invariant awaits_term(text, @names, start, at, @latest_mask, off)
 
     is_off = has_not(text, at)
     name_start = at + 4 * Int(is_off)
@@ -276,7 +261,6 @@ inline fn EffectReader.any_genes_at(edit self, text: [u8], start: Size) -> (Geno
     term = @terms[try @find_gene(word, size)]
     if @latest_mask & (1 << term.gene) != 0 { return none }
     end = name_start + size
-    proof matched_name(term, @names, text, name_start, term.name_mask)
     proof one_more_term(text, @names, start, at, end, @latest_mask, off, term.gene, is_off)
     @add_to_latest(term)
 
@@ -327,14 +311,11 @@ const blanks = ascii_set(" \t\r")
 inline fn next_line_at(text: [u8], start: Size) -> Size? {
   claim if result is some(end) { is_line_end(text, start, end) }
 
-  prove if start <= text.size { are_blanks(text, start, start) }
   if text[start] == '\n' { return start + 1 }
   at = text.skip(start, blanks)
-  prove are_blanks(text, start, at)
   if text[at] == '\n' { return at + 1 }
   if text[at] != '#' { return none }
   (comment, some(_)) = text[at..].cut('\n') else return none
-  prove comment == text[at..at + comment.size]
   at + (try comment.utf8()).size + 1
 }
 
@@ -344,7 +325,6 @@ inline fn amount_at(text: [u8], line: Size) -> (Int, Size)? {
 
   start = skip_spaces(text, line)
   (amount, size) = try leading_amount(text[start..start + 16])
-  prove text[start..start + 16][..size] == text[start..start + size]
   if text[start + size] != ' ' { return none }
   end = skip_spaces(text, start + size + 1)
   prove are_spaces(text, start + size, end)
@@ -367,8 +347,5 @@ inline fn leading_amount(text: [u8]) -> (Int, Size)? {
   is_negative = text[0] == '-'
   sign_size = Int(is_negative | (text[0] == '+'))
   (number, count) = try leading_digits(text[sign_size..sign_size + 8])
-  prove text[..sign_size + count][sign_size..] == text[sign_size..sign_size + 8][..count]
-  prove text[..sign_size + count].starts_with("-") == is_negative
-  prove text[..sign_size + count].starts_with("+") == (text[0] == '+')
   (number * (1 - 2 * Int(is_negative)), sign_size + count)
 }

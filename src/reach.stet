@@ -36,6 +36,8 @@ pub type Reach {
   claim @ancestor < @landscape.genotype_count() and @marked.size == @landscape.block_count()
   claim is_in(@marked, @ancestor) and not is_in(@dead_ends, @ancestor)
   claim every patch in @layers[@layers.size - 1] { patch.block < @marked.size }
+
+  // Any uphill step that leaves the marked genotypes starts in the last layer.
   claim is_frontier(@layers[@layers.size - 1], @marked, @landscape, @ancestor)
   claim are_out_of_reach(@dead_ends, @landscape, @ancestor)
 
@@ -60,7 +62,6 @@ pub fn Reach.new(landscape: Landscape, ancestor: Genotype) -> Reach {
 
   var marked = List.filled(landscape.block_count(), Lanes(0))
   marked[ancestor / block_size] = lane_of(ancestor)
-  prove every genotype: Genotype { is_in(marked, genotype) == (genotype == ancestor) }
   first = next_layer(landscape, ancestor, none, edit marked)
   Reach {
     ancestor,
@@ -124,8 +125,6 @@ pub fn Reach.reaches(edit self, landscape: Landscape, goals: [Patch]) -> Bool {
   claim result or @misses(goals)
 
   while not @has_marked(goals) {
-    invariant @is_from(landscape, old @ancestor)
-
     if @is_complete() {
       proof unmarked_are_out_of_reach(@marked, landscape, @ancestor, @layers[@layers.size - 1])
       return false
@@ -157,7 +156,6 @@ fn Reach.search_back(edit self, landscape: Landscape, goals: [Patch]) -> Bool? {
   var visited = List<Genotype>(), next = 0, is_found = false
   for index, patch in goals {
     invariant has_visited(@dead_ends, visited, known, [])
-    invariant not is_in(@dead_ends, @ancestor)
     invariant every done in 0..index { has_those_above(@dead_ends, landscape, goals[done], floor) }
 
     visit_above(edit @dead_ends, edit visited, landscape, patch, floor)
@@ -170,7 +168,6 @@ fn Reach.search_back(edit self, landscape: Landscape, goals: [Patch]) -> Bool? {
       if is_in(started, genotype) { is_in(@dead_ends, genotype) }
     }
 
-    invariant not is_in(@dead_ends, @ancestor)
     invariant is_found or every done in 0..next {
       has_those_below(@dead_ends, @marked, landscape, visited[done], floor)
     }
@@ -209,7 +206,6 @@ inline fn visit_above(
 
   var left = patch.lanes
   while left != 0 {
-    invariant has_visited(seen, visited, old seen, old visited)
     invariant every genotype: Genotype {
       if is_among(genotype, patch.block, patch.lanes) and is_above(landscape, genotype, floor) {
         is_among(genotype, patch.block, left) or is_in(seen, genotype)
@@ -267,10 +263,6 @@ inline fn falling_genes(landscape: Landscape, from: Genotype, floor: Int) -> u64
   height = landscape.score(from)
   var lower: u64 = 0
   for gene in 0..landscape.gene_count {
-    invariant every done in 0..64 {
-      has_bit(lower, done) == (done < gene and falls(landscape, from, done, floor))
-    }
-
     score = landscape.score(from ^ (1 << gene))
     prove falls(landscape, from, gene, floor) == (floor <= score < height)
     lower |= u64((floor <= score) & (score < height)) << gene
@@ -305,17 +297,7 @@ inline fn forget(edit seen: [Lanes], visited: [Genotype]) {
     if is_in(seen, other) { is_in(old seen, other) and not visited.has(other) }
   }
 
-  for index, genotype in visited {
-    invariant every other: Genotype {
-      if is_in(seen, other) { is_in(old seen, other) and not visited[..index].has(other) }
-    }
-
-    spec before = seen
-    seen[genotype / block_size] &= ~lane_of(genotype)
-    prove every other: Genotype {
-      is_in(seen, other) == (other != genotype and is_in(before, other))
-    }
-  }
+  for genotype in visited { seen[genotype / block_size] &= ~lane_of(genotype) }
 }
 
 // Returns whichever of `goals` takes the fewest steps, or none if they're all out of reach. Of
@@ -326,8 +308,6 @@ pub fn Reach.nearest(edit self, landscape: Landscape, goals: [Patch]) -> Genotyp
 
   if not @reaches(landscape, goals) { return none }
   loop {
-    invariant @is_from(landscape, old @ancestor)
-
     // A goal that hasn't been reached needs at least one more reversion than has been tried. If it
     // would still be the nearest, the search has to go on.
     var best = (Int.max_value(), 0)
@@ -414,13 +394,8 @@ simd fn next_layer_in<S: Number>(
   for word in 0..marked.size.ceil_div(64) {
     invariant is_frontier_so_far(layer, marked, waiting, scores, ancestor)
     invariant every done in 0..word { waiting[done] == 0 }
-    invariant if is_in(old marked, ancestor) { is_in(marked, ancestor) }
 
     while waiting[word] != 0 {
-      invariant is_frontier_so_far(layer, marked, waiting, scores, ancestor)
-      invariant every done in 0..word { waiting[done] == 0 }
-      invariant if is_in(old marked, ancestor) { is_in(marked, ancestor) }
-
       advance(scores, ancestor, departures, word, edit layer, edit marked, edit waiting)
     }
   }
@@ -458,8 +433,6 @@ inline fn advance<S: Number>(
     if genotype / block_size != block {
       is_waiting(waiting, ancestor, genotype) == is_waiting(old waiting, ancestor, genotype)
     }
-  } by {
-    prove offset_of(genotype / block_size, ancestor) != offset
   }
 
   rising = neighbors.rising_within(scores, block)
@@ -530,12 +503,8 @@ inline fn climb_within(
 
   var lanes = start
   loop {
-    invariant blocks.is_subset(start, lanes)
-
     before = lanes
     for gene in 0..block_genes {
-      invariant blocks.is_subset(start, lanes)
-
       lanes |= (lanes & (rising[gene] & departures[gene].lanes)).rotate_left(departures[gene].turn)
     }
 
@@ -577,8 +546,6 @@ inline fn step_within<S: Number>(scores: [S], patch: Patch) -> Lanes {
   rising = neighbors.rising_within(scores, patch.block)
   var lanes: Lanes = 0
   for gene in 0..block_genes {
-    invariant has_steps_within(lanes, scores, patch, gene)
-
     proof one_more_gene(
       lanes,
       scores,
@@ -642,13 +609,6 @@ inline fn step_across<S: Number>(
       } by {
         lanes_move(genotype, lowest_gene(left), 0)
       }
-
-      prove every genotype: Genotype {
-        if is_among(genotype, patch.block, patch.lanes)
-            and rises(scores, genotype, lowest_gene(left)) {
-          has_bit(lanes, genotype % block_size)
-        }
-      }
     }
 
     left &= left - 1
@@ -673,9 +633,6 @@ inline fn mark(
 
   offset = offset_of(block, ancestor)
   waiting[offset / 64] |= u64(lanes & ~marked[block] != 0) << (offset % 64)
-  prove every genotype: Genotype {
-    if is_waiting(old waiting, ancestor, genotype) { is_waiting(waiting, ancestor, genotype) }
-  }
 
   prove every genotype: Genotype {
     if is_among(genotype, block, lanes) and not is_in(marked, genotype) {

@@ -45,13 +45,12 @@ fn write_lines<S: Score + Number, E>(
   var texts = List.filled(remembered_scores, ScoreText(0)), size = header.size
   buffer[..size].copy_from(header)
   for first in 0..line_count by batch_size {
-    invariant scorer.effects == (old scorer).effects
     invariant first % chunk_size == 0 or every at in 0..chunk_size {
       chunk[at].widened() == fitness(scorer.effects, first / chunk_size * chunk_size + at)
     }
 
     prove first % batch_size == 0
-    prove first + min(batch_size, line_count) <= line_count by { cases gene_count }
+    prove first + min(batch_size, line_count) <= line_count
     if first % chunk_size == 0 { scorer.fill(edit chunk, first / chunk_size) }
     scores = chunk[first % chunk_size..][..min(batch_size, line_count)]
     size += format_batch(edit buffer[size..], gene_count, first, scores, edit texts)

@@ -37,6 +37,7 @@ pub type Scorer<S: Score> {
 
   pub readonly effects: ProofOnly<List<Effect>>,
 } where rows.size == amounts.size and totals.size == chunk_size
+  // The sections have every effect between them, and the totals are up to date.
   claim every section in @sections { section.is_listed(@rows, @amounts, @effects) }
   claim have_keys_below(@sections, @effects, section_keys)
   claim are_totals_of(@totals, @sections, @effects)
@@ -59,7 +60,6 @@ pub fn Scorer.new<S: Score + Number>(effects: [Effect]) -> Scorer<S> {
   // The effects of each section are chained together, by their positions plus one.
   var latest = List.filled(section_keys, 0), previous = List.filled(effects.size, 0)
   for index, effect in effects {
-    invariant is_chained(effects, previous, index)
     invariant every key in 0..section_keys { latest[key] == last_link(effects, key, index) }
 
     previous[index] = replace(edit latest[section_key(effect)], index + 1)
@@ -67,11 +67,6 @@ pub fn Scorer.new<S: Score + Number>(effects: [Effect]) -> Scorer<S> {
 
   var sections = List<Section>(), rows = List<u8>(), amounts = List<Row<S>>()
   amounts.reserve(effects.size)
-  prove every number in 0..chunk_count {
-    every cell: Cell { total_below(effects, 0, number, cell) == 0 }
-  } by {
-    all_keys(effects, number, cell)
-  }
 
   for key, link in latest {
     invariant rows.size == amounts.size and have_keys_below(sections, effects, key)
@@ -94,10 +89,6 @@ pub fn Scorer.new<S: Score + Number>(effects: [Effect]) -> Scorer<S> {
         one_more_section(before, sections[sections.size - 1], effects, number, cell)
       }
     }
-  }
-
-  prove every cell: Cell { included_total(sections, effects, cell) == 0 } by {
-    none_included(sections, effects, cell)
   }
 
   Scorer {
@@ -152,8 +143,6 @@ simd fn list_section<S: Score + Number>(
   var slots: Slots = [0; chunk_rows], link = latest
   prove every cell: Cell {
     key_total(effects[..link], key, cell) == key_total(effects, key, cell)
-  } by {
-    chain_skips_nothing(effects, key, effects.size, cell)
   }
 
   while link != 0 {
@@ -222,9 +211,6 @@ inline fn add_effect<S: Score + Number>(
   off = row_genes(effect.mask ^ effect.wanted)
   var subset: RowNumber = 0
   loop {
-    invariant subset & off == subset
-    invariant is_index(slots, rows, start)
-      and start_alike(rows, amounts, old rows, old amounts, start)
     invariant every cell: Cell {
       are_alike<S>(
         slot_amount(slots, amounts, start, cell),
@@ -294,7 +280,7 @@ pub simd fn Scorer.fill<S: Score + Number>(edit self, edit chunk: [S], number: C
 
   simd512.enable()
   for index in 0..@sections.size {
-    invariant @effects == old @effects and @sections.size == old @sections.size
+    // By the end, the totals include just the sections that apply to this chunk.
     invariant every done in 0..index {
       @sections[done].is_included == (number & @sections[done].mask == @sections[done].wanted)
     }
@@ -493,12 +479,6 @@ inline fn sum_over<S: Score + Number>(edit rows: [Row<S>; 16], gene: Size) {
   }
 
   for row in 0..16 {
-    invariant every r in 0..16 {
-      every k in 0..row_size {
-        rows[r][k] == if r < row { summed_over(old rows, gene, r, k) } else { (old rows)[r][k] }
-      }
-    }
-
     if row & (1 << gene) != 0 { rows[row] = row_sum(rows[row], rows[row ^ (1 << gene)]) }
   }
 }
@@ -520,11 +500,7 @@ inline fn store_rows<S: Score + Number>(
   require first + 15 * stride < chunk_rows, scores.size == chunk_size, stride == 1 or stride == 16
   claim is_stored(scores, old scores, first, stride, rows, 16)
 
-  for row in 0..16 {
-    invariant is_stored(scores, old scores, first, stride, rows, row)
-
-    store_row(edit scores, first + row * stride, rows[row])
-  }
+  for row in 0..16 { store_row(edit scores, first + row * stride, rows[row]) }
 }
 
 inline fn store_row<S: Score + Number>(edit scores: [S], at: RowNumber, values: Row<S>) {
@@ -565,7 +541,6 @@ pub fn score_into<S: Score + Number>(edit scores: [S], effects: [Effect]) {
 
   // The system has just cleared the table from its start, so its end is likelier to be cached.
   for number in reverse 0..scores.size / chunk_size {
-    invariant scorer.effects == effects
     invariant every genotype in number * chunk_size..scores.size {
       is_score(scores[genotype], effects, genotype)
     }

@@ -15,9 +15,6 @@ pub fn Stuck.new(landscape: Landscape) -> Stuck {
 
   var summits = landscape.summits(), slots = List.filled(landscape.block_count(), u16(0))
   summits.insert(0, Summit { block: 0, stuck: 0, tied: 0 })
-  prove every later in 1..summits.size {
-    every at in 1..later { summits[at].block < summits[later].block }
-  }
 
   for slot in 1..summits.size {
     invariant every done in 1..slot {

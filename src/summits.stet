@@ -107,16 +107,10 @@ pub simd fn find_all<S: Number>(scores: [S], gene_count: GeneCount) -> List<Summ
 
     first = number * batch_blocks
     left.sift_batch(scores, gene_count, first)
-    spec earlier = found
     for index in 0..left.count {
       invariant are_in_order(found) and every summit in found {
         summit.block
           < first + if index < left.count { Int(left.blocks[index]) } else { batch_blocks }
-      }
-
-      invariant every summit in earlier { found.has(summit) }
-      invariant every done in 0..index {
-        any summit in found { summit.block == first + left.blocks[done] }
       }
 
       found.push(of_block(scores, gene_count, first + Int(left.blocks[index])))
@@ -175,8 +169,6 @@ inline fn Candidates.sift_batch<S: Number>(
 
   @count = 0
   for group in 0..batch_blocks / group_blocks {
-    invariant @are_below(group * group_blocks)
-
     ahead = first + (group + 4) * group_blocks
     for block in 0..group_blocks { neighbors.prefetch(scores, ahead + block) }
     @add_group(scores, gene_count, first, group)
@@ -270,7 +262,6 @@ inline fn Candidates.sift<S: Number>(
 
   count = replace(edit @count, 0)
   for index in 0..count {
-    invariant @count <= index
     invariant every at in index..count { @blocks[at] == (old @blocks)[at] }
     invariant @are_below(if index < count { Int((old @blocks)[index]) } else { batch_blocks })
     invariant every at in 0..1 << batch_genes {

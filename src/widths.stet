@@ -91,12 +91,13 @@ fn bounds(effects: [Effect]) -> Bounds {
 
   var total = Bounds {}, seen = List.filled((1 << max_genes) / 64, u64(0)), at = 0
   while at < effects.size {
+    // The tables so far keep every genotype's score within the total.
     invariant total.cover(effects[..at])
 
     start = at
     var extremes = Bounds {}
     while at < effects.size and effects[at].mask == effects[start].mask {
-      invariant extremes.low <= 0 <= extremes.high
+      // A genotype gets nothing from this table until its state has been seen.
       invariant every genotype: Genotype {
         added = fitness(effects[..at], genotype) - fitness(effects[..start], genotype)
         state = genotype & effects[start].mask
@@ -110,10 +111,6 @@ fn bounds(effects: [Effect]) -> Bounds {
       seen[effect.wanted / 64] |= bit
       extremes.low = min(extremes.low, effect.amount)
       extremes.high = max(extremes.high, effect.amount)
-      prove every genotype: Genotype {
-        fitness(effects[..at + 1], genotype)
-          == fitness(effects[..at], genotype) + effect.share(genotype)
-      }
 
       at += 1
     }

@@ -78,27 +78,6 @@ proof fn unassigned_lane(search: Search, slot: Size, genotype: Int) {
   claim if is_among(genotype, search.stuck.summits[slot].block, search.unassigned[slot]) {
     search.landscape.is_peak(genotype)
   }
-
-  prove if is_among(genotype, search.stuck.summits[slot].block, search.unassigned[slot]) {
-    search.stuck.has(genotype)
-  }
-}
-
-proof fn first_is_peak(search: Search, slot: Size, first: Genotype) {
-  require slot < search.unassigned.size,
-    is_among(first, search.stuck.summits[slot].block, search.unassigned[slot])
-  claim search.landscape.is_peak(first) and lane_of(first) & ~search.unassigned[slot] == 0
-  claim every genotype: Int {
-    is_among(genotype, search.stuck.summits[slot].block, lane_of(first)) == (genotype == first)
-  }
-
-  claim if search.stuck.summits[slot].tied & lane_of(first) == 0 {
-    search.landscape.is_strict_peak(first)
-  }
-
-  unassigned_lane(search, slot, first)
-  summit = search.stuck.summits[slot]
-  prove search.landscape.has_ties_marked(summit) and has_bit(summit.stuck, first % block_size)
 }
 
 // Two peaks that are neighbors tie, since neither is better than the other.
@@ -188,7 +167,6 @@ proof fn closed_is_joined(before: Search, after: Search, slot: Size, patch: Patc
     }
   } by {
     lanes_move(member, gene, patch.lanes)
-    prove lanes_after(patch.lanes, gene) & after.unassigned[slot] == 0
   }
 }
 
@@ -261,12 +239,6 @@ proof fn joined_is_whole(before: Search, after: Search, peak: Peak) {
 
   claim peak.is_whole(landscape) and after.has_whole_plateaus()
 
-  prove every member: Genotype {
-    every gene in 0..landscape.gene_count {
-      if peak.includes(member) { not after.is_unassigned(flipped(member, gene)) }
-    }
-  }
-
   prove every other: Genotype {
     every gene in 0..landscape.gene_count {
       if after.is_unassigned(other) { not peak.includes(flipped(other, gene)) }
@@ -311,8 +283,6 @@ proof fn only_member(patches: [Patch], a: Int, b: Int) {
   claim a == b
 
   prove every patch in patches { patch.lanes.count_ones() >= 1 }
-  prove patches.sum(patch => patch.lanes.count_ones()) >= patches.size
-  prove patches.size == 1 and patches[0].lanes.count_ones() == 1
 
   only_lane(patches[0].lanes, a - patches[0].block * block_size, b - patches[0].block * block_size)
 }

@@ -259,7 +259,6 @@ proof fn path_stays_marked(
 
   if last > 0 {
     path_stays_marked(marked, landscape, layer, path, last - 1)
-    prove is_step(landscape, path[last - 1], path[last])
     gene = gene_between(path[last - 1], path[last])
     prove match landscape.scores {
       :bits16(scores) => not leaves(marked, scores, path[last - 1], gene)
@@ -324,10 +323,7 @@ proof fn path_rises(landscape: Landscape, path: [Genotype], last: Int) {
   require 0 <= last < path.size, is_uphill(landscape, path), path[0] < landscape.genotype_count()
   claim every at in 1..=last { is_above(landscape, path[at], landscape.score(path[0])) }
 
-  if last > 0 {
-    path_rises(landscape, path, last - 1)
-    prove is_step(landscape, path[last - 1], path[last])
-  }
+  if last > 0 { path_rises(landscape, path, last - 1) }
 }
 
 proof fn lower_are_out_of_reach(landscape: Landscape, ancestor: Genotype) {
@@ -344,8 +340,6 @@ proof fn lower_are_out_of_reach(landscape: Landscape, ancestor: Genotype) {
         genotype == ancestor or is_above(landscape, genotype, landscape.score(ancestor))
       }
     }
-  } by {
-    path_rises(landscape, path, path.size - 1)
   }
 }
 
@@ -401,7 +395,6 @@ proof fn path_stays_unseen(
   if last > 0 {
     path_stays_unseen(seen, marked, landscape, path, last - 1)
     path_rises(landscape, path, last)
-    prove is_step(landscape, path[last - 1], path[last])
     gene = gene_between(path[last - 1], path[last])
     genes.flip_stays_inside(path[last], gene, landscape.gene_count)
     prove falls(landscape, path[last], gene, landscape.score(path[0]))

@@ -39,10 +39,7 @@ proof fn chain_skips_nothing(effects: [Effect], key: Int, end: Int, cell: Cell) 
   claim key_total(effects[..last_link(effects, key, end)], key, cell)
     == key_total(effects[..end], key, cell)
 
-  if end > 0 {
-    one_more_effect(effects, key, end, cell)
-    chain_skips_nothing(effects, key, end - 1, cell)
-  }
+  if end > 0 { chain_skips_nothing(effects, key, end - 1, cell) }
 }
 
 proof fn key_decides_chunks(a: Effect, b: Effect) {
@@ -196,11 +193,6 @@ proof fn one_more_section(
       }
 }
 
-proof fn none_included(sections: [Section], effects: [Effect], cell: Cell) {
-  require every section in sections { not section.is_included }
-  claim included_total(sections, effects, cell) == 0
-}
-
 proof fn chunk_included(sections: [Section], effects: [Effect], number: ChunkNumber, cell: Cell) {
   require every section in sections {
     section.is_included == (number & section.mask == section.wanted)
@@ -272,10 +264,7 @@ proof fn next_subset(effect: Effect, subset: RowNumber) {
         }
   } by {
     (on, row) = (row_genes(effect.wanted), cell.row)
-    prove on & off == 0
     prove (row & off < next) == (row & off <= subset) by bits
     prove (row == on | subset) == (row & off == subset and sign_in(row, on, off, 0) != 0) by bits
-    prove sign_in(on | subset, on, off, 0)
-      == if u64(subset).count_ones() % 2 == 0 { 1 } else { -1 } by bits
   }
 }

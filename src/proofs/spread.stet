@@ -9,17 +9,6 @@ proof fn only_grows(lanes: Lanes, moved: Lanes, allowed: Lanes) {
   claim if grown == lanes { moved & allowed & ~lanes == 0 }
 }
 
-proof fn moves_keep_subsets(part: Lanes, whole: Lanes, gene: Gene) {
-  require part & ~whole == 0
-  claim lanes_after(part, gene) & ~lanes_after(whole, gene) == 0
-
-  strays = lanes_after(part, gene) & ~lanes_after(whole, gene)
-  if strays != 0 {
-    lanes_move(first_among(0, strays), gene, part)
-    lanes_move(first_among(0, strays), gene, whole)
-  }
-}
-
 proof fn stays_within(lanes: Lanes, moved: Lanes, set: Lanes, moved_set: Lanes, allowed: Lanes) {
   require lanes & ~set == 0, moved & ~moved_set == 0, moved_set & allowed & ~set == 0
   claim (lanes | moved) & allowed & ~set == 0

@@ -165,9 +165,7 @@ proof fn subset_sum_is_partial<S: Score>(
     gene = summed + genes - 1
     prove 0 <= other < 16
     prove (here & (1 << gene) != 0) == (row & (1 << (genes - 1)) != 0)
-        and here ^ (1 << gene) == first + other * stride by {
-      cases stride == 1
-    }
+      and here ^ (1 << gene) == first + other * stride
 
     subset_sum_is_partial(scores, effects, number, summed, first, stride, genes - 1, row, lane)
     subset_sum_is_partial(scores, effects, number, summed, first, stride, genes - 1, other, lane)
@@ -217,5 +215,4 @@ proof fn summed_cell_is_score<S: Score>(
 
   cell = Cell { row: at / row_size, lane: at % row_size }
   fully_summed(effects, number, cell)
-  prove value_at(chunk, cell) == chunk[at].widened()
 }
