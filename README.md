@@ -61,20 +61,25 @@ A pattern has a digit for each gene, in the model's order, and `*` means either.
 The exit code is 1 for a mistake in the model, 2 for a wrong argument or a file that can't be read, and 3 if output was lost.
 
 ## What's proved
-Given the scores, for any landscape:
-- Every step on a reported path changes exactly one gene and strictly raises fitness. The steepest path starts at the ancestor, and stops only where no single change helps.
-- The peak search returns every combination that has no better neighbor, and no other. That includes the vector code that compares neighbors.
-- A peak is classed as vanishing exactly when each of its combinations has a better neighbor in the other environment, and as staying exactly when none has.
+For any genes and effects, once they've been read. Each line ends with where its proof stops.
 
-The proofs cover runs that finish. Index and overflow checks that aren't proved are made at run time, except in scoring. Its sums may wrap on their way, and come out exact because the type was chosen to hold every score. That choice is only tested.
+- **Scores.** Every combination's score is exactly the sum of the effects that apply to it. That covers the vector code and its wrapping sums, the choice of 16, 32 or 64 bits, the table that `compare` scores again, and each score that the CSV formats. Writing its digits is only tested.
+- **Peaks.** The peaks that a report starts from have every combination that has no better neighbor, once, and no other. They're in order of fitness, and all of a peak's members have its fitness. The order of peaks that tie is only tested.
+- **Plateaus.** Neighboring peaks are always on one plateau, which is open exactly when a member ties with a neighbor that can climb. What's called a lone peak is higher than all of its neighbors. That peaks which tie but aren't joined are kept apart is only tested.
+- **Paths.** Every step on a reported path changes exactly one gene and strictly raises fitness. The steepest path starts at the ancestor, always takes a change that helps most, and stops only where none helps. `climb` follows its paths in the same scores that its peaks came from. That the other paths are shortest is only tested.
+- **Reach.** The search calls a peak out of reach only if no uphill path leads there. So the count of peaks within reach is never too low, and the top is never wrongly judged out of reach. That it counts no peak that's really out of reach is only tested.
+- **Comparing.** Each environment's peaks are found in its own scores. A peak is classed as vanishing or appearing exactly when each of its combinations has a better neighbor in the other environment, and as staying exactly when none has. Putting each class under its heading, and the remark beside each peak, are only tested.
+
+Of reading a model, two things are proved:
+- A model always has an environment.
+- The quick reader only passes on an effect if its line spells that amount and that condition, with known genes, none twice, and nothing after them but blanks or a comment (src/usual_lines.stet). That the plain reader reads such a line in the same way is only tested.
+
+The proofs cover runs that finish. Index and overflow checks that aren't proved are made at run time, as are `require` and `where` lines. The longer arguments are in src/proofs/.
 
 ## What's only tested
-These are compared with plain versions, on generated models:
-- The scores, and the choice of 16, 32 or 64 bits to keep them in. test/twenty_genes.py also compares all 1,048,576 scores of three models, with their peaks and paths, on the built program.
-- Joining ties into plateaus, telling whether one is open, and ranking the peaks.
-- That the steepest path takes the best change, that the other paths are shortest, and that no peak within reach is missed.
-- That `compare` gives each environment its own scores in the table that they share, and names the change that helps most.
-- Reading a model, both plainly and by the quick path, and turning the results into the printed reports.
+- All that the proofs above leave out, and turning results into text. The whole of each report is compared with a plain version's, on generated models (src/plain_reports.tests). That includes the nearest top that a stuck climb is pointed to, and the notice of rows that were left out.
+- The plain reader and the mistakes that it reports, cutting a file into pieces and lines, and choosing the environment and the ancestor. The two readers are compared on generated models, on every one-byte change to two usual lines, and on every condition of up to five words from a small set.
+- The built program, with its real vector instructions. test/twenty_genes.py compares all 1,048,576 scores of three models with a plain version's, along with their peaks and paths.
 
 ## How it's fast
 A command is short enough that starting threads or touching fresh memory would take most of its time. So it runs on one core, and keeps one table of scores, in the narrowest type that holds them.
