@@ -424,3 +424,14 @@ test "a mistake is found far into a file, in an environment that isn't asked for
       == refusal(1, `m:2504: expected a condition such as "always", "pump" or "pump and not wall"`)
   })
 }
+
+test "effects aren't lost after a line that ends with a lone CR" with scenarios {
+  with_tool(() => {
+    write_file("m", "genes a b  # two genes\r100 always\r+5 a\r-3 b\r")
+    expect run_command("peaks m") == refusal(
+      1,
+      "m:1: there's an unusual line break inside this line: "
+        + "type it again, or save the file with Unix or Windows line endings",
+    )
+  })
+}
