@@ -232,3 +232,43 @@ test "the readers agree on every condition of up to five words" {
     for line in lines { expect_read_alike(before, line) }
   }
 }
+
+// Everything that Unicode says ends a line, and that an editor may show as the end of one.
+const line_endings: List<Text> = [
+  "\n",
+  "\r\n",
+  "\r",
+  "\u{b}",
+  "\u{c}",
+  "\u{85}",
+  "\u{2028}",
+  "\u{2029}",
+]
+
+// A valid model with every kind of line, some of them with comments.
+fn lines_of_every_kind(seed: u64) -> List<Text> {
+  var rng = random.new(seed)
+  text = "genes g0 g1\ngenes g2\n# shared\n"
+    + plain.effect_lines(3, plain.random_effects(seed, 3, 3, 9))
+    + "environment x\n# its own\n"
+    + plain.effect_lines(3, plain.random_effects(seed +% 1, 3, 3, 9))
+    + "environment y\n"
+  text.lines().map(line => "{line}{["", " ", "#", "  # é"][rng.below(4)]}")
+}
+
+test "however a line ends, the model is read as it looks, or that line is pointed out" (seed: u64) {
+  lines = lines_of_every_kind(seed)
+  as_it_looks = Model.parse(lines.join("\n"))
+  for ending in line_endings {
+    for count in 1..=lines.size {
+      text = lines[..count].join("\n") + ending + lines[count..].join("\n")
+      if mistake_in(text) is some((line_number, _)) {
+        expect line_number == count and not ending.ends_with("\n")
+        expect read_quickly(text, 100) is none
+      } else {
+        expect Model.parse(text) == as_it_looks
+        expect read_quickly(text, 100) == as_it_looks
+      }
+    }
+  }
+}
