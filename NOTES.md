@@ -15,6 +15,7 @@
 
 ## Other rules
 - A name starts with a letter, and has only letters, digits, `_` and `-`. Case matters, and `always`, `and`, `none` and `not` can't be names.
+- A line ends with LF or CR LF. Any other line break, such as a lone CR, is a mistake if the line has text on both sides of it, even in a comment.
 - There may be several `genes` lines, but all come before any effect or environment.
 - A condition can't name a gene twice. Two effects with the same condition both count.
 - An environment's effects, with the shared ones and without their signs, may add up to at most 2^63 - 1, so that every score and every gain is exact.

@@ -8,6 +8,7 @@
 //     +8 pump and not wall
 import unicode
 import ./genes { Effect, Gene, Genotype, add_magnitude, max_genes }
+import ./line_breaks { has_inner_break }
 import ./quick_effects { EffectReader }
 
 pub type GeneNames = List<Text> where 1 <= it.size <= max_genes
@@ -28,6 +29,7 @@ pub type Wanted = all | first | named(List<Text>)
 pub data Mistake { line_number: Int, problem: Problem }
 
 pub type Problem =
+  | unusual_line_break
   | no_genes
   | late_genes
   | too_many_genes
@@ -42,6 +44,8 @@ pub type Problem =
 
 pub fn Problem.message(self) -> Text {
   match self {
+    :unusual_line_break => "there's an unusual line break inside this line: "
+      + "type it again, or save the file with Unix or Windows line endings"
     :no_genes => "expected the names of the genes, as in \"genes pump wall\""
     :late_genes => "all of the genes have to be named before any effect or environment"
     :too_many_genes => "a model can have at most {max_genes} genes"
@@ -194,6 +198,7 @@ fn Draft.add_lines(edit self, text: [u8], start: Size, end: Size) {
 }
 
 fn Draft.add_line(edit self, line: Str) {
+  if has_inner_break(line) { fail Problem.unusual_line_break }
   (before_comment, _) = line.cut('#')
   words = unicode.words(before_comment)
   first = words.first() else return

@@ -43,6 +43,12 @@ test "a file from a Windows editor or a web page is read" {
   expect effects_in(text, "default") == [Effect { amount: 1, mask: 1, wanted: 1 }]
 }
 
+test "a line break with no text on one side of it is just a blank" {
+  text = "genes a\r\r\n\u{c}\n\r+1 a # c\r\r\n"
+  expect effects_in(text, "default") == [Effect { amount: 1, mask: 1, wanted: 1 }]
+  expect read_quickly(text, 100) == read_plainly(text)
+}
+
 test mistake_in {
   ""                                      => (1, :no_genes)
   "genes"                                 => (1, :no_genes)

@@ -5,6 +5,7 @@
 import masks
 import ./digits { leading_digits }
 import ./genes { Effect, Gene, Genotype, max_genes }
+import ./line_breaks { has_inner_break }
 import ./usual_lines {
   are_blanks, are_spaces, awaits_term, is_amount, is_condition, is_line_end, is_term, one_more_term,
   spells,
@@ -307,16 +308,18 @@ inline fn EffectReader.find_gene(self, word: [u8], size: Size) -> Gene? {
 
 const blanks = ascii_set(" \t\r")
 
-// Returns where the next line starts, if the rest of this one has only blanks and a comment.
+// Returns where the next line starts, if the rest of this one has only blanks and a comment,
+// with no line break that the plain reader would refuse.
 inline fn next_line_at(text: [u8], start: Size) -> Size? {
   claim if result is some(end) { is_line_end(text, start, end) }
 
   if text[start] == '\n' { return start + 1 }
   at = text.skip(start, blanks)
   if text[at] == '\n' { return at + 1 }
-  if text[at] != '#' { return none }
-  (comment, some(_)) = text[at..].cut('\n') else return none
-  at + (try comment.utf8()).size + 1
+  if text[at] != '#' or text[start..at].has('\r') { return none }
+  (bytes, some(_)) = text[at..].cut('\n') else return none
+  comment = try bytes.utf8()
+  if has_inner_break(comment) { none } else { at + comment.size + 1 }
 }
 
 // Reads a line's amount, and also returns where its condition starts.
