@@ -131,6 +131,8 @@ pub inline fn Patch.first(self) -> Genotype { @block * block_size + masks.first_
 pub inline fn Patch.each_genotype(self, visit: fn(Genotype)) {
   var left = @lanes
   while left != 0 {
+    invariant is_subset(left, @lanes)
+
     visit(@block * block_size + masks.first_set_bit(left))
     left = masks.clear_first_set_bit(left)
   }

@@ -117,7 +117,8 @@ fn reachable_peaks(survey: Survey, landscape: Landscape, ancestor: Genotype, top
     if rows.size == top { continue }
     goal = reach.nearest(landscape, peak.members()) else panic("the peak is within reach")
     path = paths.shortest(landscape, reach, goal)
-    rows.push(["{index + 1}", "{peak.fitness}", kind(peak), one_line(survey, landscape, path)])
+    line = one_line(survey, landscape, path, proof_only(ancestor), proof_only(peak))
+    rows.push(["{index + 1}", "{peak.fitness}", kind(peak), line])
   }
 
   columns = [numbers("peak"), numbers("fitness"), words("kind"), words("a shortest uphill path")]
@@ -162,8 +163,15 @@ fn reach_summary(
 }
 
 // Writes each change, and the fitness that it leads to.
-fn one_line(survey: Survey, landscape: Landscape, path: [Genotype]) -> Text {
+fn one_line(
+  survey: Survey,
+  landscape: Landscape,
+  path: [Genotype],
+  ancestor: ProofOnly<Genotype>,
+  peak: ProofOnly<Peak>,
+) -> Text {
   proved require is_uphill(landscape, path)
+  proved require path[0] == ancestor, peak.includes(path[path.size - 1])
 
   var text = "start {landscape.score(path[0])}"
   for step in 1..path.size {

@@ -305,6 +305,7 @@ inline fn forget(edit seen: [Lanes], visited: [Genotype]) {
 pub fn Reach.nearest(edit self, landscape: Landscape, goals: [Patch]) -> Genotype? {
   proved require identical(@landscape, landscape)
   claim @is_from(landscape, old @ancestor)
+  claim if result is some(goal) { are_among(goal, goals) }
 
   if not @reaches(landscape, goals) { return none }
   loop {
@@ -312,13 +313,19 @@ pub fn Reach.nearest(edit self, landscape: Landscape, goals: [Patch]) -> Genotyp
     // would still be the nearest, the search has to go on.
     var best = (Int.max_value(), 0)
     for patch in goals {
+      invariant best.0 == Int.max_value() or are_among(best.1, goals)
+
       patch.each_genotype(goal => {
+        invariant best.0 == Int.max_value() or are_among(best.1, goals)
+
+        prove is_among(goal, patch.block, patch.lanes)
         if distance(@ancestor, goal) <= best.0 and (@is_marked(goal) or not @is_complete()) {
           best = min(best, (@steps(goal) else (distance(@ancestor, goal) + 2 * @layers.size), goal))
         }
       })
     }
 
+    if best.0 == Int.max_value() { panic("a goal is within reach") }
     if @is_marked(best.1) { return best.1 }
     @add_layer(landscape)
   }
