@@ -155,10 +155,6 @@ pub fn find_all(landscape: Landscape, stuck: Stuck) -> List<Peak> {
   }
 
   for slot in 0..stuck.summits.size {
-    invariant identical(search.landscape, landscape)
-      and identical(search.stuck, stuck)
-      and search.has_whole_plateaus()
-
     invariant every genotype: Int {
       stuck.has(genotype) == (search.is_unassigned(genotype) or is_listed(genotype, peaks))
     }

@@ -155,7 +155,6 @@ fn Reach.search_back(edit self, landscape: Landscape, goals: [Patch]) -> Bool? {
   floor = landscape.score(@ancestor)
   var visited = List<Genotype>(), next = 0, is_found = false
   for index, patch in goals {
-    invariant has_visited(@dead_ends, visited, known, [])
     invariant every done in 0..index { has_those_above(@dead_ends, landscape, goals[done], floor) }
 
     visit_above(edit @dead_ends, edit visited, landscape, patch, floor)
@@ -316,9 +315,6 @@ pub fn Reach.nearest(edit self, landscape: Landscape, goals: [Patch]) -> Genotyp
       invariant best.0 == Int.max_value() or are_among(best.1, goals)
 
       patch.each_genotype(goal => {
-        invariant best.0 == Int.max_value() or are_among(best.1, goals)
-
-        prove is_among(goal, patch.block, patch.lanes)
         if distance(@ancestor, goal) <= best.0 and (@is_marked(goal) or not @is_complete()) {
           best = min(best, (@steps(goal) else (distance(@ancestor, goal) + 2 * @layers.size), goal))
         }

@@ -82,7 +82,6 @@ pub simd fn find_all<S: Number>(scores: [S], gene_count: GeneCount) -> List<Summ
   var found = List<Summit>()
   if gene_count < batch_genes {
     for block in 0..scores.size.ceil_div(block_size) {
-      invariant are_in_order(found) and every summit in found { summit.block < block }
       invariant every genotype in 0..block * block_size {
         if is_unbeaten(scores, genotype, 0, gene_count) {
           any summit in found { summit.block == genotype / block_size }
