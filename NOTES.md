@@ -4,6 +4,10 @@
 - **Is a tie that leads somewhere higher still a peak?** No single change helps there, and an uphill path stops there, so it's listed. It's called an *open plateau*, to tell it from one that every change leads down from.
 - **May an effect be a fraction?** The spec only speaks of whole-number scores, so a fraction is refused, with advice to scale the model. That keeps ties exact.
 - **Must there be exactly twenty genes?** A model may have 1 to 20, so that a lesson can start with one that's small enough to work by hand.
+- **Should a second `--from` add genes, or be refused?** As with any repeated option, the last one counts, so `--from pump --from fast` starts with only `fast` on.
+- **May a gene be named `fitness`?** It may, and the CSV then has two columns of that name, of which the score is the last. Reserving the name would keep a script from reading the wrong one.
+- **Is a model that isn't UTF-8 a mistake, with a line?** It's refused as a file that can't be read, with exit code 2 and no line, even if the only such byte is in a comment.
+- **Are two ways of typing an accent the same name?** Names are compared byte for byte, so `é` as one character and as two are different names, though they look alike. They could be normalized first.
 
 ## Rules that must always hold
 1. Every combination's score is exactly the sum of the effects that apply to it, as I'd get by hand.

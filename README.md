@@ -58,16 +58,16 @@ Without `-e`, the model's first environment is used. A list of peaks has ten row
 
 A pattern has a digit for each gene, in the model's order, and `*` means either. `+pump` turns that gene on, and `-pump` turns it off. A *lone peak* is higher than all of its neighbors. A *plateau* is a group of neighbors that tie, where no single change helps. It's *open* if it also ties with a neighbor that can climb, so that drift could find a way off it.
 
-The exit code is 1 for a mistake in the model, 2 for a wrong argument or a file that can't be read, and 3 if output was lost.
+The exit code is 1 for a mistake in the model, 2 for a wrong argument or a file that can't be read, and 3 if a report couldn't be written in full. A pipe that closes early, as with `| head`, ends the command quietly with 141.
 
 ## What's proved
 For any genes and effects, once they've been read. Each line ends with where its proof stops.
 
-- **Scores.** Every combination's score is exactly the sum of the effects that apply to it. That covers the vector code and its wrapping sums, the choice of 16, 32 or 64 bits, the table that `compare` scores again, and each score that the CSV formats. Writing its digits is only tested.
+- **Scores.** Every combination's score is exactly the sum of the effects that apply to it. That covers the vector code and its wrapping sums, the choice of 16, 32 or 64 bits, the table that `compare` scores again, and each score that the CSV formats. That the CSV has a line for every combination, with the right genes and digits, is only tested.
 - **Peaks.** The peaks that a report starts from have every combination that has no better neighbor, once, and no other. They're in order of fitness, and all of a peak's members have its fitness. The order of peaks that tie is only tested.
 - **Plateaus.** Neighboring peaks are always on one plateau, which is open exactly when a member ties with a neighbor that can climb. What's called a lone peak is higher than all of its neighbors. That peaks which tie but aren't joined are kept apart is only tested.
-- **Paths.** Every step on a reported path changes exactly one gene and strictly raises fitness. The steepest path starts at the ancestor, always takes a change that helps most, and stops only where none helps. `climb` follows its paths in the same scores that its peaks came from. That the other paths are shortest is only tested.
-- **Reach.** The search calls a peak out of reach only if no uphill path leads there. So the count of peaks within reach is never too low, and the top is never wrongly judged out of reach. That it counts no peak that's really out of reach is only tested.
+- **Paths.** Every step on a reported path changes exactly one gene and strictly raises fitness. The steepest path starts at the ancestor, always takes a change that helps most, and stops only where none helps. Each of the other paths starts at the ancestor too, and ends on the peak that it's listed beside. `climb` follows its paths in the same scores that its peaks came from. That those other paths are shortest is only tested.
+- **Reach.** The search calls a peak out of reach only if no uphill path leads there. So the count of peaks within reach is never too low, and the top is never wrongly judged out of reach. A peak that's listed with a path really is within reach. That the same holds for those that are only counted, past the last row, is only tested.
 - **Comparing.** Each environment's peaks are found in its own scores. A peak is classed as vanishing or appearing exactly when each of its combinations has a better neighbor in the other environment, and as staying exactly when none has. Putting each class under its heading, and the remark beside each peak, are only tested.
 
 Of reading a model, two things are proved:
@@ -78,7 +78,7 @@ The proofs cover runs that finish. Index and overflow checks that aren't proved 
 
 ## What's only tested
 - All that the proofs above leave out, and turning results into text. The whole of each report is compared with a plain version's, on generated models (src/plain_reports.tests). That includes the nearest top that a stuck climb is pointed to, and the notice of rows that were left out.
-- The plain reader and the mistakes that it reports, cutting a file into pieces and lines, and choosing the environment and the ancestor. The two readers are compared on generated models, on every one-byte change to two usual lines, and on every condition of up to five words from a small set.
+- The plain reader and the mistakes that it reports, cutting a file into pieces and lines, and choosing the environment and the ancestor. The two readers are compared on generated models, on every one-byte change to two usual lines, and on every condition of up to five words from a small set. Both are tried with each of Unicode's line breaks at the end of each kind of line.
 - The built program, with its real vector instructions. test/twenty_genes.py compares all 1,048,576 scores of three models with a plain version's, along with their peaks and paths.
 
 ## How it's fast
