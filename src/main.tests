@@ -435,3 +435,34 @@ test "effects aren't lost after a line that ends with a lone CR" with scenarios 
     )
   })
 }
+
+// Runs a command with each pair of these ways to give one option, and with each way alone.
+fn expect_only_once(command: Str, option: Str, ways: [Str]) {
+  for first in ways {
+    expect run_command("{command} {first}").exit_code == 0
+    for second in ways {
+      result = run_command("{command} {first} {second}")
+      expect (result.exit_code, result.stdout) == (2, "")
+      expect result.stderr.contains("{option} was given twice")
+    }
+  }
+}
+
+test "every command refuses an option that's given twice" with scenarios {
+  with_tool(() => {
+    (peaks, climb, scores) = ("peaks bacteria.txt", "climb bacteria.txt", "scores bacteria.txt")
+    expect_only_once(climb, "--from", ["--from enzyme,activator", "--from fast", "--from=none"])
+    expect_only_once(peaks, "--members", ["--members"])
+    for command in [peaks, climb, scores] {
+      expect_only_once(command, "--environment", [
+        "-e antibiotic",
+        "-eclean",
+        "--environment clean",
+      ])
+    }
+
+    for command in [peaks, climb, "compare bacteria.txt clean antibiotic"] {
+      expect_only_once(command, "--top", ["--top 10", "--top=1"])
+    }
+  })
+}
