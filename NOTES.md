@@ -4,7 +4,7 @@
 - **Is a tie that leads somewhere higher still a peak?** No single change helps there, and an uphill path stops there, so it's listed. It's called an *open plateau*, to tell it from one that every change leads down from.
 - **May an effect be a fraction?** The spec only speaks of whole-number scores, so a fraction is refused, with advice to scale the model. That keeps ties exact.
 - **Must there be exactly twenty genes?** A model may have 1 to 20, so that a lesson can start with one that's small enough to work by hand.
-- **Should a second `--from` add genes, or be refused?** As with any repeated option, the last one counts, so `--from pump --from fast` starts with only `fast` on.
+- **Is a second `--help` an option that's given twice?** It isn't refused. The first `--help` or `-h` prints the help, runs no command, and leaves the rest of the line unread.
 - **May a gene be named `fitness`?** It may, and the CSV then has two columns of that name, of which the score is the last. Reserving the name would keep a script from reading the wrong one.
 - **Is a model that isn't UTF-8 a mistake, with a line?** It's refused as a file that can't be read, with exit code 2 and no line, even if the only such byte is in a comment.
 - **Are two ways of typing an accent the same name?** Names are compared byte for byte, so `é` as one character and as two are different names, though they look alike. They could be normalized first.
@@ -16,6 +16,7 @@
 4. Neighboring peaks that tie are shown as one plateau, and a tie is never shown as a lone peak.
 5. I'm told that a peak vanished or appeared only if it really did, and that a peak is out of reach only if no uphill path leads there.
 6. A mistake in my model is pointed out with its line, and never quietly scored as something else.
+7. No option that I give is quietly overridden by another.
 
 ## Other rules
 - A name starts with a letter, and has only letters, digits, `_` and `-`. Case matters, and `always`, `and`, `none` and `not` can't be names.
@@ -25,7 +26,7 @@
 - An environment's effects, with the shared ones and without their signs, may add up to at most 2^63 - 1, so that every score and every gain is exact.
 - A model with no `environment` line has one environment, named `default`.
 - Only the first mistake in a model is reported.
-- A gene that's named twice in `--from` is simply on.
+- A gene that's named twice within one `--from` is simply on.
 - A plateau counts as one peak. Peaks that tie but aren't neighbors are listed apart, and all that have the highest fitness count as the top.
 - A peak has the same number in every report on its environment. Peaks that tie are in the order of their first combinations in `scores`, where the first gene changes fastest.
 - A plateau is shown with `*` only if everything that fits the pattern is on it. Otherwise one member is shown, as an example.

@@ -40,7 +40,7 @@ Each effect is a whole number and a condition: `always`, or genes joined by `and
 | `compare` | Which peaks vanish, appear or stay when the first environment changes to the second. |
 | `scores` | Every combination's fitness, as CSV. |
 
-Without `-e`, the model's first environment is used. A list of peaks has ten rows, unless `--top N` asks for another number. The `climb` above prints, in part:
+Without `-e`, the model's first environment is used. A list of peaks has ten rows, unless `--top N` asks for another number. An option that's given twice is refused, even with the same value, and `-e` and `--environment` are one option. The `climb` above prints, in part:
 
     step  change    gain  fitness  pattern  genes on
        0  ancestor             58  00010    fast
@@ -79,6 +79,7 @@ The proofs cover runs that finish. Index and overflow checks that aren't proved 
 ## What's only tested
 - All that the proofs above leave out, and turning results into text. The whole of each report is compared with a plain version's, on generated models (src/plain_reports.tests). That includes the nearest top that a stuck climb is pointed to, and the notice of rows that were left out.
 - The plain reader and the mistakes that it reports, cutting a file into pieces and lines, and choosing the environment and the ancestor. The two readers are compared on generated models, on every one-byte change to two usual lines, and on every condition of up to five words from a small set. Both are tried with each of Unicode's line breaks at the end of each kind of line.
+- That an option which is given twice is refused. Each option of each command is tried.
 - The built program, with its real vector instructions. test/twenty_genes.py compares all 1,048,576 scores of three models with a plain version's, along with their peaks and paths.
 
 ## How it's fast

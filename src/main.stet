@@ -139,8 +139,20 @@ fn report_error(exit_code: u8, message: Str) -> u8 {
   io.report(exit_code, "landscape: {system.unquoted_line(message)}")
 }
 
+// No option may be given twice.
+fn read_command() -> Command {
+  command = cli.read<Command>("landscape", reject_repeats: true)
+
+  // `reject_repeats` only covers the options that take a value. Options end at "--".
+  if Env.args().split_where(word => word == "--")[0].count(word => word == "--members") > 1 {
+    fail cli.invalid("landscape", "--members was given twice")
+  }
+
+  command
+}
+
 fn main() -> u8 {
-  command = cli.read<Command>("landscape") catch e { return cli.report(e) }
+  command = read_command() catch e { return cli.report(e) }
   run(command) catch e {
     return match e {
       Failure(:bad_model(message)) => report_error(1, message)

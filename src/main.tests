@@ -466,3 +466,37 @@ test "every command refuses an option that's given twice" with scenarios {
     }
   })
 }
+
+test "a file that's named like an option doesn't count as one" with scenarios {
+  with_tool(() => {
+    write_file("--members", bacteria)
+    expect run_command("peaks --members -- --members")
+      == run_command("peaks bacteria.txt --members")
+  })
+}
+
+test "different options go together, with a gene that's named twice in one" with scenarios {
+  with_tool(() => {
+    write_file("m", "genes a b\n-1 a\n-1 b\nenvironment wet\n+5 a and b\nenvironment dry\n+2 a\n")
+    expect_output(
+      "climb m --from a,a -e wet --top 1",
+      """
+        In wet, 4 combinations of 2 genes have 2 peaks.
+
+        The steepest path, which always takes the change that helps most:
+
+        step  change    gain  fitness  pattern  genes on
+           0  ancestor             -1  10       a
+           1  +b          +4        3  11       a b
+
+        It ends on peak 1 (lone peak), and nothing is higher.
+
+        Uphill paths from this ancestor reach 2 of 2 peaks, including the top.
+
+        peak  fitness  kind       a shortest uphill path
+           1        3  lone peak  start -1, +b 3
+        ... and 1 more. To see them all, add --top 2.
+        """,
+    )
+  })
+}
