@@ -500,3 +500,28 @@ test "different options go together, with a gene that's named twice in one" with
     )
   })
 }
+
+test "every command refuses a gene named fitness, at its line" with scenarios {
+  with_tool(() => {
+    message = `"fitness" can't be a gene: that name is kept for the score`
+    for command in ["scores m", "peaks m", "climb m", "compare m default default"] {
+      write_file("m", "genes fitness b\n+3 fitness\n")
+      expect run_command(command) == refusal(1, "m:1: {message}")
+      write_file("m", "# two lines of genes\ngenes a b\ngenes c fitness\n+3 a\n")
+      expect run_command(command) == refusal(1, "m:3: {message}")
+    }
+  })
+}
+
+test "an environment may be named fitness, and a gene nearly so" with scenarios {
+  with_tool(() => {
+    write_file(
+      "m",
+      "genes Fitness fitness_cost # café\n+3 Fitness\nenvironment fitness\n-2 fitness_cost\n",
+    )
+    expect_output(
+      "scores m -e fitness",
+      "Fitness,fitness_cost,fitness\n0,0,0\n1,0,3\n0,1,-2\n1,1,1",
+    )
+  })
+}
