@@ -13,6 +13,16 @@ import ./quick_effects { EffectReader }
 
 pub type GeneNames = List<Text> where 1 <= it.size <= max_genes
 
+// What the CSV calls the score's column, which stands beside those of the genes.
+pub const score_name = "fitness"
+
+// No gene has the name of another, or of the score.
+pub spec fn have_own_names(names: [Text]) -> Bool {
+  every at, name in names {
+    name != score_name and every earlier in 0..at { names[earlier] != name }
+  }
+}
+
 pub data Environment { name: Text, effects: List<Effect> }
 
 pub type Model {
@@ -22,6 +32,8 @@ pub type Model {
 }
   // There's always a first environment, for a command that doesn't name one.
   claim @environment_names.size >= 1
+
+  claim have_own_names(@genes)
 
 // The environments whose effects are worth keeping. The others are only checked.
 pub type Wanted = all | first | named(List<Text>)
@@ -145,6 +157,8 @@ type Draft {
 }
   // Both readers give a gene the same number.
   claim @reader.names.is_prefix_of(@genes)
+
+  claim have_own_names(@genes)
 
 type SomeGeneNames = List<Text> where it.size <= max_genes
 

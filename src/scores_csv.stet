@@ -1,6 +1,6 @@
 // Writes every genotype's score as CSV, with a column of 0 or 1 for each gene.
 import ./genes { Effect, GeneCount, Genotype, fitness }
-import ./model { GeneNames }
+import ./model { GeneNames, have_own_names, score_name }
 import ./scoring { Scorer, chunk_size }
 import ./widths { Score }
 
@@ -14,14 +14,25 @@ const batch_size = 256
 // A line has at most 40 bytes for its genes, 20 for its score and a newline.
 const max_line_size = 61
 
-// A gene's name never needs quoting, since it has only letters, digits, _ and -.
 pub fn write<E>(names: GeneNames, effects: [Effect], add: fn([u8]) fails E) {
-  header = "{names.join(",")},fitness\n"
+  proved require have_own_names(names)
+
+  header = header_line(names[..] + [score_name])
   match widths.choose(effects) {
     :bits16 => write_lines(header, names.size, Scorer<i16>.new(effects), add)
     :bits32 => write_lines(header, names.size, Scorer<i32>.new(effects), add)
     :bits64 => write_lines(header, names.size, Scorer<Int>.new(effects), add)
   }
+}
+
+// A gene's name never needs quoting, since it has only letters, digits, _ and -.
+fn header_line(titles: [Text]) -> Text {
+  // No two columns have the same name.
+  proved require every a in 0..titles.size {
+    every b in 0..a { titles[a] != titles[b] }
+  }
+
+  "{titles.join(",")}\n"
 }
 
 fn write_lines<S: Score + Number, E>(
