@@ -5,7 +5,6 @@
 - **May an effect be a fraction?** The spec only speaks of whole-number scores, so a fraction is refused, with advice to scale the model. That keeps ties exact.
 - **Must there be exactly twenty genes?** A model may have 1 to 20, so that a lesson can start with one that's small enough to work by hand.
 - **Is a second `--help` an option that's given twice?** It isn't refused. The first `--help` or `-h` prints the help, runs no command, and leaves the rest of the line unread.
-- **May a gene be named `fitness`?** It may, and the CSV then has two columns of that name, of which the score is the last. Reserving the name would keep a script from reading the wrong one.
 - **Is a model that isn't UTF-8 a mistake, with a line?** It's refused as a file that can't be read, with exit code 2 and no line, even if the only such byte is in a comment.
 - **Are two ways of typing an accent the same name?** Names are compared byte for byte, so `é` as one character and as two are different names, though they look alike. They could be normalized first.
 
@@ -17,6 +16,7 @@
 5. I'm told that a peak vanished or appeared only if it really did, and that a peak is out of reach only if no uphill path leads there.
 6. A mistake in my model is pointed out with its line, and never quietly scored as something else.
 7. No option that I give is quietly overridden by another.
+8. No two columns of the CSV have the same name.
 
 ## Other rules
 - A name starts with a letter, and has only letters, digits, `_` and `-`. Case matters, and `always`, `and`, `none` and `not` can't be names.

@@ -27,6 +27,8 @@ A model is a text file. This is examples/bacteria.txt without its comments, whic
 
 Each effect is a whole number and a condition: `always`, or genes joined by `and`. Write `not fast` for a gene that has to be off. A combination's fitness is the sum of the effects whose conditions it meets. The effects above the first `environment` apply in all of them.
 
+A gene can't be named `fitness`, which is kept for the score. `Fitness` and `fitness_cost` are good names, and an environment may be named `fitness`.
+
 ## Explore it
     tmp/landscape peaks examples/bacteria.txt -e antibiotic
     tmp/landscape climb examples/bacteria.txt -e antibiotic --from fast
@@ -64,14 +66,16 @@ The exit code is 1 for a mistake in the model, 2 for a wrong argument or a file 
 For any genes and effects, once they've been read. Each line ends with where its proof stops.
 
 - **Scores.** Every combination's score is exactly the sum of the effects that apply to it. That covers the vector code and its wrapping sums, the choice of 16, 32 or 64 bits, the table that `compare` scores again, and each score that the CSV formats. That the CSV has a line for every combination, with the right genes and digits, is only tested.
+- **Columns.** No two of the names that the CSV's header is made from are the same. That a name has no comma or quote, which would make it read as something else, is only tested.
 - **Peaks.** The peaks that a report starts from have every combination that has no better neighbor, once, and no other. They're in order of fitness, and all of a peak's members have its fitness. The order of peaks that tie is only tested.
 - **Plateaus.** Neighboring peaks are always on one plateau, which is open exactly when a member ties with a neighbor that can climb. What's called a lone peak is higher than all of its neighbors. That peaks which tie but aren't joined are kept apart is only tested.
 - **Paths.** Every step on a reported path changes exactly one gene and strictly raises fitness. The steepest path starts at the ancestor, always takes a change that helps most, and stops only where none helps. Each of the other paths starts at the ancestor too, and ends on the peak that it's listed beside. `climb` follows its paths in the same scores that its peaks came from. That those other paths are shortest is only tested.
 - **Reach.** The search calls a peak out of reach only if no uphill path leads there. So the count of peaks within reach is never too low, and the top is never wrongly judged out of reach. A peak that's listed with a path really is within reach. That the same holds for those that are only counted, past the last row, is only tested.
 - **Comparing.** Each environment's peaks are found in its own scores. A peak is classed as vanishing or appearing exactly when each of its combinations has a better neighbor in the other environment, and as staying exactly when none has. Putting each class under its heading, and the remark beside each peak, are only tested.
 
-Of reading a model, two things are proved:
+Of reading a model, three things are proved:
 - A model always has an environment.
+- No gene has another's name, or is named `fitness`.
 - The quick reader only passes on an effect if its line spells that amount and that condition, with known genes, none twice, and nothing after them but blanks or a comment (src/usual_lines.stet). That the plain reader reads such a line in the same way is only tested.
 
 The proofs cover runs that finish. Index and overflow checks that aren't proved are made at run time, as are `require` and `where` lines. The longer arguments are in src/proofs/.

@@ -47,6 +47,7 @@ pub type Problem =
   | too_many_genes
   | unnamed_environment
   | bad_name(Text)
+  | gene_named_as_score
   | repeated_name(Text)
   | unknown_gene(Text)
   | bad_amount(Text)
@@ -64,6 +65,7 @@ pub fn Problem.message(self) -> Text {
     :unnamed_environment => "expected one name, as in \"environment dry_season\""
     :bad_name(name) => "\"{name}\" can't be a name: start with a letter, use only letters, "
       + "digits, _ and -, and avoid the words {reserved_words.join(", ")}"
+    :gene_named_as_score => "\"{score_name}\" can't be a gene: that name is kept for the score"
     :repeated_name(name) => "\"{name}\" is named twice"
     :unknown_gene(name) => "there's no gene named \"{name}\""
     :bad_amount(word) => "expected \"genes\", \"environment\" or a whole number such as +5, "
@@ -227,6 +229,7 @@ fn Draft.add_genes(edit self, names: [Str]) {
   if names.is_empty() { fail Problem.no_genes }
   for name in names {
     check_name(name)
+    if name == score_name { fail Problem.gene_named_as_score }
     if @genes.any(gene => gene == name) { fail Problem.repeated_name(name) }
     if @genes.size == max_genes { fail Problem.too_many_genes }
     @genes.push(name)

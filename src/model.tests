@@ -59,6 +59,8 @@ test mistake_in {
   "genes a b c d e f g h i j k l m n o p q r s t u" => (1, :too_many_genes)
   "genes a a"                             => (1, :repeated_name("a"))
   "genes a, b"                            => (1, :bad_name("a,"))
+  "genes \"fitness\""                     => (1, :bad_name("\"fitness\""))
+  "genes fitness"                         => (1, :gene_named_as_score)
   "genes 1a"                              => (1, :bad_name("1a"))
   "genes not"                             => (1, :bad_name("not"))
   "genes e\u{301}"                        => none
