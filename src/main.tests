@@ -525,3 +525,22 @@ test "an environment may be named fitness, and a gene nearly so" with scenarios 
     )
   })
 }
+
+const utf8_advice = "this line has a byte that isn't UTF-8: save the file as UTF-8"
+
+fn expect_mistake(model: [u8], line_number: Int, message: Str) {
+  write_file("m", model)
+  expect run_command("peaks m") == refusal(1, "m:{line_number}: {message}")
+}
+
+test "a byte that isn't UTF-8 is a mistake on its line, even in a comment" with scenarios {
+  with_tool(() => {
+    expect_mistake(concat(["genes a b\n+3 a # caf", [0xe9], "\n"]), 2, utf8_advice)
+    expect_mistake(concat(["genes a b\n+3 c\n# caf", [0xe9], "\n"]), 2, `there's no gene named "c"`)
+    expect_mistake(concat(["genes a b\r\n\r\n+3 c # caf", [0xc3]]), 3, utf8_advice)
+
+    var utf16: List<u8> = [0xff, 0xfe]
+    for byte in "genes a b\n".bytes { utf16.extend([byte, 0]) }
+    expect_mistake(utf16, 1, utf8_advice)
+  })
+}

@@ -31,6 +31,16 @@ printf 'genes a\n+2 b\n' > typo
 expect_exit 1 "$PROGRAM" scores typo
 expect_text err 'typo:2: '
 
+# A file and a pipe give the same line and advice for a model in Windows-1252.
+printf 'genes a b\n+3 a # caf\351\n' > latin
+expect_exit 1 "$PROGRAM" peaks latin
+expect_text err 'latin:2: '
+expect_text err 'save the file as UTF-8'
+sed 's|latin|/dev/stdin|' err > expected
+cat latin | expect_exit 1 "$PROGRAM" peaks /dev/stdin
+diff expected err
+diff /dev/null out
+
 expect_exit 2 "$PROGRAM" scores missing
 expect_text err 'no such file or folder'
 
