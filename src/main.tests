@@ -1,4 +1,5 @@
 // These tests run the real main on a simulated machine.
+import random
 import server/scenarios { CommandResult, run_command, start_command, write_file }
 import ./plain
 
@@ -542,5 +543,63 @@ test "a byte that isn't UTF-8 is a mistake on its line, even in a comment" with 
     var utf16: List<u8> = [0xff, 0xfe]
     for byte in "genes a b\n".bytes { utf16.extend([byte, 0]) }
     expect_mistake(utf16, 1, utf8_advice)
+  })
+}
+
+// A valid model with every kind of line, and characters of every size.
+const good_lines: List<Text> = [
+  "# café €5 🐇",
+  "genes a β-gal",
+  "genes c # more",
+  "",
+  "100 always",
+  "+1 a and not β-gal",
+  "-2 not a and β-gal # the same genes",
+  "environment x",
+  "  +3 c\t",
+  "environment y # not asked for",
+  "+4 a",
+]
+
+// Wherever one of these is put in a text, the result isn't UTF-8.
+const bad_bytes: List<List<u8>> = [
+  [0xff],
+  [0xe9],                    // é in Windows-1252
+  [0x80],                    // the end of a character
+  [0xf0, 0x9f, 0x90],        // the start of one
+  [0xc0, 0x8a],              // a newline, in too many bytes
+  [0xed, 0xa0, 0x80],        // a surrogate
+  [0xf4, 0x90, 0x80, 0x80],  // past the last character
+]
+
+test "the first mistake is pointed out with its line, whatever bytes the file has" (seed: u64)
+    with scenarios {
+  var rng = random.new(seed), lines = copy good_lines
+
+  // Some files are read in two pieces, which meet somewhere among the lines.
+  if rng.below(4) == 0 { lines.insert(0, "#".repeat(buffer_size - rng.below(150))) }
+  if rng.below(4) == 0 { lines[0].insert(0, "\u{feff}") }
+  ending = ["\n", "\r\n"][rng.below(2)]
+
+  // Half of them also have an ordinary mistake, somewhere after the genes.
+  has_typo = rng.below(2) == 0
+  typo_at = lines.size - rng.below(9)
+  if has_typo { lines.insert(typo_at, "+1 z") }
+
+  first_bad = rng.below(lines.size)
+  var damaged = lines.map(line => copy line.bytes)
+  for at in first_bad..lines.size {
+    if at > first_bad and rng.below(8) != 0 { continue }
+    place = rng.below(damaged[at].size + 1)
+    damaged[at].replace_range(place, place, copy bad_bytes[rng.below(bad_bytes.size)])
+  }
+
+  text = concat([damaged.join(ending), if rng.below(2) == 0 { ending } else { "" }])
+  with_tool(() => {
+    if has_typo and typo_at < first_bad {
+      expect_mistake(text, typo_at + 1, `there's no gene named "z"`)
+    } else {
+      expect_mistake(text, first_bad + 1, utf8_advice)
+    }
   })
 }
