@@ -5,7 +5,6 @@
 - **May an effect be a fraction?** The spec only speaks of whole-number scores, so a fraction is refused, with advice to scale the model. That keeps ties exact.
 - **Must there be exactly twenty genes?** A model may have 1 to 20, so that a lesson can start with one that's small enough to work by hand.
 - **Is a second `--help` an option that's given twice?** It isn't refused. The first `--help` or `-h` prints the help, runs no command, and leaves the rest of the line unread.
-- **Is a model that isn't UTF-8 a mistake, with a line?** It's refused as a file that can't be read, with exit code 2 and no line, even if the only such byte is in a comment.
 - **Are two ways of typing an accent the same name?** Names are compared byte for byte, so `é` as one character and as two are different names, though they look alike. They could be normalized first.
 
 ## Rules that must always hold
@@ -14,7 +13,7 @@
 3. A peak that I'm shown has no better neighbor, and no peak is left out without my being told.
 4. Neighboring peaks that tie are shown as one plateau, and a tie is never shown as a lone peak.
 5. I'm told that a peak vanished or appeared only if it really did, and that a peak is out of reach only if no uphill path leads there.
-6. A mistake in my model is pointed out with its line, and never quietly scored as something else.
+6. The first mistake in my model is pointed out with its line, whatever bytes the file has, and a mistake is never quietly scored as something else.
 7. No option that I give is quietly overridden by another.
 8. No two columns of the CSV have the same name.
 
@@ -25,7 +24,8 @@
 - A condition can't name a gene twice. Two effects with the same condition both count.
 - An environment's effects, with the shared ones and without their signs, may add up to at most 2^63 - 1, so that every score and every gain is exact.
 - A model with no `environment` line has one environment, named `default`.
-- Only the first mistake in a model is reported.
+- Only the first mistake in a model is reported. Within a line, a byte that isn't UTF-8 comes before any other mistake.
+- A file with only comments and blanks is a mistake on line 1, unless one of its lines has a mistake of its own.
 - A gene that's named twice within one `--from` is simply on.
 - A plateau counts as one peak. Peaks that tie but aren't neighbors are listed apart, and all that have the highest fitness count as the top.
 - A peak has the same number in every report on its environment. Peaks that tie are in the order of their first combinations in `scores`, where the first gene changes fastest.

@@ -5,7 +5,7 @@
     stet build -o tmp/landscape
 
 ## Describe the genes
-A model is a text file. This is examples/bacteria.txt without its comments, which start with `#`:
+A model is a text file in UTF-8. This is examples/bacteria.txt without its comments, which start with `#`:
 
     genes pump enzyme activator fast pigment
 
@@ -60,7 +60,7 @@ Without `-e`, the model's first environment is used. A list of peaks has ten row
 
 A pattern has a digit for each gene, in the model's order, and `*` means either. `+pump` turns that gene on, and `-pump` turns it off. A *lone peak* is higher than all of its neighbors. A *plateau* is a group of neighbors that tie, where no single change helps. It's *open* if it also ties with a neighbor that can climb, so that drift could find a way off it.
 
-The exit code is 1 for a mistake in the model, 2 for a wrong argument or a file that can't be read, and 3 if a report couldn't be written in full. A pipe that closes early, as with `| head`, ends the command quietly with 141.
+The exit code is 1 for a mistake in the model, 2 for a wrong argument or a file that can't be read, and 3 if a report couldn't be written in full. A byte that isn't UTF-8 is a mistake in the model, even in a comment, and is pointed out with its line. A pipe that closes early, as with `| head`, ends the command quietly with 141.
 
 ## What's proved
 For any genes and effects, once they've been read. Each line ends with where its proof stops.
@@ -82,7 +82,7 @@ The proofs cover runs that finish. Index and overflow checks that aren't proved 
 
 ## What's only tested
 - All that the proofs above leave out, and turning results into text. The whole of each report is compared with a plain version's, on generated models (src/plain_reports.tests). That includes the nearest top that a stuck climb is pointed to, and the notice of rows that were left out.
-- The plain reader and the mistakes that it reports, cutting a file into pieces and lines, and choosing the environment and the ancestor. The two readers are compared on generated models, on every one-byte change to two usual lines, and on every condition of up to five words from a small set. Both are tried with each of Unicode's line breaks at the end of each kind of line.
+- The plain reader and the mistakes that it reports, cutting a file into pieces and lines, and choosing the environment and the ancestor. The two readers are compared on generated models, on every one-byte change to two usual lines, and on every condition of up to five words from a small set. Both are tried with each of Unicode's line breaks at the end of each kind of line. That the first mistake is the one pointed out is tried on generated models with bytes that aren't UTF-8.
 - That an option which is given twice is refused. Each option of each command is tried.
 - The built program, with its real vector instructions. test/twenty_genes.py compares all 1,048,576 scores of three models with a plain version's, along with their peaks and paths.
 

@@ -72,8 +72,8 @@ fn read_model_quickly(path: Path, wanted: Wanted) -> Model? {
 
 fn read_model(file: cli.File, wanted: Wanted) -> Model {
   if read_model_quickly(file.path(), wanted) is some(model) { return model }
-  text = io.read_text(file.path()) catch e { fail Failure.bad_argument(e.unquoted()) }
-  Model.parse(text, wanted) catch mistake {
+  bytes = io.read(file.path()) catch e { fail Failure.bad_argument(e.unquoted()) }
+  Model.parse(bytes, wanted) catch mistake {
     fail Failure.bad_model("{file.text()}:{mistake.line_number}: {mistake.problem.message()}")
   }
 }

@@ -539,6 +539,7 @@ test "a byte that isn't UTF-8 is a mistake on its line, even in a comment" with 
     expect_mistake(concat(["genes a b\n+3 a # caf", [0xe9], "\n"]), 2, utf8_advice)
     expect_mistake(concat(["genes a b\n+3 c\n# caf", [0xe9], "\n"]), 2, `there's no gene named "c"`)
     expect_mistake(concat(["genes a b\r\n\r\n+3 c # caf", [0xc3]]), 3, utf8_advice)
+    expect_mistake(concat(["# no genes yet\n# caf", [0xe9]]), 2, utf8_advice)
 
     var utf16: List<u8> = [0xff, 0xfe]
     for byte in "genes a b\n".bytes { utf16.extend([byte, 0]) }

@@ -41,6 +41,7 @@ pub type Wanted = all | first | named(List<Text>)
 pub data Mistake { line_number: Int, problem: Problem }
 
 pub type Problem =
+  | not_utf8
   | unusual_line_break
   | no_genes
   | late_genes
@@ -57,6 +58,7 @@ pub type Problem =
 
 pub fn Problem.message(self) -> Text {
   match self {
+    :not_utf8 => "this line has a byte that isn't UTF-8: save the file as UTF-8"
     :unusual_line_break => "there's an unusual line break inside this line: "
       + "type it again, or save the file with Unix or Windows line endings"
     :no_genes => "expected the names of the genes, as in \"genes pump wall\""
@@ -79,9 +81,10 @@ pub fn Problem.message(self) -> Text {
 
 const reserved_words: List<Text> = ["always", "and", "none", "not"]
 
-pub fn Model.parse(text: Str, wanted: Wanted = :all) -> Model {
+pub fn Model.parse(text: [u8], wanted: Wanted = :all) -> Model {
   var draft = Draft { wanted }
-  for index, line in text.lines() {
+  unmarked = text.strip_prefix(byte_order_mark) else text
+  for index, line in unmarked.split('\n') {
     draft.add_line(line) catch problem { fail Mistake { line_number: index + 1, problem } }
   }
 
@@ -91,8 +94,8 @@ pub fn Model.parse(text: Str, wanted: Wanted = :all) -> Model {
 // Reads the same model as `parse`, but many times faster, and without holding the whole file.
 // `read_at` fills a buffer from an offset, as far as the file goes, and returns how far that was.
 //
-// It returns none if the file has a mistake, isn't UTF-8 or has a line that's longer than
-// `buffer_size`. Use `parse` then.
+// It returns none if the file has a mistake, or a line that's longer than `buffer_size`. Use
+// `parse` then.
 pub fn Model.parse_quickly<E>(
   wanted: Wanted,
   buffer_size: Size,
@@ -199,8 +202,6 @@ fn Draft.finish(take self) -> Model? {
   Model { genes: @genes, environment_names: @environment_names.keys(), environments: @environments }
 }
 
-type NotUtf8 {}
-
 // The lines from `start` up to `end` each end with a newline.
 fn Draft.add_lines(edit self, text: [u8], start: Size, end: Size) {
   var at = start
@@ -208,12 +209,14 @@ fn Draft.add_lines(edit self, text: [u8], start: Size, end: Size) {
     at = @reader.read(text, at, end, effect => @current.add(effect))
     if at == end { return }
     (line, _) = text[at..end].cut('\n')
-    @add_line(line.utf8() else fail NotUtf8 {})
+    @add_line(line)
     at += line.size + 1
   }
 }
 
-fn Draft.add_line(edit self, line: Str) {
+// The CR of a CR LF is still on the line, and is read as a blank.
+fn Draft.add_line(edit self, bytes: [u8]) {
+  line = bytes.utf8() else fail Problem.not_utf8
   if has_inner_break(line) { fail Problem.unusual_line_break }
   (before_comment, _) = line.cut('#')
   words = unicode.words(before_comment)

@@ -103,8 +103,9 @@ fn read_quickly(text: [u8], buffer_size: Size, wanted: Wanted = :all) -> Model? 
 }
 
 fn read_plainly(bytes: [u8]) -> Model? {
-  text = try bytes.utf8()
-  Model.parse(text) catch _ { none }
+  model = Model.parse(bytes) catch _ { return none }
+  expect bytes.utf8() is not none  // The readers share their check, so agreeing isn't enough.
+  model
 }
 
 const examples = embed "../examples/"
