@@ -1,11 +1,7 @@
 # Notes
 
 ## Open questions about the spec
-- **Is a tie that leads somewhere higher still a peak?** No single change helps there, and an uphill path stops there, so it's listed. It's called an *open plateau*, to tell it from one that every change leads down from.
-- **May an effect be a fraction?** The spec only speaks of whole-number scores, so a fraction is refused, with advice to scale the model. That keeps ties exact.
-- **Must there be exactly twenty genes?** A model may have 1 to 20, so that a lesson can start with one that's small enough to work by hand.
 - **Is a second `--help` an option that's given twice?** It isn't refused. The first `--help` or `-h` prints the help, runs no command, and leaves the rest of the line unread.
-- **Are two ways of typing an accent the same name?** Names are compared byte for byte, so `é` as one character and as two are different names, though they look alike. They could be normalized first.
 
 ## Rules that must always hold
 1. Every combination's score is exactly the sum of the effects that apply to it, as I'd get by hand.
@@ -18,9 +14,12 @@
 8. No two columns of the CSV have the same name.
 
 ## Other rules
+- A model has 1 to 20 genes.
 - A name starts with a letter, and has only letters, digits, `_` and `-`. Case matters, and `always`, `and`, `none` and `not` can't be names.
+- Names are compared byte for byte, so `é` as one character and as two make different names.
 - A line ends with LF or CR LF. Any other line break, such as a lone CR, is a mistake if the line has text on both sides of it, even in a comment.
 - There may be several `genes` lines, but all come before any effect or environment.
+- An effect that's a fraction is refused, with advice to scale the model.
 - A condition can't name a gene twice. Two effects with the same condition both count.
 - An environment's effects, with the shared ones and without their signs, may add up to at most 2^63 - 1, so that every score and every gain is exact.
 - A model with no `environment` line has one environment, named `default`.
@@ -28,6 +27,7 @@
 - A file with only comments and blanks is a mistake on line 1, unless one of its lines has a mistake of its own.
 - A gene that's named twice within one `--from` is simply on.
 - A plateau counts as one peak. Peaks that tie but aren't neighbors are listed apart, and all that have the highest fitness count as the top.
+- An open plateau, which ties with a neighbor that can climb, is listed as a peak.
 - A peak has the same number in every report on its environment. Peaks that tie are in the order of their first combinations in `scores`, where the first gene changes fastest.
 - A plateau is shown with `*` only if everything that fits the pattern is on it. Otherwise one member is shown, as an example.
 - A path never crosses a tie. Of changes that help equally, the steepest path takes the gene that's named first.

@@ -27,7 +27,7 @@ A model is a text file in UTF-8. This is examples/bacteria.txt without its comme
 
 Each effect is a whole number and a condition: `always`, or genes joined by `and`. Write `not fast` for a gene that has to be off. A combination's fitness is the sum of the effects whose conditions it meets. The effects above the first `environment` apply in all of them.
 
-A gene can't be named `fitness`, which is kept for the score. `Fitness` and `fitness_cost` are good names, and an environment may be named `fitness`.
+A gene can't be named `fitness`, which is kept for the score. `Fitness` and `fitness_cost` are good names, and an environment may be named `fitness`. Names are compared byte for byte, so the two ways of typing `é`, as one character or as `e` and an accent, make different names.
 
 ## Explore it
     tmp/landscape peaks examples/bacteria.txt -e antibiotic

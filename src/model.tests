@@ -71,6 +71,7 @@ test mistake_in {
   "genes a\n0.5 a"                        => (2, :bad_amount("0.5"))
   "genes a\n- 5 a"                        => (2, :bad_amount("-"))
   "genes a\n+1 A"                         => (2, :unknown_gene("A"))
+  "genes caf\u{e9} b\n+3 cafe\u{301}\n"   => (2, :unknown_gene("cafe\u{301}"))
   "genes a\n+1"                           => (2, :bad_condition)
   "genes a\n+1 not"                       => (2, :bad_condition)
   "genes a\n+1 a and"                     => (2, :bad_condition)
