@@ -83,7 +83,7 @@ The proofs cover runs that finish. Index and overflow checks that aren't proved 
 ## What's only tested
 - All that the proofs above leave out, and turning results into text. The whole of each report is compared with a plain version's, on generated models (src/plain_reports.tests). That includes the nearest top that a stuck climb is pointed to, and the notice of rows that were left out.
 - The plain reader and the mistakes that it reports, cutting a file into pieces and lines, and choosing the environment and the ancestor. The two readers are compared on generated models, on every one-byte change to two usual lines, and on every condition of up to five words from a small set. Both are tried with each of Unicode's line breaks at the end of each kind of line. That the first mistake is the one pointed out is tried on generated models with bytes that aren't UTF-8.
-- That an option which is given twice is refused. Each option of each command is tried.
+- That an option which is given twice is refused. Each option of each command is tried, apart from `--help`, which just prints the help.
 - The built program, with its real vector instructions. test/twenty_genes.py compares all 1,048,576 scores of three models with a plain version's, along with their peaks and paths.
 
 ## How it's fast
