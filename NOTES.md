@@ -1,7 +1,7 @@
 # Notes
 
 ## Open questions about the spec
-- **Is a second `--help` an option that's given twice?** It isn't refused. The first `--help` or `-h` prints the help, runs no command, and leaves the rest of the line unread.
+None.
 
 ## Rules that must always hold
 1. Every combination's score is exactly the sum of the effects that apply to it, as I'd get by hand.
@@ -12,6 +12,9 @@
 6. The first mistake in my model is pointed out with its line, whatever bytes the file has, and a mistake is never quietly scored as something else.
 7. No option that I give is quietly overridden by another.
 8. No two columns of the CSV have the same name.
+9. A peak is counted as an ending exactly when a lineage can stop there under my rule, ancestors and series, however tiny its chance.
+10. No lineage is lost or counted twice: in every section of `odds`, the chances of all the peaks add up to 100% before rounding, to within a billionth.
+11. Each chance is what I'd get by hand, by adding up the chances of all the paths that end there.
 
 ## Other rules
 - A model has 1 to 20 genes.
@@ -32,3 +35,6 @@
 - A plateau is shown with `*` only if everything that fits the pattern is on it. Otherwise one member is shown, as an example.
 - A path never crosses a tie. Of changes that help equally, the steepest path takes the gene that's named first.
 - In `compare`, a plateau that keeps only some of its combinations as peaks is listed apart, as partly vanishing or partly new.
+- The first `--help` or `-h` prints the help, runs no command, and leaves the rest of the line unread, so a second one isn't refused.
+- Only a comma separates the names in a series. A blank beside it is part of the name, which is then unknown.
+- In `odds`, a lineage stops on an open plateau, as on any other, and the notice of open plateaus follows each section that shows one.
