@@ -1,0 +1,30 @@
+fn printed(share: Share?, other: Share?) -> Text { Chance.new([share], [other]).percent() }
+
+test "only what's impossible is 0%, and only what's certain is 100%" {
+  expect printed(none, whole) == "0%"
+  expect printed(0, whole) == "<0.1%"
+  expect printed(whole, 0) == ">99.9%"
+  expect printed(whole, none) == "100%"
+}
+
+fn in_a_million(count: Int) -> Text {
+  share = whole / 1_000_000 * count
+  printed(share, whole - share)
+}
+
+test in_a_million {
+  499     => "<0.1%"
+  501     => "0.1%"
+  81_499  => "8.1%"
+  81_501  => "8.2%"
+  99_501  => "10.0%"
+  500_000 => "50.0%"
+  999_499 => "99.9%"
+  999_501 => ">99.9%"
+}
+
+test "several endings are added up before they're rounded" {
+  third = whole / 3
+  expect Chance.new([third, none, third], [whole - 2 * third]).percent() == "66.7%"
+  expect Chance.new([third, whole - third], []).percent() == "100%"
+}
