@@ -1,6 +1,7 @@
 // What each report has to say, worked out from the plain scores. Nothing here calls the code that
 // it's compared with. The layout of the tables is left to the examples in main.tests.
 import ./plain { PlainPeak }
+import ./plain_odds { Chances }
 
 // Returns a report's lines that aren't blank, with one space between words.
 pub fn tidied(report: Str) -> List<Text> {
@@ -211,4 +212,47 @@ fn World.fate_of(self, peak: PlainPeak) -> (Fate, Text) {
   gene = @best_gene(first) else panic("no member is a peak")
   place = if peak.members.size == 1 { "" } else { " at {@pattern(first)}" }
   (:lost, "{change(first, gene)} helps (+{@gain(first, gene)}){place}")
+}
+
+// Returns the chance of ending on any of `members`, in tenths of a percent and as it's printed. One
+// that's halfway may round either way, so it's rounded down only if `printed_line` has it so.
+fn rounded(chances: Chances, members: [Int], printed_line: Str) -> (Int, Text) {
+  possible = members.filter(member => chances.has(member))
+  if possible.is_empty() { return (0, "0%") }
+  if possible.size == chances.size { return (1000, "100%") }
+  var total = 0.0
+  for member in possible { total += chances[member] }
+  ways = [total - 1e-12, total + 1e-12].map(chance => {
+    tenths = (chance * 1000.0).round().to_int() else panic("a chance is at most 1")
+    digits = (F64(tenths) / 10.0).to_fixed(1)
+    (
+      tenths,
+      if digits == "0.0" { "<0.1%" } else if digits == "100.0" { ">99.9%" } else { "{digits}%" },
+    )
+  })
+
+  if printed_line.contains(" {ways[0].1}") { ways[0] } else { ways[1] }
+}
+
+// A section of `odds`. `printed` is the section with all its rows, and only settles what's halfway.
+pub fn World.odds_lines(self, chances: Chances, top: Int, printed: [Text]) -> List<Text> {
+  peaks = @peaks()
+  var rows = List<(Int, Int, Text)>()
+  for index, peak in peaks {
+    if not peak.members.any(member => chances.has(member)) { continue }
+    number = "{index + 1} "
+    line = printed.filter(each_line => each_line.starts_with(number)).join("")
+    (tenths, chance) = rounded(chances, peak.members, line)
+    rows.push((-tenths, index, "{number}{chance} {@peak_row(index, peak, []).trim_prefix(number)}"))
+  }
+
+  rows.sort()
+  highest = chances.keys().filter(genotype => @heights.max() == @heights[genotype])
+  summary =
+    "In {@name}, evolution can end on {rows.size} of {peaks.size.with_noun("peak", "peaks")}. "
+      + "The chance of the top is {rounded(chances, highest, printed[0]).1}."
+  var lines = [summary]
+    + table_lines("peak chance fitness kind pattern genes on", rows.map(row => row.2), top)
+  if rows.first_items(top).any(row => peaks[row.1].is_open) { lines.push(open_note) }
+  lines
 }
