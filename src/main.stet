@@ -4,8 +4,12 @@ import io
 import system
 import ./climb
 import ./compare
+import ./genes { Genotype }
 import ./landscape { Landscape }
+import ./lineages { Lineages }
 import ./model { Environment, Model, Wanted }
+import ./odds
+import ./rules { Rule }
 import ./scores_csv
 import ./survey { Survey, Top }
 
@@ -13,6 +17,7 @@ import ./survey { Survey, Top }
 type Command =
   | peaks(model: cli.File, PeaksOptions)  // list the peaks, where no single change helps
   | climb(model: cli.File, ClimbOptions)  // follow uphill paths from an ancestor
+  | odds(model: cli.File, OddsOptions)    // show the chance of ending on each peak
   // show which peaks vanish or appear when the environment changes
   | compare(model: cli.File, before: Text, after: Text, CompareOptions)
   | scores(model: cli.File, ScoresOptions)  // print every combination's fitness as CSV
@@ -29,6 +34,14 @@ data ClimbOptions {
   top: Top = 10,        // how many of the peaks within reach to list
 }
 
+data OddsOptions {
+  environment: Text?,  // the environment, or else the model's first
+  from: Text?,         // the ancestor, as in pump,fast or 10010 (none by default)
+  from_all: Bool,      // make every combination equally likely to be the ancestor
+  rule: Rule = :gain,  // how to pick among the changes that help
+  top: Top = 10,       // how many peaks to list for each environment
+} where from is none or not from_all, "--from and --from-all can't be used together"
+
 data CompareOptions {
   top: Top = 10,  // how many peaks to list of each kind
 }
@@ -42,6 +55,10 @@ PeaksOptions is cli.Cli { environment as "-e --environment NAME" }
 
 ClimbOptions is cli.Cli {
   from as "--from GENES", environment as "-e --environment NAME"
+}
+
+OddsOptions is cli.Cli {
+  environment as "-e --environment NAME", from as "--from GENES", rule as "--rule"
 }
 
 CompareOptions is cli.Cli
@@ -90,6 +107,12 @@ fn choose_environment(model: Model, chosen: Str?) -> read Environment {
   }
 }
 
+fn choose_ancestor(model: Model, from: Str) -> Genotype {
+  model.parse_genotype(from) catch problem {
+    fail Failure.bad_argument("--from: {problem.message()}")
+  }
+}
+
 fn print_peaks(file: cli.File, options: PeaksOptions) {
   model = read_model(file, only(options.environment))
   environment = choose_environment(model, options.environment)
@@ -103,14 +126,26 @@ fn print_peaks(file: cli.File, options: PeaksOptions) {
 
 fn print_climb(file: cli.File, options: ClimbOptions) {
   model = read_model(file, only(options.environment))
-  ancestor = model.parse_genotype(options.from) catch problem {
-    fail Failure.bad_argument("--from: {problem.message()}")
+  ancestor = choose_ancestor(model, options.from)
+  environment = choose_environment(model, options.environment)
+  landscape = Landscape.new(model.genes.size, environment.effects)
+  survey = Survey.new(model.genes, environment.name, landscape)
+  io.with_stdout(add => add(climb.report(survey, landscape, ancestor, options.top)))
+}
+
+fn print_odds(file: cli.File, options: OddsOptions) {
+  model = read_model(file, only(options.environment))
+  var lineages = if options.from_all {
+    Lineages.from_all(model.genes.size)
+  } else {
+    Lineages.from_one(model.genes.size, choose_ancestor(model, options.from else "none"))
   }
 
   environment = choose_environment(model, options.environment)
   landscape = Landscape.new(model.genes.size, environment.effects)
   survey = Survey.new(model.genes, environment.name, landscape)
-  io.with_stdout(add => add(climb.report(survey, landscape, ancestor, options.top)))
+  lineages.climb(landscape, options.rule)
+  io.with_stdout(add => add("In {odds.section(survey, lineages, options.top)}"))
 }
 
 fn print_comparison(file: cli.File, before_name: Str, after_name: Str, top: Top) {
@@ -130,6 +165,7 @@ fn run(command: Command) {
   match command {
     :peaks(file, options) => print_peaks(file, options)
     :climb(file, options) => print_climb(file, options)
+    :odds(file, options) => print_odds(file, options)
     :compare(file, before, after, options) => print_comparison(file, before, after, options.top)
     :scores(file, options) => print_scores(file, options)
   }
@@ -144,8 +180,10 @@ fn read_command() -> Command {
   command = cli.read<Command>("landscape", reject_repeats: true)
 
   // `reject_repeats` only covers the options that take a value. Options end at "--".
-  if Env.args().split_where(word => word == "--")[0].count(word => word == "--members") > 1 {
-    fail cli.invalid("landscape", "--members was given twice")
+  for flag in ["--members", "--from-all"] {
+    if Env.args().split_where(word => word == "--")[0].count(word => word == flag) > 1 {
+      fail cli.invalid("landscape", "{system.unquoted_line(flag)} was given twice")
+    }
   }
 
   command

@@ -57,7 +57,7 @@ test "a mistake is explained, with its exit code" with scenarios {
 
 test "a reader that goes away ends the tool with 141" with scenarios {
   with_tool(() => {
-    process = start_command("scores bacteria.txt")
+    process = start_command("{each("scores", "odds")} bacteria.txt")
     process.close_output()
     expect process.wait_for_exit(1m) == 141
   })
@@ -452,9 +452,15 @@ fn expect_only_once(command: Str, option: Str, ways: [Str]) {
 test "every command refuses an option that's given twice" with scenarios {
   with_tool(() => {
     (peaks, climb, scores) = ("peaks bacteria.txt", "climb bacteria.txt", "scores bacteria.txt")
-    expect_only_once(climb, "--from", ["--from enzyme,activator", "--from fast", "--from=none"])
+    odds = "odds bacteria.txt"
+    for command in [climb, odds] {
+      expect_only_once(command, "--from", ["--from enzyme,activator", "--from fast", "--from=none"])
+    }
+
+    expect_only_once(odds, "--from-all", ["--from-all"])
+    expect_only_once(odds, "--rule", ["--rule gain", "--rule=equal"])
     expect_only_once(peaks, "--members", ["--members"])
-    for command in [peaks, climb, scores] {
+    for command in [peaks, climb, odds, scores] {
       expect_only_once(command, "--environment", [
         "-e antibiotic",
         "-eclean",
@@ -462,7 +468,7 @@ test "every command refuses an option that's given twice" with scenarios {
       ])
     }
 
-    for command in [peaks, climb, "compare bacteria.txt clean antibiotic"] {
+    for command in [peaks, climb, odds, "compare bacteria.txt clean antibiotic"] {
       expect_only_once(command, "--top", ["--top 10", "--top=1"])
     }
   })
@@ -505,7 +511,7 @@ test "different options go together, with a gene that's named twice in one" with
 test "every command refuses a gene named fitness, at its line" with scenarios {
   with_tool(() => {
     message = `"fitness" can't be a gene: that name is kept for the score`
-    for command in ["scores m", "peaks m", "climb m", "compare m default default"] {
+    for command in ["scores m", "peaks m", "climb m", "odds m", "compare m default default"] {
       write_file("m", "genes fitness b\n+3 fitness\n")
       expect run_command(command) == refusal(1, "m:1: {message}")
       write_file("m", "# two lines of genes\ngenes a b\ngenes c fitness\n+3 a\n")
@@ -602,5 +608,103 @@ test "the first mistake is pointed out with its line, whatever bytes the file ha
     } else {
       expect_mistake(text, first_bad + 1, utf8_advice)
     }
+  })
+}
+
+test "odds picks changes in proportion to their gains" with scenarios {
+  with_tool(() => {
+    expect_output(
+      "odds bacteria.txt -e antibiotic --from activator",
+      """
+        In antibiotic, evolution can end on 2 of 2 peaks. The chance of the top is 91.9%.
+
+        peak  chance  fitness  kind       pattern  genes on
+           1   91.9%       90  lone peak  01101    enzyme activator pigment
+           2    8.1%       70  lone peak  10001    pump pigment
+        """,
+    )
+  })
+}
+
+test "odds breaks a steepest tie as climb does, and counts both tops" with scenarios {
+  with_tool(() => {
+    write_file("m", "genes a b c\n+2 a\n+2 b\n+1 c\n-5 a and b\n-5 a and c\n-5 b and c\n")
+    expect_output(
+      "odds m --from-all --rule steepest",
+      """
+        In default, evolution can end on 3 of 3 peaks. The chance of the top is 87.5%.
+
+        peak  chance  fitness  kind       pattern  genes on
+           2   50.0%        2  lone peak  010      b
+           1   37.5%        2  lone peak  100      a
+           3   12.5%        1  lone peak  001      c
+        """,
+    )
+  })
+}
+
+test "odds lists an ending however tiny its chance" with scenarios {
+  with_tool(() => {
+    write_file(
+      "m",
+      """
+        genes a b c
+        +1 a
+        +1000000000000000000 b and not a
+        +2000000000000000000 a and c and not b
+        -1 a and b
+        -1 c
+        """,
+    )
+    expect_output(
+      "odds m",
+      """
+        In default, evolution can end on 2 of 2 peaks. The chance of the top is <0.1%.
+
+        peak  chance              fitness  kind       pattern  genes on
+           2  >99.9%  1000000000000000000  lone peak  010      b
+           1   <0.1%  2000000000000000000  lone peak  101      a c
+        """,
+    )
+  })
+}
+
+test "odds counts the rows that it leaves out" with scenarios {
+  with_tool(() => {
+    write_file("m", "genes a b c\n+1 a\n+2 b\n-9 a and b\n+1 b and c\n+5 a and c\n")
+    expect_output(
+      "odds m --top 1",
+      """
+        In default, evolution can end on 2 of 2 peaks. The chance of the top is 33.3%.
+
+        peak  chance  fitness  kind       pattern  genes on
+           2   66.7%        3  lone peak  011      b c
+        ... and 1 more. To see them all, add --top 2.
+        """,
+    )
+  })
+}
+
+test "odds refuses options that make no sense" with scenarios {
+  with_tool(() => {
+    for (options, message) in [
+      ("--from none --from-all", "--from and --from-all can't be used together"),
+      ("--rule fastest", "gain, equal"),
+      ("--from wall", `--from: there's no gene named "wall"`),
+      ("--top 0", "has to be at least 1"),
+    ] {
+      result = run_command("odds bacteria.txt {options}")
+      expect (result.exit_code, result.stdout) == (2, "")
+      expect result.stderr.contains(message)
+    }
+  })
+}
+
+test "the help has odds, and a second --help just prints it" with scenarios {
+  with_tool(() => {
+    expect run_command("--help").stdout.contains("odds MODEL")
+    help = run_command("odds --help").stdout
+    expect help.contains("--from-all")
+    expect run_command("odds --help --help") == CommandResult { stdout: help }
   })
 }
