@@ -35,7 +35,7 @@ data ClimbOptions {
 }
 
 data OddsOptions {
-  environment: Text?,  // the environment, or else the model's first
+  environment: Text?,  // the environments, in turn, or else the model's first
   from: Text?,         // the ancestor, as in pump,fast or 10010 (none by default)
   from_all: Bool,      // make every combination equally likely to be the ancestor
   rule: Rule = :gain,  // how to pick among the changes that help
@@ -58,7 +58,7 @@ ClimbOptions is cli.Cli {
 }
 
 OddsOptions is cli.Cli {
-  environment as "-e --environment NAME", from as "--from GENES", rule as "--rule"
+  environment as "-e --environment ENV,ENV,...", from as "--from GENES", rule as "--rule"
 }
 
 CompareOptions is cli.Cli
@@ -107,6 +107,22 @@ fn choose_environment(model: Model, chosen: Str?) -> read Environment {
   }
 }
 
+// Every name is checked before anything is printed.
+fn choose_series(model: Model, names: [Text]) -> List<read Environment> {
+  var series = List<read Environment>()
+  for name in names {
+    if name.is_empty() {
+      fail Failure.bad_argument(
+        "--environment has an empty name: join the names with single commas"
+      )
+    }
+
+    series.push(choose_environment(model, name))
+  }
+
+  series
+}
+
 fn choose_ancestor(model: Model, from: Str) -> Genotype {
   model.parse_genotype(from) catch problem {
     fail Failure.bad_argument("--from: {problem.message()}")
@@ -134,18 +150,24 @@ fn print_climb(file: cli.File, options: ClimbOptions) {
 }
 
 fn print_odds(file: cli.File, options: OddsOptions) {
-  model = read_model(file, only(options.environment))
+  named = options.environment.map(names => names.split(',').map(name => "{name}"))
+  model = read_model(file, if named is some(names) { :named(names) } else { :first })
   var lineages = if options.from_all {
     Lineages.from_all(model.genes.size)
   } else {
     Lineages.from_one(model.genes.size, choose_ancestor(model, options.from else "none"))
   }
 
-  environment = choose_environment(model, options.environment)
-  landscape = Landscape.new(model.genes.size, environment.effects)
-  survey = Survey.new(model.genes, environment.name, landscape)
-  lineages.climb(landscape, options.rule)
-  io.with_stdout(add => add("In {odds.section(survey, lineages, options.top)}"))
+  series = choose_series(model, named else [model.environment_names[0]])
+  io.with_stdout(add => {
+    for turn, environment in series {
+      landscape = Landscape.new(model.genes.size, environment.effects)
+      survey = Survey.new(model.genes, environment.name, landscape)
+      lineages.climb(landscape, options.rule)
+      add(if turn == 0 { "In " } else { "\nThen in " })
+      add(odds.section(survey, lineages, options.top))
+    }
+  })
 }
 
 fn print_comparison(file: cli.File, before_name: Str, after_name: Str, top: Top) {

@@ -708,3 +708,101 @@ test "the help has odds, and a second --help just prints it" with scenarios {
     expect run_command("odds --help --help") == CommandResult { stdout: help }
   })
 }
+
+test "odds has a section for each environment of a series" with scenarios {
+  with_tool(() => {
+    expect_output(
+      "odds bacteria.txt -e antibiotic,clean,antibiotic --from-all --rule equal",
+      """
+        In antibiotic, evolution can end on 2 of 2 peaks. The chance of the top is 50.0%.
+
+        peak  chance  fitness  kind       pattern  genes on
+           1   50.0%       90  lone peak  01101    enzyme activator pigment
+           2   50.0%       70  lone peak  10001    pump pigment
+
+        Then in clean, evolution can end on 1 of 1 peak. The chance of the top is 100%.
+
+        peak  chance  fitness  kind          pattern  genes on
+           1    100%      104  plateau of 2  0001*    fast (optional: pigment)
+
+        Then in antibiotic, evolution can end on 1 of 2 peaks. The chance of the top is 0%.
+
+        peak  chance  fitness  kind       pattern  genes on
+           2    100%       70  lone peak  10001    pump pigment
+        """,
+    )
+  })
+}
+
+test "a lineage enters the next environment from its own place on a plateau" with scenarios {
+  with_tool(() => {
+    write_file(
+      "m",
+      """
+        genes a b
+        environment calm
+        +3 a
+        +3 b
+        -3 a and b
+        environment storm
+        +5 a
+        +2 b
+        -9 a and b
+        """,
+    )
+    expect_output(
+      "odds m -e calm,storm",
+      """
+        In calm, evolution can end on 1 of 1 peak. The chance of the top is 100%.
+
+        peak  chance  fitness  kind          pattern  genes on
+           1    100%        3  plateau of 3  10       for example: a
+
+        Then in storm, evolution can end on 2 of 2 peaks. The chance of the top is 50.0%.
+
+        peak  chance  fitness  kind       pattern  genes on
+           1   50.0%        5  lone peak  10       a
+           2   50.0%        2  lone peak  01       b
+        """,
+    )
+  })
+}
+
+test "each section has its own notices" with scenarios {
+  with_tool(() => {
+    write_file("m", "genes a b\n+1 a and b")
+    open = """
+      default, evolution can end on 2 of 2 peaks. The chance of the top is 75.0%.
+
+      peak  chance  fitness  kind               pattern  genes on
+         1   75.0%        1  lone peak          11       a b
+         2   25.0%        0  open plateau of 1  00       none
+
+      No single change helps on an open plateau, but it ties with a neighbor that can climb.
+      """
+    expect_output("odds m -e default,default --from-all", "In {open}\n\nThen in {open}")
+
+    short = """
+      default, evolution can end on 2 of 2 peaks. The chance of the top is 75.0%.
+
+      peak  chance  fitness  kind       pattern  genes on
+         1   75.0%        1  lone peak  11       a b
+      ... and 1 more. To see them all, add --top 2.
+      """
+    expect_output("odds m -e default,default --from-all --top 1", "In {short}\n\nThen in {short}")
+  })
+}
+
+test "a bad name anywhere in a series is refused before anything is printed" with scenarios {
+  with_tool(() => {
+    for series in ["clean,antibiotic,acid", "acid,clean", "acid"] {
+      expect run_command("odds bacteria.txt -e {series}")
+        == refusal(2, `there's no environment named "acid"; the model has clean, antibiotic`)
+    }
+
+    for series in ["", ",", "clean,", ",clean", "clean,,antibiotic"] {
+      expect run_command("odds bacteria.txt --environment={series}")
+        == refusal(2, "--environment has an empty name: join the names with single commas")
+    }
+  })
+}
