@@ -73,6 +73,15 @@ pub inline fn Landscape.score(self, genotype: Int) -> Int {
   }
 }
 
+// Starts to fetch a genotype's score.
+pub inline fn Landscape.prefetch(self, genotype: Int) {
+  match @scores {
+    :bits16(scores) => scores.prefetch(genotype)
+    :bits32(scores) => scores.prefetch(genotype)
+    :bits64(scores) => scores.prefetch(genotype)
+  }
+}
+
 // No single change helps.
 pub spec fn Landscape.is_peak(self, genotype: Int) -> Bool {
   0 <= genotype < @genotype_count()

@@ -22,7 +22,23 @@ pub fn Lineages.from_all(gene_count: GeneCount) -> Lineages {
 pub fn Lineages.climb(edit self, landscape: Landscape, rule: Rule) {
   require @shares.size == landscape.genotype_count()
 
-  for from in lowest_first(landscape) { step(edit @shares, landscape, rule, from) }
+  order = lowest_first(landscape)
+  for turn, from in order {
+    prefetch(@shares, landscape, order[turn..])
+    step(edit @shares, landscape, rule, from)
+  }
+}
+
+// In order of fitness, the turns jump all over the tables, and would mostly wait for memory.
+fn prefetch(shares: [Share?], landscape: Landscape, upcoming: [Genotype]) {
+  if upcoming.size <= 8 { return }
+  (soon, later) = (upcoming[2], upcoming[8])
+  shares.prefetch(later)
+  if shares[soon] is none { return }
+  for gene in 0..landscape.gene_count {
+    landscape.prefetch(soon ^ (1 << gene))
+    shares.prefetch(soon ^ (1 << gene))
+  }
 }
 
 fn lowest_first(landscape: Landscape) -> List<Genotype> {
