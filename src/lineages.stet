@@ -1,11 +1,18 @@
 // Where a lineage can be, and how likely each place is, as it climbs one landscape after another.
-import ./genes { GeneCount, Genotype }
+import ./genes { GeneCount, Genotype, flipped }
 import ./landscape { Landscape }
 import ./rules { Rule }
-import ./shares { Share, add_share, whole }
+import ./shares { Share, add_share, total, whole }
 
 // Each genotype's share, at that genotype's index.
 pub type Lineages { pub readonly shares: List<Share?> }
+  // No lineage is lost or counted twice.
+  claim total(@shares) == whole
+
+// A lineage can only be where no single change helps.
+pub spec fn Lineages.have_stopped(self, landscape: Landscape) -> Bool {
+  every genotype, share in @shares { share is none or landscape.is_peak(genotype) }
+}
 
 pub fn Lineages.from_one(gene_count: GeneCount, ancestor: Genotype) -> Lineages {
   var shares: List<Share?> = List.filled(1 << gene_count, none)
@@ -21,9 +28,15 @@ pub fn Lineages.from_all(gene_count: GeneCount) -> Lineages {
 // received all that it ever will by the time that its turn comes.
 pub fn Lineages.climb(edit self, landscape: Landscape, rule: Rule) {
   require @shares.size == landscape.genotype_count()
+  claim @shares.size == landscape.genotype_count() and @have_stopped(landscape)
 
   order = lowest_first(landscape)
   for turn, from in order {
+    invariant total(@shares) == whole
+    invariant every done in 0..turn {
+      @shares[order[done]] is none or landscape.is_peak(order[done])
+    }
+
     prefetch(@shares, landscape, order[turn..])
     step(edit @shares, landscape, rule, from)
   }
@@ -42,6 +55,14 @@ fn prefetch(shares: [Share?], landscape: Landscape, upcoming: [Genotype]) {
 }
 
 fn lowest_first(landscape: Landscape) -> List<Genotype> {
+  claim every genotype in result { genotype < landscape.genotype_count() }
+  claim every genotype in 0..landscape.genotype_count() { result.has(genotype) }
+  claim every later in 0..result.size {
+    every at in 0..later {
+      landscape.score(result[at]) <= landscape.score(result[later])
+    }
+  }
+
   var order = List.filled_by(landscape.genotype_count(), genotype => Genotype(genotype))
   order.sort_by_int(genotype => landscape.score(genotype))
   order
@@ -49,20 +70,40 @@ fn lowest_first(landscape: Landscape) -> List<Genotype> {
 
 // Divides one genotype's share among the neighbors that the rule picks, unless it's a peak.
 fn step(edit shares: [Share?], landscape: Landscape, rule: Rule, from: Genotype) {
+  proved require shares.size == landscape.genotype_count(), from < shares.size
+  claim total(shares) == total(old shares)
+  claim shares[from] is none or landscape.is_peak(from)
+  claim every other in 0..shares.size {
+    other == from
+      or shares[other] == (old shares)[other]
+      or landscape.score(other) > landscape.score(from)
+  }
+
   share = shares[from] else return
   weights = rule.weights(landscape, from)
   var total_weight: i128 = 0
-  for gene in 0..landscape.gene_count { total_weight += weights[gene] }
+  for gene in 0..landscape.gene_count {
+    invariant total_weight == weights[..gene].sum()
+
+    total_weight += weights[gene]
+  }
+
   if total_weight == 0 { return }
 
   // What's rounded off one part is carried into the next, so the parts add up exactly.
   var carry: i128 = 0
+  spec var moved = 0
   shares[from] = none
   for gene in 0..landscape.gene_count {
+    invariant 0 <= carry < total_weight
+    invariant moved * total_weight + carry == share * weights[..gene].sum()
+    invariant total(shares) == total(old shares) - share + moved
+
     if weights[gene] == 0 { continue }
     due = i128(share) * weights[gene] + carry
     part = due / total_weight
     carry = due - part * total_weight
     add_share(edit shares, from ^ (1 << gene), Int(part))
+    spec moved += part
   }
 }

@@ -22,6 +22,14 @@ pub spec fn is_best_change(landscape: Landscape, from: Genotype, to: Genotype) -
   }
 }
 
+// This changes a gene before `end`, and each gene before that one helps less.
+pub spec fn is_first_of_ties(landscape: Landscape, from: Genotype, to: Genotype, end: Int) -> Bool {
+  max(from, to) < landscape.genotype_count() and any gene in 0..min(end, landscape.gene_count) {
+    to == from ^ (1 << gene)
+      and every earlier in 0..gene { landscape.score(from ^ (1 << earlier)) < landscape.score(to) }
+  }
+}
+
 // No uphill path from the ancestor comes to this genotype.
 pub spec fn is_out_of_reach(landscape: Landscape, ancestor: Genotype, genotype: Genotype) -> Bool {
   opaque
@@ -49,10 +57,12 @@ pub fn best_neighbor(landscape: Landscape, from: Genotype) -> Genotype? {
   require from < landscape.genotype_count()
   claim if result is some(to) { is_step(landscape, from, to) } else { landscape.is_peak(from) }
   claim if result is some(to) { is_best_change(landscape, from, to) }
+  claim if result is some(to) { is_first_of_ties(landscape, from, to, landscape.gene_count) }
 
   var best = from
   for gene in 0..landscape.gene_count {
     invariant best == from or is_step(landscape, from, best)
+    invariant best == from or is_first_of_ties(landscape, from, best, gene)
 
     // No neighbor so far is fitter than `best`, so `from` is a peak if it's still the best at the
     // end.

@@ -6,6 +6,10 @@ pub const whole = 1 << 62
 // too small to count.
 pub type Share = Int where 0 <= it <= whole
 
+pub spec fn total(shares: [Share?]) -> Int { shares.sum(share => share else 0) }
+
 pub inline fn add_share(edit shares: [Share?], at: Size, more: Share) {
+  claim total(shares) == total(old shares) + more
+
   shares[at] = (shares[at] else 0) + more
 }
