@@ -1,4 +1,6 @@
 // Where a lineage can be, and how likely each place is, as it climbs one landscape after another.
+part proofs/flows
+
 import ./genes { GeneCount, Genotype, flipped }
 import ./landscape { Landscape }
 import ./rules { Rule }
@@ -14,13 +16,29 @@ pub spec fn Lineages.have_stopped(self, landscape: Landscape) -> Bool {
   every genotype, share in @shares { share is none or landscape.is_peak(genotype) }
 }
 
+// A lineage can be somewhere from which it can stop on `end`.
+pub spec fn can_end_on(shares: [Share?], landscape: Landscape, rule: Rule, end: Genotype) -> Bool {
+  opaque
+
+  any from: Genotype {
+    from < shares.size and shares[from] is not none and rule.can_stop_on(landscape, from, end)
+  }
+}
+
 pub fn Lineages.from_one(gene_count: GeneCount, ancestor: Genotype) -> Lineages {
+  claim result.shares.size == 1 << gene_count
+  claim every genotype, share in result.shares { (share is not none) == (genotype == ancestor) }
+
   var shares: List<Share?> = List.filled(1 << gene_count, none)
   shares[ancestor] = whole
   Lineages { shares }
 }
 
 pub fn Lineages.from_all(gene_count: GeneCount) -> Lineages {
+  claim result.shares.size == 1 << gene_count
+  claim every share in result.shares { share == whole >> gene_count }
+
+  prove (1 << gene_count) * (whole >> gene_count) == whole by { cases gene_count }
   Lineages { shares: List.filled(1 << gene_count, whole >> gene_count) }
 }
 
@@ -30,15 +48,36 @@ pub fn Lineages.climb(edit self, landscape: Landscape, rule: Rule) {
   require @shares.size == landscape.genotype_count()
   claim @shares.size == landscape.genotype_count() and @have_stopped(landscape)
 
+  // A genotype is an ending exactly when a lineage can stop there, however tiny its share.
+  claim every end in 0..landscape.genotype_count() {
+    (@shares[end] is not none) == can_end_on(old @shares, landscape, rule, end)
+  }
+
   order = lowest_first(landscape)
   for turn, from in order {
     invariant total(@shares) == whole
+    invariant every end: Genotype {
+      can_end_on(@shares, landscape, rule, end) == can_end_on(old @shares, landscape, rule, end)
+    }
+
     invariant every done in 0..turn {
       @shares[order[done]] is none or landscape.is_peak(order[done])
     }
 
     prefetch(@shares, landscape, order[turn..])
+    spec before = @shares
     step(edit @shares, landscape, rule, from)
+    prove every end: Genotype {
+      can_end_on(@shares, landscape, rule, end) == can_end_on(before, landscape, rule, end)
+    } by {
+      step_keeps_endings(before, @shares, landscape, rule, from, end)
+    }
+  }
+
+  prove every end in 0..landscape.genotype_count() {
+    (@shares[end] is not none) == can_end_on(@shares, landscape, rule, end)
+  } by {
+    stopped_are_endings(self, landscape, rule, end)
   }
 }
 
@@ -72,11 +111,10 @@ fn lowest_first(landscape: Landscape) -> List<Genotype> {
 fn step(edit shares: [Share?], landscape: Landscape, rule: Rule, from: Genotype) {
   proved require shares.size == landscape.genotype_count(), from < shares.size
   claim total(shares) == total(old shares)
-  claim shares[from] is none or landscape.is_peak(from)
-  claim every other in 0..shares.size {
-    other == from
-      or shares[other] == (old shares)[other]
-      or landscape.score(other) > landscape.score(from)
+  claim if (old shares)[from] is none or landscape.is_peak(from) {
+    shares == old shares
+  } else {
+    has_spread(old shares, shares, landscape, rule, from, landscape.gene_count)
   }
 
   share = shares[from] else return
@@ -98,6 +136,7 @@ fn step(edit shares: [Share?], landscape: Landscape, rule: Rule, from: Genotype)
     invariant 0 <= carry < total_weight
     invariant moved * total_weight + carry == share * weights[..gene].sum()
     invariant total(shares) == total(old shares) - share + moved
+    invariant has_spread(old shares, shares, landscape, rule, from, gene)
 
     if weights[gene] == 0 { continue }
     due = i128(share) * weights[gene] + carry

@@ -29,6 +29,23 @@ pub spec fn Rule.weight(self, landscape: Landscape, from: Genotype, gene: Gene) 
   }
 }
 
+// Every step uphill lowers this, so every path ends.
+pub spec fn headroom(landscape: Landscape, from: Genotype) -> Int {
+  if from < landscape.genotype_count() { (1 << 63) - landscape.score(from) } else { 0 }
+}
+
+// Some path that the rule allows leads from `from` to `end`, and stops there.
+pub spec fn Rule.can_stop_on(self, landscape: Landscape, from: Genotype, end: Genotype) -> Bool {
+  opaque
+
+  decreases headroom(landscape, from)
+
+  if landscape.is_peak(from) { return from == end }
+  any gene in 0..landscape.gene_count {
+    @weight(landscape, from, gene) > 0 and @can_stop_on(landscape, flipped(from, gene), end)
+  }
+}
+
 // Each gene's weight. Their sum may be too large for an Int.
 pub type Weights = [Int; max_genes]
 
