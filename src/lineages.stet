@@ -1,10 +1,11 @@
 // Where a lineage can be, and how likely each place is, as it climbs one landscape after another.
 part proofs/flows
 
-import ./genes { GeneCount, Genotype, flipped }
+import ./by_hand { Question, certainty }
+import ./genes { Gene, GeneCount, Genotype, flipped }
 import ./landscape { Landscape }
 import ./rules { Rule }
-import ./shares { Share, add_share, total, whole }
+import ./shares { Share, add_share, total, total_among, whole }
 
 // Each genotype's share, at that genotype's index.
 pub type Lineages { pub readonly shares: List<Share?> }
@@ -53,11 +54,24 @@ pub fn Lineages.climb(edit self, landscape: Landscape, rule: Rule) {
     (@shares[end] is not none) == can_end_on(old @shares, landscape, rule, end)
   }
 
+  // The share that stops on any set of genotypes is the sum over the paths that end there, to
+  // within five trillionths.
+  claim every question: Question {
+    if question.is_about(landscape, rule) {
+      error = total_among(@shares, question.goal) * certainty() - question.answer(old @shares)
+      max(error, -error) * 1_000_000_000_000 <= 5 * whole * certainty()
+    }
+  }
+
   order = lowest_first(landscape)
   for turn, from in order {
     invariant total(@shares) == whole
     invariant every end: Genotype {
       can_end_on(@shares, landscape, rule, end) == can_end_on(old @shares, landscape, rule, end)
+    }
+
+    invariant every question: Question {
+      if question.is_about(landscape, rule) { is_close(question, old @shares, @shares, turn) }
     }
 
     invariant every done in 0..turn {
@@ -79,6 +93,14 @@ pub fn Lineages.climb(edit self, landscape: Landscape, rule: Rule) {
   } by {
     stopped_are_endings(self, landscape, rule, end)
   }
+
+  prove every question: Question {
+    if question.is_about(landscape, rule) {
+      question.answer(@shares) == total_among(@shares, question.goal) * certainty()
+    }
+  } by {
+    stopped_are_answer(question, @shares)
+  }
 }
 
 // In order of fitness, the turns jump all over the tables, and would mostly wait for memory.
@@ -94,6 +116,7 @@ fn prefetch(shares: [Share?], landscape: Landscape, upcoming: [Genotype]) {
 }
 
 fn lowest_first(landscape: Landscape) -> List<Genotype> {
+  claim result.size == landscape.genotype_count()
   claim every genotype in result { genotype < landscape.genotype_count() }
   claim every genotype in 0..landscape.genotype_count() { result.has(genotype) }
   claim every later in 0..result.size {
@@ -117,11 +140,18 @@ fn step(edit shares: [Share?], landscape: Landscape, rule: Rule, from: Genotype)
     has_spread(old shares, shares, landscape, rule, from, landscape.gene_count)
   }
 
+  claim every question: Question {
+    if question.is_about(landscape, rule) { is_close(question, old shares, shares, 1) }
+  }
+
   share = shares[from] else return
   weights = rule.weights(landscape, from)
   var total_weight: i128 = 0
   for gene in 0..landscape.gene_count {
     invariant total_weight == weights[..gene].sum()
+    invariant every question: Question {
+      if question.is_about(landscape, rule) { total_weight == question.total_weight(from, gene) }
+    }
 
     total_weight += weights[gene]
   }
@@ -132,17 +162,43 @@ fn step(edit shares: [Share?], landscape: Landscape, rule: Rule, from: Genotype)
   var carry: i128 = 0
   spec var moved = 0
   shares[from] = none
+  prove every question: Question {
+    if question.is_about(landscape, rule) { is_partly_moved(question, old shares, shares, from, 0) }
+  } by {
+    one_share_changes(question, old shares, shares, from)
+  }
+
   for gene in 0..landscape.gene_count {
     invariant 0 <= carry < total_weight
     invariant moved * total_weight + carry == share * weights[..gene].sum()
     invariant total(shares) == total(old shares) - share + moved
     invariant has_spread(old shares, shares, landscape, rule, from, gene)
+    invariant every question: Question {
+      if question.is_about(landscape, rule) {
+        is_partly_moved(question, old shares, shares, from, gene)
+      }
+    }
 
     if weights[gene] == 0 { continue }
     due = i128(share) * weights[gene] + carry
     part = due / total_weight
     carry = due - part * total_weight
+    spec earlier = shares
     add_share(edit shares, from ^ (1 << gene), Int(part))
     spec moved += part
+    prove flipped(from, gene) == from ^ (1 << gene)
+    prove every question: Question {
+      if question.is_about(landscape, rule) {
+        is_partly_moved(question, old shares, shares, from, gene + 1)
+      }
+    } by {
+      one_more_part(question, old shares, earlier, shares, from, gene, part)
+    }
+  }
+
+  prove every question: Question {
+    if question.is_about(landscape, rule) { is_close(question, old shares, shares, 1) }
+  } by {
+    all_parts_moved(question, old shares, shares, from)
   }
 }
