@@ -138,6 +138,23 @@ pub inline fn Patch.each_genotype(self, visit: fn(Genotype)) {
   }
 }
 
+// Sets the item at each of these genotypes.
+pub fn Patch.fill(self, edit items: [u32], value: u32) {
+  claim every genotype in 0..items.size {
+    items[genotype]
+      == if is_among(genotype, @block, @lanes) { value } else { (old items)[genotype] }
+  }
+
+  for lane in masks.first_set_bit(@lanes)..block_size {
+    invariant every genotype in 0..items.size {
+      is_done = genotype < @block * block_size + lane and is_among(genotype, @block, @lanes)
+      items[genotype] == if is_done { value } else { (old items)[genotype] }
+    }
+
+    if @lanes & lane_of(lane) != 0 { items[@block * block_size + lane] = value }
+  }
+}
+
 test "a block's genotypes move as each one would alone" (genotype: Genotype, gene: Gene) {
   changed = genotype ^ (1 << gene)
   expect block_after(genotype / 64, gene) == changed / 64

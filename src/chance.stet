@@ -14,7 +14,11 @@ pub fn Chance.new(these: [Share?], others: [Share?]) -> Chance {
   :about(nearest_tenths(these.sum(share => share else 0)))
 }
 
-pub fn nearest_tenths(share: Share) -> Tenths { Int((i128(share) * 1000 + whole / 2) / whole) }
+pub fn nearest_tenths(share: Share) -> Tenths {
+  claim -whole <= 2 * (result * whole - share * 1000) <= whole
+
+  Int((i128(share) * 1000 + whole / 2) / whole)
+}
 
 pub fn Chance.percent(self) -> Text {
   match self {

@@ -1,12 +1,16 @@
 // The report on how likely evolution is to end on each peak.
+import ./blocks { Patch }
 import ./chance { Chance, nearest_tenths }
 import ./lineages { Lineages }
-import ./shares { Share, add_share }
+import ./peaks { Peak, are_among }
+import ./shares { Share, add_share, total, total_among, whole }
 import ./survey { Survey, Top, omission, open_plateau_note, peak_columns }
 import ./wording { counted, format_table, numbers }
 
 // What a section says after "In", once the lineages have climbed.
 pub fn section(survey: Survey, lineages: Lineages, top: Top) -> Text {
+  proved require lineages.have_stopped(survey.landscape)
+
   shares = shares_by_peak(survey, lineages)
   endings = ranked_endings(shares)
   top_count = survey.peaks.count(peak => peak.fitness == survey.best_fitness())
@@ -16,34 +20,121 @@ pub fn section(survey: Survey, lineages: Lineages, top: Top) -> Text {
     + endings_table(survey, endings, top)
 }
 
-// Adds up the shares of each peak's members.
+// Each peak has the sum of its members' shares, and is possible exactly when one of them is.
+spec fn are_totals(totals: [Share?], peaks: [Peak], shares: [Share?]) -> Bool {
+  totals.size == peaks.size and every index, peak in peaks {
+    (totals[index] else 0) == total_among(shares, peak.members())
+      and (totals[index] is not none)
+        == any genotype, share in shares { share is not none and peak.includes(genotype) }
+  }
+}
+
 fn shares_by_peak(survey: Survey, lineages: Lineages) -> List<Share?> {
+  proved require lineages.have_stopped(survey.landscape)
+
+  // No lineage is lost or counted twice, and each peak has just those that stopped on it.
+  claim total(result) == whole and are_totals(result, survey.peaks, lineages.shares)
+
   indexes = peak_indexes(survey)
   var totals: List<Share?> = List.filled(survey.peaks.size, none)
   for genotype, share in lineages.shares {
+    invariant total(totals) == total(lineages.shares[..genotype])
+    invariant are_totals(totals, survey.peaks, lineages.shares[..genotype])
+
+    prove every index, peak in survey.peaks {
+      if share is not none { peak.includes(genotype) == (index == indexes[genotype]) }
+    } by {
+      on_one_peak(survey.peaks, genotype, index, indexes[genotype])
+    }
+
     if share is some(amount) { add_share(edit totals, indexes[genotype], amount) }
   }
 
   totals
 }
 
+proof fn on_one_peak(peaks: [Peak], genotype: Int, a: Int, b: Int) {
+  require peaks.count(peak => peak.includes(genotype)) <= 1
+  require 0 <= a < peaks.size, 0 <= b < peaks.size
+  claim if peaks[a].includes(genotype) and peaks[b].includes(genotype) { a == b }
+
+  if a != b {
+    (front, back) = (peaks[..max(a, b)], peaks[max(a, b)..])
+    prove identical(front + back, peaks)
+    count_join(front, back, peak => peak.includes(genotype))
+    prove identical(front[min(a, b)], peaks[min(a, b)]) and identical(back[0], peaks[max(a, b)])
+  }
+}
+
+spec fn is_indexed(genotype: Int, indexes: [u32], peaks: [Peak]) -> Bool {
+  indexes.get(genotype) is some(index) and index < peaks.size and peaks[index].includes(genotype)
+}
+
 // For each genotype that's on a peak, that peak's index.
 fn peak_indexes(survey: Survey) -> List<u32> {
+  claim result.size == survey.landscape.genotype_count()
+  claim every genotype in 0..result.size {
+    if survey.landscape.is_peak(genotype) { is_indexed(genotype, result, survey.peaks) }
+  }
+
   var indexes = List.filled(1 << survey.names.size, u32(0))
   for index, peak in survey.peaks {
-    peak.each_member(member => { indexes[member] = u32(index) })
+    invariant every genotype in 0..indexes.size {
+      every done in 0..index {
+        if survey.peaks[done].includes(genotype) { is_indexed(genotype, indexes, survey.peaks) }
+      }
+    }
+
+    mark(edit indexes, peak.members(), u32(index))
   }
 
   indexes
+}
+
+fn mark(edit indexes: [u32], members: [Patch], index: u32) {
+  claim every genotype in 0..indexes.size {
+    indexes[genotype] == if are_among(genotype, members) { index } else { (old indexes)[genotype] }
+  }
+
+  for at, patch in members {
+    invariant every genotype in 0..indexes.size {
+      indexes[genotype]
+        == if are_among(genotype, members[..at]) { index } else { (old indexes)[genotype] }
+    }
+
+    patch.fill(edit indexes, index)
+  }
 }
 
 // A peak where a lineage can stop.
 data Ending { index: Size, share: Share }
 
 // From the highest chance down, as printed, and then by peak number.
+spec fn Ending.is_before(self, other: Ending) -> Bool {
+  (own, others) = (nearest_tenths(@share), nearest_tenths(other.share))
+  own > others or (own == others and @index < other.index)
+}
+
 fn ranked_endings(shares: [Share?]) -> List<Ending> {
+  claim result.size == shares.count(share => share is not none)
+  claim every ending in result {
+    ending.index < shares.size and shares[ending.index] == ending.share
+  }
+
+  claim every later in 0..result.size {
+    every at in 0..later { result[at].is_before(result[later]) }
+  }
+
   var endings = List<Ending>()
   for index, possible in shares {
+    invariant every ending in endings {
+      ending.index < index and shares[ending.index] == ending.share
+    }
+
+    invariant every later in 0..endings.size {
+      every at in 0..later { endings[at].index < endings[later].index }
+    }
+
     if possible is some(share) { endings.push(Ending { index, share }) }
   }
 
