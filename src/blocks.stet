@@ -146,11 +146,6 @@ pub fn Patch.fill(self, edit items: [u32], value: u32) {
   }
 
   for lane in masks.first_set_bit(@lanes)..block_size {
-    invariant every genotype in 0..items.size {
-      is_done = genotype < @block * block_size + lane and is_among(genotype, @block, @lanes)
-      items[genotype] == if is_done { value } else { (old items)[genotype] }
-    }
-
     if @lanes & lane_of(lane) != 0 { items[@block * block_size + lane] = value }
   }
 }

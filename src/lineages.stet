@@ -65,7 +65,6 @@ pub fn Lineages.climb(edit self, landscape: Landscape, rule: Rule) {
 
   order = lowest_first(landscape)
   for turn, from in order {
-    invariant total(@shares) == whole
     invariant every end: Genotype {
       can_end_on(@shares, landscape, rule, end) == can_end_on(old @shares, landscape, rule, end)
     }

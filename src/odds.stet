@@ -2,7 +2,7 @@
 import ./blocks { Patch }
 import ./chance { Chance, nearest_tenths }
 import ./lineages { Lineages }
-import ./peaks { Peak, are_among }
+import ./peaks { Peak, are_among, on_one_peak }
 import ./shares { Share, add_share, total, total_among, whole }
 import ./survey { Survey, Top, omission, open_plateau_note, peak_columns }
 import ./wording { counted, format_table, numbers }
@@ -51,19 +51,6 @@ fn shares_by_peak(survey: Survey, lineages: Lineages) -> List<Share?> {
   }
 
   totals
-}
-
-proof fn on_one_peak(peaks: [Peak], genotype: Int, a: Int, b: Int) {
-  require peaks.count(peak => peak.includes(genotype)) <= 1
-  require 0 <= a < peaks.size, 0 <= b < peaks.size
-  claim if peaks[a].includes(genotype) and peaks[b].includes(genotype) { a == b }
-
-  if a != b {
-    (front, back) = (peaks[..max(a, b)], peaks[max(a, b)..])
-    prove identical(front + back, peaks)
-    count_join(front, back, peak => peak.includes(genotype))
-    prove identical(front[min(a, b)], peaks[min(a, b)]) and identical(back[0], peaks[max(a, b)])
-  }
 }
 
 spec fn is_indexed(genotype: Int, indexes: [u32], peaks: [Peak]) -> Bool {
@@ -127,10 +114,6 @@ fn ranked_endings(shares: [Share?]) -> List<Ending> {
 
   var endings = List<Ending>()
   for index, possible in shares {
-    invariant every ending in endings {
-      ending.index < index and shares[ending.index] == ending.share
-    }
-
     invariant every later in 0..endings.size {
       every at in 0..later { endings[at].index < endings[later].index }
     }

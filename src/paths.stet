@@ -62,7 +62,6 @@ pub fn best_neighbor(landscape: Landscape, from: Genotype) -> Genotype? {
   var best = from
   for gene in 0..landscape.gene_count {
     invariant best == from or is_step(landscape, from, best)
-    invariant best == from or is_first_of_ties(landscape, from, best, gene)
 
     // No neighbor so far is fitter than `best`, so `from` is a peak if it's still the best at the
     // end.

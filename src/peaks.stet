@@ -135,6 +135,17 @@ pub spec fn are_apart(peaks: [Peak]) -> Bool {
   every genotype: Int { peaks.count(peak => peak.includes(genotype)) <= 1 }
 }
 
+pub proof fn on_one_peak(peaks: [Peak], genotype: Int, a: Int, b: Int) {
+  require peaks.count(peak => peak.includes(genotype)) <= 1
+  require 0 <= a < peaks.size, 0 <= b < peaks.size
+  claim if peaks[a].includes(genotype) and peaks[b].includes(genotype) { a == b }
+
+  if a != b {
+    (front, back) = (peaks[..max(a, b)], peaks[max(a, b)..])
+    count_join(front, back, peak => peak.includes(genotype))
+  }
+}
+
 // Returns every peak, from the highest down. Those that tie are in order of their first members.
 pub fn find_all(landscape: Landscape, stuck: Stuck) -> List<Peak> {
   proved require stuck.is_of(landscape)

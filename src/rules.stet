@@ -61,8 +61,6 @@ pub fn Rule.weights(self, landscape: Landscape, from: Genotype) -> Weights {
   }
 
   for gene in 0..landscape.gene_count {
-    invariant every done in 0..gene { weights[done] == @weight(landscape, from, done) }
-
     to = from ^ (1 << gene)
     gain = landscape.score(to) - landscape.score(from)
     weights[gene] = match self {

@@ -41,8 +41,6 @@ proof fn step_keeps_endings(
 proof fn stopped_are_endings(lineages: Lineages, landscape: Landscape, rule: Rule, end: Genotype) {
   require lineages.have_stopped(landscape), end < lineages.shares.size
   claim (lineages.shares[end] is not none) == can_end_on(lineages.shares, landscape, rule, end)
-
-  prove if landscape.is_peak(end) { rule.can_stop_on(landscape, end, end) }
 }
 
 // Each step rounds up to twenty parts, and the answer by hand is rounded once.
@@ -77,8 +75,6 @@ proof fn one_share_changes(question: Question, before: [Share?], after: [Share?]
   last = before.size - 1
   if at < last {
     one_share_changes(question, before[..last], after[..last], at)
-  } else {
-    prove identical(before[..last], after[..last])
   }
 }
 
