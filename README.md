@@ -1,6 +1,6 @@
 # Fitness Landscape Classroom
 
-`landscape` scores every combination of up to twenty genes, finds the peaks where no single change helps, and shows why evolution can get stuck on a lesser one. On the twenty-gene example, with its million combinations, a report takes about 1 ms and 3 MB.
+`landscape` scores every combination of up to twenty genes, finds the peaks where no single change helps, and shows why evolution can get stuck on a lesser one. On the twenty-gene example, with its million combinations, a report takes about 1 ms and 3 MB, apart from `odds`, which takes up to about half a second and 30 MB.
 
     stet build -o tmp/landscape
 
@@ -32,6 +32,7 @@ A gene can't be named `fitness`, which is kept for the score. `Fitness` and `fit
 ## Explore it
     tmp/landscape peaks examples/bacteria.txt -e antibiotic
     tmp/landscape climb examples/bacteria.txt -e antibiotic --from fast
+    tmp/landscape odds examples/bacteria.txt -e antibiotic --from activator
     tmp/landscape compare examples/hare.txt snow thaw
     tmp/landscape scores examples/hare.txt -e desert > tmp/desert.csv
 
@@ -39,6 +40,7 @@ A gene can't be named `fitness`, which is kept for the score. `Fitness` and `fit
 |-|-|
 | `peaks` | The peaks, from the highest down. `--members` also lists each combination on a plateau. |
 | `climb` | The steepest path from an ancestor, why it stops, and a shortest uphill path to each peak within reach. `--from` takes the genes that are on (`pump,fast`) or a pattern (`10010`). Without it, all are off. |
+| `odds` | The chance of ending on each peak, in one environment or through a series of them. |
 | `compare` | Which peaks vanish, appear or stay when the first environment changes to the second. |
 | `scores` | Every combination's fitness, as CSV. |
 
@@ -62,6 +64,39 @@ A pattern has a digit for each gene, in the model's order, and `*` means either.
 
 The exit code is 1 for a mistake in the model, 2 for a wrong argument or a file that can't be read, and 3 if a report couldn't be written in full. A byte that isn't UTF-8 is a mistake in the model, even in a comment, and is pointed out with its line. A pipe that closes early, as with `| head`, ends the command quietly with 141.
 
+## Work out the odds
+    odds MODEL [-e ENV,ENV,...] [--from GENES | --from-all] [--rule gain|equal|steepest] [--top N]
+
+A lineage takes one change after another, each raising its fitness, until none helps. `--from` is as in `climb`, and with `--from-all` every combination is equally likely to be the ancestor. The chances are worked out and never sampled, so every run prints the same.
+
+| `--rule` | How a lineage picks among the changes that help |
+|-|-|
+| `gain` | In proportion to their gains. This is the default. |
+| `equal` | All are equally likely. |
+| `steepest` | As the steepest path of `climb` does. Of those that help most, it takes the gene that's named first. |
+
+In a series, a lineage enters each environment from the very combination where it stopped in the last. Here a break from the antibiotic steers every lineage onto the lesser peak:
+
+    tmp/landscape odds examples/bacteria.txt -e antibiotic,clean,antibiotic --from-all --rule equal
+
+    In antibiotic, evolution can end on 2 of 2 peaks. The chance of the top is 50.0%.
+
+    peak  chance  fitness  kind       pattern  genes on
+       1   50.0%       90  lone peak  01101    enzyme activator pigment
+       2   50.0%       70  lone peak  10001    pump pigment
+
+    Then in clean, evolution can end on 1 of 1 peak. The chance of the top is 100%.
+
+    peak  chance  fitness  kind          pattern  genes on
+       1    100%      104  plateau of 2  0001*    fast (optional: pigment)
+
+    Then in antibiotic, evolution can end on 1 of 2 peaks. The chance of the top is 0%.
+
+    peak  chance  fitness  kind       pattern  genes on
+       2    100%       70  lone peak  10001    pump pigment
+
+A table has only the peaks where a lineage can stop, from the highest printed chance down, and then by peak number. The top is all the peaks of the highest fitness together. `0%` means impossible and `100%` means certain. Any other chance is rounded to a tenth of a percent, or shown as `<0.1%` or `>99.9%`.
+
 ## What's proved
 For any genes and effects, once they've been read. Each line ends with where its proof stops.
 
@@ -72,6 +107,8 @@ For any genes and effects, once they've been read. Each line ends with where its
 - **Paths.** Every step on a reported path changes exactly one gene and strictly raises fitness. The steepest path starts at the ancestor, always takes a change that helps most, and stops only where none helps. Each of the other paths starts at the ancestor too, and ends on the peak that it's listed beside. `climb` follows its paths in the same scores that its peaks came from. That those other paths are shortest is only tested.
 - **Reach.** The search calls a peak out of reach only if no uphill path leads there. So the count of peaks within reach is never too low, and the top is never wrongly judged out of reach. A peak that's listed with a path really is within reach. That the same holds for those that are only counted, past the last row, is only tested.
 - **Comparing.** Each environment's peaks are found in its own scores. A peak is classed as vanishing or appearing exactly when each of its combinations has a better neighbor in the other environment, and as staying exactly when none has. Putting each class under its heading, and the remark beside each peak, are only tested.
+- **Endings.** Given where lineages can be as they enter an environment, a combination is an ending exactly when a path that the rule allows stops there, however tiny its chance. A peak is one exactly when one of its members is. Passing the chosen rule, start and each environment's scores to the climb is only tested.
+- **Chances.** After every environment, the peaks' chances add up to exactly 100% before they're rounded for printing. Given the chances on entering an environment, the chance of stopping on any set of combinations is the sum over the paths that end there, to within five trillionths (src/by_hand.stet). A peak has the sum of its members' chances, and the endings are put in order of their nearest tenths of a percent, and then of their numbers. That bound is for each environment, so it promises a billionth for a series of up to 200. The chance of the top, and when `0%` or `100%` is printed, are only tested.
 
 Of reading a model, three things are proved:
 - A model always has an environment.
@@ -84,7 +121,7 @@ The proofs cover runs that finish. Index and overflow checks that aren't proved 
 - All that the proofs above leave out, and turning results into text. The whole of each report is compared with a plain version's, on generated models (src/plain_reports.tests). That includes the nearest top that a stuck climb is pointed to, and the notice of rows that were left out.
 - The plain reader and the mistakes that it reports, cutting a file into pieces and lines, and choosing the environment and the ancestor. The two readers are compared on generated models, on every one-byte change to two usual lines, and on every condition of up to five words from a small set. Both are tried with each of Unicode's line breaks at the end of each kind of line. That the first mistake is the one pointed out is tried on generated models with bytes that aren't UTF-8.
 - That an option which is given twice is refused. Each option of each command is tried, apart from `--help`, which just prints the help.
-- The built program, with its real vector instructions. test/twenty_genes.py compares all 1,048,576 scores of three models with a plain version's, along with their peaks and paths.
+- The built program, with its real vector instructions. test/twenty_genes.py compares all 1,048,576 scores of three models with a plain version's, along with their peaks and paths. test/twenty_odds.py compares the odds through two environments that have thousands of peaks.
 
 ## How it's fast
 A command is short enough that starting threads or touching fresh memory would take most of its time. So it runs on one core, and keeps one table of scores, in the narrowest type that holds them.
@@ -93,6 +130,7 @@ A command is short enough that starting threads or touching fresh memory would t
 - src/scoring.stet adds each effect to a row of 32 scores under a mask, and then spreads the rows by subset sums, at a cost that hardly depends on the number of effects.
 - src/summits.stet compares 64 combinations at a time with their best neighbors, and drops a block as soon as all of it is beaten.
 - src/reach.stet first follows only the paths that never undo a change, which takes one pass and reaches most peaks. It goes further only for the peaks that are left.
+- src/lineages.stet never lists the paths. It visits each combination once, from the lowest up, and divides its chance among its neighbors. With twenty genes and thousands of peaks, `--from-all` takes about 0.5 s for each environment, or 0.7 s if the scores need 64 bits.
 - src/scores_csv.stet scores 8,192 combinations at a time, and never holds the rest.
 
 `bench/homework.py tmp/landscape` times a class's homework, of 480 commands on 40 twenty-gene models. With two builds, it also checks that they print the same. It takes about 1.3 s, of which a third is the system writing 40 files of 46 MB, and no command needs more than 5 MB.
