@@ -1,7 +1,7 @@
 # Notes
 
 ## Open questions about the spec
-None.
+- Should `scores` print anything for a list that names an environment twice, or that has an environment with a gene's name? Heading each column with its environment's name would break rule 8, so for now such a list is refused. The other way is to head those columns differently, as in `calm.2`.
 
 ## Rules that must always hold
 1. Every combination's score is exactly the sum of the effects that apply to it, as I'd get by hand.
@@ -15,6 +15,8 @@ None.
 9. A peak is counted as an ending exactly when a lineage can stop there under my rule, ancestors and series, however tiny its chance.
 10. No lineage is lost or counted twice: in every section of `odds`, the chances of all the peaks add up to 100% before rounding, to within a billionth.
 11. Each chance is what I'd get by hand, by adding up the chances of all the paths that end there.
+12. Each environment's column of the CSV has, row for row, exactly the scores that `scores` prints for that environment alone.
+13. Every combination has exactly one row of the CSV, however many environments I list.
 
 ## Other rules
 - A model has 1 to 20 genes.
@@ -36,5 +38,6 @@ None.
 - A path never crosses a tie. Of changes that help equally, the steepest path takes the gene that's named first.
 - In `compare`, a plateau that keeps only some of its combinations as peaks is listed apart, as partly vanishing or partly new.
 - The first `--help` or `-h` prints the help, runs no command, and leaves the rest of the line unread, so a second one isn't refused.
-- Only a comma separates the names in a series. A blank beside it is part of the name, which is then unknown.
+- Only a comma separates the names in a list of environments, in `odds` or `scores`. A blank beside it is part of the name, which is then unknown.
 - In `odds`, a lineage stops on an open plateau, as on any other, and the notice of open plateaus follows each section that shows one.
+- `scores` refuses a list that would give two columns one name, with exit code 2 and nothing on standard output. A mistake in the model is reported before that, and so is an unknown or empty name.
