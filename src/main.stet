@@ -180,7 +180,7 @@ fn print_comparison(file: cli.File, before_name: Str, after_name: Str, top: Top)
 fn print_scores(file: cli.File, options: ScoresOptions) {
   model = read_model(file, only(options.environment))
   environment = choose_environment(model, options.environment)
-  io.with_stdout(add => scores_csv.write(model.genes, environment.effects, add))
+  io.with_stdout(add => scores_csv.write(model.genes, [environment], add))
 }
 
 fn run(command: Command) {

@@ -1,8 +1,9 @@
-// Writes every genotype's score as CSV, with a column of 0 or 1 for each gene.
-import ./genes { Effect, GeneCount, Genotype, fitness }
-import ./model { GeneNames, have_own_names, score_name }
+// Writes every genotype's score as CSV, with a column of 0 or 1 for each gene, and a column of
+// scores for each environment.
+import ./genes { GeneCount, Genotype, fitness }
+import ./model { Environment, GeneNames, have_own_names, score_name }
 import ./scoring { Scorer, chunk_size }
-import ./widths { Score }
+import ./widths { Score, Width }
 
 // The output is passed on in pieces of exactly this size. A file takes them a fifth faster than
 // pieces that end partway through a page.
@@ -11,21 +12,38 @@ const piece_size = 256 * 1024
 // A batch is the lines that differ only in their first eight genes.
 const batch_size = 256
 
-// A line has at most 40 bytes for its genes, 20 for its score and a newline.
-const max_line_size = 61
+// A line has at most 40 bytes for its genes, and 21 for each score with its comma or newline.
+inline fn max_line_size(score_count: Size) -> Int { 40 + 21 * score_count }
 
-pub fn write<E>(names: GeneNames, effects: [Effect], add: fn([u8]) fails E) {
+pub fn write<E>(names: GeneNames, environments: [read Environment], add: fn([u8]) fails E) {
+  require not environments.is_empty()
   proved require have_own_names(names)
 
-  header = header_line(names[..] + [score_name])
-  match widths.choose(effects) {
-    :bits16 => write_lines(header, names.size, Scorer<i16>.new(effects), add)
-    :bits32 => write_lines(header, names.size, Scorer<i32>.new(effects), add)
-    :bits64 => write_lines(header, names.size, Scorer<Int>.new(effects), add)
+  header = header_line(column_titles(names, environments))
+  match common_width(environments) {
+    :bits16 => write_lines<i16>(header, names.size, environments, add)
+    :bits32 => write_lines<i32>(header, names.size, environments, add)
+    :bits64 => write_lines<Int>(header, names.size, environments, add)
   }
 }
 
-// A gene's name never needs quoting, since it has only letters, digits, _ and -.
+fn column_titles(names: GeneNames, environments: [read Environment]) -> List<Text> {
+  if environments.size == 1 { return names[..] + [score_name] }
+  names[..] + environments.map(environment => environment.name)
+}
+
+// Returns a narrow type that holds the scores of all the environments.
+fn common_width(environments: [read Environment]) -> Width {
+  var widest = Width.bits16
+  for environment in environments {
+    width = widths.choose(environment.effects)
+    if Int(width) > Int(widest) { widest = width }
+  }
+
+  widest
+}
+
+// A name never needs quoting, since it has only letters, digits, _ and -.
 fn header_line(titles: [Text]) -> Text {
   // No two columns have the same name.
   proved require every a in 0..titles.size {
@@ -38,37 +56,44 @@ fn header_line(titles: [Text]) -> Text {
 fn write_lines<S: Score + Number, E>(
   header: Str,
   gene_count: GeneCount,
-  take scorer: Scorer<S>,
+  environments: [read Environment],
   add: fn([u8]) fails E,
 ) {
-  proved require every genotype: Genotype { S.width().holds(fitness(scorer.effects, genotype)) }
+  proved require every environment in environments {
+    every genotype: Genotype { S.width().holds(fitness(environment.effects, genotype)) }
+  }
 
   // Every score that's formatted is exact.
-  claim before format_batch<S>(_, _, start, batch, _) {
-    every at, score in batch {
-      start + at < 1 << gene_count and score.widened() == fitness((old scorer).effects, start + at)
-    }
+  claim before format_batch<S>(_, _, start, count, scores, _) {
+    start + count <= 1 << gene_count
+      and scores.size == environments.size
+      and every column, environment in environments {
+        every genotype in start..start + count {
+          scores[column][genotype % chunk_size].widened() == fitness(environment.effects, genotype)
+        }
+      }
   }
 
   line_count = 1 << gene_count
-  var chunk = List.filled(chunk_size, S.wrapped(0))
-  var buffer = List.filled(max(header.size, piece_size) + (batch_size + 1) * max_line_size, u8(0))
+  batch_lines = min(batch_size, line_count)
+  var scorers = environments.map(environment => Scorer<S>.new(environment.effects))
+  var chunks = List.filled_by(scorers.size, _ => List.filled(chunk_size, S.wrapped(0)))
+  batch_room = (batch_lines + 1) * max_line_size(chunks.size)
+  var buffer = List.filled(max(header.size, piece_size) + batch_room, u8(0))
   var texts = List.filled(remembered_scores, ScoreText(0)), size = header.size
   buffer[..size].copy_from(header)
   for first in 0..line_count by batch_size {
-    invariant first % chunk_size == 0 or every at in 0..chunk_size {
-      chunk[at].widened() == fitness(scorer.effects, first / chunk_size * chunk_size + at)
+    if first % chunk_size == 0 {
+      for column in 0..chunks.size {
+        scorers[column].fill(edit chunks[column], first / chunk_size)
+      }
     }
 
-    prove first % batch_size == 0
-    prove first + min(batch_size, line_count) <= line_count
-    if first % chunk_size == 0 { scorer.fill(edit chunk, first / chunk_size) }
-    scores = chunk[first % chunk_size..][..min(batch_size, line_count)]
-    size += format_batch(edit buffer[size..], gene_count, first, scores, edit texts)
-    while size >= piece_size {
-      add(buffer[..piece_size])
-      size -= piece_size
-      buffer.copy_items(piece_size, 0, size)
+    size += format_batch(edit buffer[size..], gene_count, first, batch_lines, chunks, edit texts)
+    if size >= piece_size {
+      for piece in 0..size / piece_size { add(buffer.chunk(piece, piece_size)) }
+      buffer.copy_items(size - size % piece_size, 0, size % piece_size)
+      size %= piece_size
     }
   }
 
@@ -93,32 +118,56 @@ type ScoreText = u64
 // Scores repeat, so those that fit in 16 bits are only formatted once.
 const remembered_scores = 1 << 16
 
-// Writes the lines from genotype `first` on, and returns their size. Each line is given 24 columns,
-// and its score then overwrites those that the model doesn't have.
+// Writes `count` lines from genotype `first` on, and returns their size. `chunks` has each
+// environment's scores for the chunk that they're in. Each line is given 24 columns, and its scores
+// then overwrite those that the model doesn't have.
 simd fn format_batch<S: Score + Number>(
   edit out: [u8],
   gene_count: GeneCount,
   first: Size,
-  scores: [S],
+  count: Size,
+  chunks: [List<S>],
   edit texts: [ScoreText],
 ) -> Size {
-  require scores.size <= batch_size, out.size >= (batch_size + 1) * max_line_size
+  require count <= batch_size, out.size >= (count + 1) * max_line_size(chunks.size)
   require texts.size == remembered_scores
 
   var later = [u8(0); 32], at: Size = 0
   later[..16].copy_from(columns[first / batch_size % batch_size])
   later[16..].copy_from(columns[first / batch_size / batch_size])
-  for index, score in scores {
-    // This shows that each line has room, so that the loop needs no guard.
-    invariant at <= index * max_line_size
+  start = first % chunk_size
 
-    edit line = out[at..at + 64]
-    for k in 0..16 { line[k] = columns[index][k] }
-    for k in 0..32 { line[16 + k] = later[k] }
-    at += 2 * gene_count + write_score(edit line[2 * gene_count..], score.widened(), edit texts)
+  // With one environment, the loop below would make the command a fifth slower.
+  if chunks is [only] {
+    for index, score in only[start..][..count] {
+      // This shows that each line has room, so that the loop needs no guard.
+      invariant at <= index * max_line_size(1)
+
+      edit line = out[at..at + 64]
+      write_genes(edit line, columns[index], later)
+      at += 2 * gene_count + write_score(edit line[2 * gene_count..], score.widened(), edit texts)
+    }
+
+    return at
+  }
+
+  for index in 0..count {
+    write_genes(edit out[at..at + 64], columns[index], later)
+    at += 2 * gene_count
+    for chunk in chunks {
+      out[at - 1] = ','  // This replaces the newline of any score before.
+      at += write_score(edit out[at..], chunk[start + index].widened(), edit texts)
+    }
   }
 
   at
+}
+
+inline fn write_genes(edit line: [u8], earlier: [u8; 16], later: [u8; 32]) {
+  require line.size >= 48
+
+  for k in 0..16 { line[k] = earlier[k] }
+  for k in 0..32 { line[16 + k] = later[k] }
 }
 
 inline fn write_score(edit out: [u8], score: Int, edit texts: [ScoreText]) -> ScoreSize {

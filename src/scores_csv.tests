@@ -1,22 +1,33 @@
+import ./genes { Effect }
 import ./plain
 
-fn csv_of(names: GeneNames, effects: [Effect]) -> List<u8> {
-  var output = List<u8>()
-  write(names, effects, piece => output.extend(piece))
+fn table_of(names: GeneNames, environments: [Environment]) -> List<u8> {
+  var listed = List<read Environment>(), output = List<u8>()
+  for environment in environments { listed.push(environment) }
+  write(names, listed, piece => output.extend(piece))
   output
 }
 
-fn plain_csv(names: GeneNames, effects: [Effect]) -> List<u8> {
-  var text = "{names.join(",")},fitness\n"
-  for genotype, score in plain.scores(names.size, effects) {
+fn plain_table(names: GeneNames, environments: [Environment]) -> List<u8> {
+  var text = "{names.join(",")},{environments.map(listed => listed.name).join(",")}\n"
+  for genotype in 0..2.pow(names.size) {
     for gene in 0..names.size {
       text.add(if plain.is_on(genotype, gene) { "1," } else { "0," })
     }
 
-    text.add("{score}\n")
+    scores = environments.map(listed => "{plain.score(names.size, listed.effects, genotype)}")
+    text.add("{scores.join(",")}\n")
   }
 
   text.into_bytes()
+}
+
+fn csv_of(names: GeneNames, effects: [Effect]) -> List<u8> {
+  table_of(names, [Environment { name: "alone", effects }])
+}
+
+fn plain_csv(names: GeneNames, effects: [Effect]) -> List<u8> {
+  plain_table(names, [Environment { name: "fitness", effects }])
 }
 
 type FewGenes = Int where 1 <= it <= 9
@@ -59,4 +70,50 @@ test "the longest lines run on across pieces and chunks" {
 test "a header can be longer than a piece" {
   names: GeneNames = ["a".repeat(2 * piece_size + 1)]
   expect csv_of(names, []) == plain_csv(names, [])
+}
+
+type SeveralSizes = List<AmountBits> where 2 <= it.size <= 5
+
+test "several environments match the plain version, whatever sizes of amount they mix" (
+  seed: u64,
+  gene_count: FewGenes,
+  sizes: SeveralSizes,
+) {
+  names = plain.gene_names(gene_count)
+  environments = List.filled_by(sizes.size, at => Environment {
+    name: "e{at}",
+    effects: plain.random_effects(seed +% u64(at), gene_count, 8, 1 << sizes[at]),
+  })
+
+  expect table_of(names, environments) == plain_table(names, environments)
+}
+
+test "the widest environment is exact wherever it stands" {
+  var environments = List.filled_by(3, at => Environment { name: "e{at}", effects: [] })
+  environments[each(0..3)].effects.push(Effect {
+    amount: each(1 << 15, 1 << 31),
+    mask: 1,
+    wanted: 1,
+  })
+
+  expect table_of(["a"], environments) == plain_table(["a"], environments)
+}
+
+// Every score in these has a sign and 19 digits.
+fn longest_environments(gene_count: GeneCount, count: Size) -> List<Environment> {
+  cost = Effect { amount: -(1 << 62), mask: 0, wanted: 0 }
+  List.filled_by(count, at => Environment {
+    name: "e{at}",
+    effects: plain.random_effects(u64(at), gene_count, 3, 1000) + [cost],
+  })
+}
+
+test "each environment's column runs on across pieces and chunks" {
+  (names, environments) = (plain.gene_names(14), longest_environments(14, 3))
+  expect table_of(names, environments) == plain_table(names, environments)
+}
+
+test "one batch of lines can fill several pieces" {
+  (names, environments) = (plain.gene_names(9), longest_environments(9, 120))
+  expect table_of(names, environments) == plain_table(names, environments)
 }
