@@ -47,7 +47,7 @@ data CompareOptions {
 }
 
 data ScoresOptions {
-  environment: Text?,  // the environment, or else the model's first
+  environment: Text?,  // the environments, a column for each, or else the model's first
 }
 
 Command is cli.Cli
@@ -62,7 +62,7 @@ OddsOptions is cli.Cli {
 }
 
 CompareOptions is cli.Cli
-ScoresOptions is cli.Cli { environment as "-e --environment NAME" }
+ScoresOptions is cli.Cli { environment as "-e --environment ENV,ENV,..." }
 
 type Failure = bad_model(Text) | bad_argument(Text)
 
@@ -98,6 +98,8 @@ fn read_model(file: cli.File, wanted: Wanted) -> Model {
 fn only(chosen: Str?) -> Wanted {
   if chosen is some(name) { :named([name]) } else { :first }
 }
+
+fn split_names(list: Str) -> List<Text> { list.split(',').map(name => "{name}") }
 
 fn choose_environment(model: Model, chosen: Str?) -> read Environment {
   name = chosen else model.environment_names[0][..]
@@ -150,7 +152,7 @@ fn print_climb(file: cli.File, options: ClimbOptions) {
 }
 
 fn print_odds(file: cli.File, options: OddsOptions) {
-  named = options.environment.map(names => names.split(',').map(name => "{name}"))
+  named = options.environment.map(list => split_names(list))
   model = read_model(file, if named is some(names) { :named(names) } else { :first })
   var lineages = if options.from_all {
     Lineages.from_all(model.genes.size)
@@ -178,9 +180,17 @@ fn print_comparison(file: cli.File, before_name: Str, after_name: Str, top: Top)
 }
 
 fn print_scores(file: cli.File, options: ScoresOptions) {
-  model = read_model(file, only(options.environment))
-  environment = choose_environment(model, options.environment)
-  io.with_stdout(add => scores_csv.write(model.genes, [environment], add))
+  named = options.environment.map(list => split_names(list))
+  model = read_model(file, if named is some(names) { :named(names) } else { :first })
+  environments = choose_series(model, named else [model.environment_names[0]])
+  if scores_csv.repeated_title(model.genes, environments) is some(title) {
+    fail Failure.bad_argument(
+      "two columns would be named \"{title}\": "
+        + "list each environment once, and rename any that has a gene's name"
+    )
+  }
+
+  io.with_stdout(add => scores_csv.write(model.genes, environments, add))
 }
 
 fn run(command: Command) {

@@ -57,7 +57,7 @@ test "a mistake is explained, with its exit code" with scenarios {
 
 test "a reader that goes away ends the tool with 141" with scenarios {
   with_tool(() => {
-    process = start_command("{each("scores", "odds")} bacteria.txt")
+    process = start_command("{each("scores", "scores -e clean,antibiotic", "odds")} bacteria.txt")
     process.close_output()
     expect process.wait_for_exit(1m) == 141
   })
@@ -793,16 +793,165 @@ test "each section has its own notices" with scenarios {
   })
 }
 
-test "a bad name anywhere in a series is refused before anything is printed" with scenarios {
+test "a bad name anywhere in a list is refused before anything is printed" with scenarios {
   with_tool(() => {
+    command = each("odds", "scores")
     for series in ["clean,antibiotic,acid", "acid,clean", "acid"] {
-      expect run_command("odds bacteria.txt -e {series}")
+      expect run_command("{command} bacteria.txt -e {series}")
         == refusal(2, `there's no environment named "acid"; the model has clean, antibiotic`)
     }
 
     for series in ["", ",", "clean,", ",clean", "clean,,antibiotic"] {
-      expect run_command("odds bacteria.txt --environment={series}")
+      expect run_command("{command} bacteria.txt --environment={series}")
         == refusal(2, "--environment has an empty name: join the names with single commas")
     }
+  })
+}
+
+const weather = """
+  genes a b
+  environment calm
+  +3 a
+  +3 b
+  -3 a and b
+  environment storm
+  +5 a
+  +2 b
+  -9 a and b
+  """
+
+test "scores has a column for each environment of a list" with scenarios {
+  with_tool(() => {
+    write_file("m", weather)
+    expect_output("scores m -e calm,storm", "a,b,calm,storm\n0,0,0,0\n1,0,3,5\n0,1,3,2\n1,1,3,-2")
+    expect_output("scores m -e storm", "a,b,fitness\n0,0,0\n1,0,5\n0,1,2\n1,1,-2")
+    expect run_command("scores --help").stdout.contains("--environment ENV,ENV,...")
+  })
+}
+
+test "the columns are in the order of the list, and each has the shared effects" with scenarios {
+  with_tool(() => {
+    write_file(
+      "m",
+      """
+        genes pump enzyme fast
+        10 always
+        -1 pump
+        +2 fast
+        environment clean
+        environment drug-1
+        -20 always
+        +12 pump
+        -3 fast
+        environment drug-2
+        -8 not enzyme
+        -4 pump and enzyme
+        environment heat
+        +7 not fast
+        """,
+    )
+    expect_output(
+      "scores m -e drug-2,clean,drug-1",
+      """
+        pump,enzyme,fast,drug-2,clean,drug-1
+        0,0,0,2,10,-10
+        1,0,0,1,9,1
+        0,1,0,10,10,-10
+        1,1,0,5,9,1
+        0,0,1,4,12,-11
+        1,0,1,3,11,0
+        0,1,1,12,12,-11
+        1,1,1,7,11,0
+        """,
+    )
+  })
+}
+
+test "small and large scores stand side by side" with scenarios {
+  with_tool(() => {
+    write_file(
+      "m",
+      """
+        genes a b
+        environment mild
+        +1 a
+        -2 b
+        environment harsh
+        +4000000000000000000 a
+        -5000000000000000001 b
+        environment middling
+        +40000 a
+        +40000 b
+        """,
+    )
+    expect_output(
+      "scores m -e mild,harsh,middling",
+      """
+        a,b,mild,harsh,middling
+        0,0,0,0,0
+        1,0,1,4000000000000000000,40000
+        0,1,-2,-5000000000000000001,40000
+        1,1,-1,-1000000000000000001,80000
+        """,
+    )
+  })
+}
+
+test "a list prints what joining each environment's own CSV would" (seed: u64, gene_count: FewGenes)
+    with scenarios {
+  var rng = random.new(seed), names: List<Text> = ["w", "x", "y", "z"]
+  var text = plain.model_text(gene_count, plain.random_effects(seed, gene_count, 3, 1000))
+  for at, name in names {
+    effects = plain.random_effects(seed +% u64(at + 1), gene_count, 5, 1 << rng.below(60))
+    text.add("environment {name}\n{plain.effect_lines(gene_count, effects)}")
+  }
+
+  rng.shuffle(edit names)
+  names.truncate(2 + rng.below(3))
+  with_tool(() => {
+    write_file("m", text)
+    var rows = run_command("scores m").stdout.lines().map(line => "{line.cut_last(',').0}")
+    for name in names {
+      for at, line in run_command("scores m -e {name}").stdout.lines() {
+        rows[at].add(",{if at == 0 { name[..] } else { line.cut_last(',').1 else "" }}")
+      }
+    }
+
+    expect rows.size == 1 + 2.pow(gene_count)
+    expect_output("scores m -e {names.join(",")}", rows.join("\n"))
+  })
+}
+
+test "a list that would give two columns one name is refused" with scenarios {
+  with_tool(() => {
+    write_file("m", "genes a b\nenvironment x\nenvironment b\n+2 a\nenvironment fitness\n+1 b")
+    advice = "list each environment once, and rename any that has a gene's name"
+    for (list, name) in [("x,x", "x"), ("x,fitness,x", "x"), ("x,b", "b"), ("b,x", "b")] {
+      expect run_command("scores m -e {list}")
+        == refusal(2, "two columns would be named \"{name}\": {advice}")
+    }
+
+    // None of these has two columns of one name.
+    expect_output("scores m -e b", "a,b,fitness\n0,0,0\n1,0,2\n0,1,0\n1,1,2")
+    expect_output("scores m -e fitness,x", "a,b,fitness,x\n0,0,0,0\n1,0,0,0\n0,1,1,0\n1,1,1,0")
+
+    expect run_command("scores m -e x,x,y")
+      == refusal(2, `there's no environment named "y"; the model has x, b, fitness`)
+  })
+}
+
+test "a mistake in the model is reported before anything about the list" with scenarios {
+  with_tool(() => {
+    write_file("m", "{weather}\nenvironment flood\n+1 c")
+    expect run_command("scores m -e {each("calm,storm", "calm,calm", "calm,,hail")}")
+      == refusal(1, `m:11: there's no gene named "c"`)
+  })
+}
+
+test "peaks and climb take just one environment" with scenarios {
+  with_tool(() => {
+    write_file("m", weather)
+    expect run_command("{each("peaks", "climb")} m -e calm,storm")
+      == refusal(2, `there's no environment named "calm,storm"; the model has calm, storm`)
   })
 }

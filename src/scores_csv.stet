@@ -1,7 +1,7 @@
 // Writes every genotype's score as CSV, with a column of 0 or 1 for each gene, and a column of
 // scores for each environment.
 import ./genes { GeneCount, Genotype, fitness }
-import ./model { Environment, GeneNames, have_own_names, score_name }
+import ./model { Environment, GeneNames, score_name }
 import ./scoring { Scorer, chunk_size }
 import ./widths { Score, Width }
 
@@ -17,7 +17,7 @@ inline fn max_line_size(score_count: Size) -> Int { 40 + 21 * score_count }
 
 pub fn write<E>(names: GeneNames, environments: [read Environment], add: fn([u8]) fails E) {
   require not environments.is_empty()
-  proved require have_own_names(names)
+  proved require repeated_title(names, environments) is none
 
   header = header_line(column_titles(names, environments))
   match common_width(environments) {
@@ -30,6 +30,17 @@ pub fn write<E>(names: GeneNames, environments: [read Environment], add: fn([u8]
 fn column_titles(names: GeneNames, environments: [read Environment]) -> List<Text> {
   if environments.size == 1 { return names[..] + [score_name] }
   names[..] + environments.map(environment => environment.name)
+}
+
+// Returns the first name that two columns would have. An environment may have been listed twice,
+// or be named like a gene.
+pub fn repeated_title(names: GeneNames, environments: [read Environment]) -> Text? {
+  var seen = Set<Text>()
+  for title in column_titles(names, environments) {
+    if not seen.add(title) { return title }
+  }
+
+  none
 }
 
 // Returns a narrow type that holds the scores of all the environments.
