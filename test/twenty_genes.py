@@ -21,11 +21,18 @@ def run(*arguments):
     return subprocess.run(command, check=True, capture_output=True, text=True).stdout
 
 
-def write_model(effects):
-    lines = ["genes " + " ".join(NAMES)]
+def effect_lines(effects):
+    lines = []
     for amount, on, off in effects:
         terms = [NAMES[gene] for gene in on] + ["not " + NAMES[gene] for gene in off]
         lines.append(f"{amount} {' and '.join(terms) or 'always'}")
+    return lines
+
+
+def write_model(effects, **environments):
+    lines = ["genes " + " ".join(NAMES), *effect_lines(effects)]
+    for name, own_effects in environments.items():
+        lines += [f"environment {name}", *effect_lines(own_effects)]
     pathlib.Path("model").write_text("\n".join(lines))
 
 
@@ -57,6 +64,13 @@ def check_scores(scores):
     assert len(lines) == len(ALL)
     for genotype, line in enumerate(lines):
         assert line == f"{','.join(pattern(genotype))},{scores[genotype]}", line
+
+
+def check_columns(**columns):
+    header, *lines = run("scores", "model", "-e", ",".join(columns)).splitlines()
+    assert header == ",".join([*NAMES, *columns]) and len(lines) == len(ALL)
+    for genotype, (line, *scores) in enumerate(zip(lines, *columns.values())):
+        assert line == ",".join([*pattern(genotype), *map(str, scores)]), line
 
 
 # Returns the printed peak's number for each combination that's listed.
@@ -122,6 +136,15 @@ for _ in range(GENES):
 write_model(effects)
 check_scores(scores)
 check_climb(scores, check_peaks(scores), rng.choice(ALL))
+
+# Alone, these would have scores of 16, 32 and 64 bits. The list isn't in the model's order.
+rng = random.Random(4)
+shared = random_effects(rng, 3, 99)
+largest = {"small": 999, "middling": 1 << 24, "large": 1 << 58}
+environments = {name: random_effects(rng, 15, amount) for name, amount in largest.items()}
+write_model(shared, **environments)
+small, middling, large = (plain_scores(shared + own) for own in environments.values())
+check_columns(middling=middling, large=large, small=small)
 
 # The only way up is a path of 1,534 steps, which undoes its own changes hundreds of times.
 path = [0, 1]
