@@ -1,8 +1,8 @@
 // Writes every genotype's score as CSV, with a column of 0 or 1 for each gene, and a column of
 // scores for each environment.
-import ./genes { GeneCount, Genotype, fitness }
-import ./model { Environment, GeneNames, score_name }
-import ./scoring { Scorer, chunk_size }
+import ./genes { Effect, GeneCount, Genotype, fitness }
+import ./model { Environment, GeneNames, have_own_names, score_name }
+import ./scoring { ChunkNumber, Scorer, chunk_size }
 import ./widths { Score, Width }
 
 // The output is passed on in pieces of exactly this size. A file takes them a fifth faster than
@@ -17,7 +17,7 @@ inline fn max_line_size(score_count: Size) -> Int { 40 + 21 * score_count }
 
 pub fn write<E>(names: GeneNames, environments: [read Environment], add: fn([u8]) fails E) {
   require not environments.is_empty()
-  proved require repeated_title(names, environments) is none
+  proved require are_distinct(column_titles(names, environments))
 
   header = header_line(column_titles(names, environments))
   match common_width(environments) {
@@ -32,11 +32,26 @@ fn column_titles(names: GeneNames, environments: [read Environment]) -> List<Tex
   names[..] + environments.map(environment => environment.name)
 }
 
+spec fn are_distinct(titles: [Text]) -> Bool {
+  every a in 0..titles.size {
+    every b in 0..a { titles[a] != titles[b] }
+  }
+}
+
 // Returns the first name that two columns would have. An environment may have been listed twice,
 // or be named like a gene.
 pub fn repeated_title(names: GeneNames, environments: [read Environment]) -> Text? {
+  claim (result is none) == are_distinct(column_titles(names, environments))
+
+  // One environment is never refused, whatever its name.
+  claim if have_own_names(names) and environments.size == 1 { result is none }
+
+  titles = column_titles(names, environments)
   var seen = Set<Text>()
-  for title in column_titles(names, environments) {
+  for at, title in titles {
+    invariant are_distinct(titles[..at])
+      and every text: Text { seen.has(text) == titles[..at].has(text) }
+
     if not seen.add(title) { return title }
   }
 
@@ -45,6 +60,10 @@ pub fn repeated_title(names: GeneNames, environments: [read Environment]) -> Tex
 
 // Returns a narrow type that holds the scores of all the environments.
 fn common_width(environments: [read Environment]) -> Width {
+  claim every environment in environments {
+    every genotype: Genotype { result.holds(fitness(environment.effects, genotype)) }
+  }
+
   var widest = Width.bits16
   for environment in environments {
     width = widths.choose(environment.effects)
@@ -57,9 +76,7 @@ fn common_width(environments: [read Environment]) -> Width {
 // A name never needs quoting, since it has only letters, digits, _ and -.
 fn header_line(titles: [Text]) -> Text {
   // No two columns have the same name.
-  proved require every a in 0..titles.size {
-    every b in 0..a { titles[a] != titles[b] }
-  }
+  proved require are_distinct(titles)
 
   "{titles.join(",")}\n"
 }
@@ -85,6 +102,14 @@ fn write_lines<S: Score + Number, E>(
       }
   }
 
+  // The batches follow each other from the first genotype to the last, with no gap or overlap.
+  spec batch_count = (1 << gene_count).ceil_div(batch_size)
+  claim before format_batch<S>(_, _, start, count, _, _) {
+    start == format_batch.calls.size * batch_size and count * batch_count == 1 << gene_count
+  }
+
+  claim if succeeds { format_batch.calls.size == batch_count }
+
   line_count = 1 << gene_count
   batch_lines = min(batch_size, line_count)
   var scorers = environments.map(environment => Scorer<S>.new(environment.effects))
@@ -94,8 +119,21 @@ fn write_lines<S: Score + Number, E>(
   var texts = List.filled(remembered_scores, ScoreText(0)), size = header.size
   buffer[..size].copy_from(header)
   for first in 0..line_count by batch_size {
+    invariant format_batch.calls.size * batch_size == first
+    invariant are_scorers(scorers, environments) and chunks.size == environments.size
+    invariant first % chunk_size == 0 or every column, environment in environments {
+      is_chunk(chunks[column], environment.effects, first / chunk_size)
+    }
+
+    prove first % batch_size == 0
+    prove first + batch_lines <= line_count
     if first % chunk_size == 0 {
       for column in 0..chunks.size {
+        invariant are_scorers(scorers, environments) and chunks.size == environments.size
+        invariant every done in 0..column {
+          is_chunk(chunks[done], environments[done].effects, first / chunk_size)
+        }
+
         scorers[column].fill(edit chunks[column], first / chunk_size)
       }
     }
@@ -109,6 +147,17 @@ fn write_lines<S: Score + Number, E>(
   }
 
   add(buffer[..size])
+}
+
+spec fn are_scorers<S: Score>(scorers: [Scorer<S>], environments: [read Environment]) -> Bool {
+  scorers.size == environments.size
+    and every at, scorer in scorers { scorer.effects == environments[at].effects }
+}
+
+spec fn is_chunk<S: Score>(chunk: [S], effects: [Effect], number: ChunkNumber) -> Bool {
+  chunk.size == chunk_size and every at, score in chunk {
+    score.widened() == fitness(effects, number * chunk_size + at)
+  }
 }
 
 // For each state of eight genes, their columns, as in "0,1,1,0,0,0,0,0,".

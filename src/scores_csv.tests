@@ -1,4 +1,3 @@
-import ./genes { Effect }
 import ./plain
 
 fn table_of(names: GeneNames, environments: [Environment]) -> List<u8> {
