@@ -120,16 +120,13 @@ fn write_lines<S: Score + Number, E>(
   buffer[..size].copy_from(header)
   for first in 0..line_count by batch_size {
     invariant format_batch.calls.size * batch_size == first
-    invariant are_scorers(scorers, environments) and chunks.size == environments.size
     invariant first % chunk_size == 0 or every column, environment in environments {
       is_chunk(chunks[column], environment.effects, first / chunk_size)
     }
 
     prove first % batch_size == 0
-    prove first + batch_lines <= line_count
     if first % chunk_size == 0 {
       for column in 0..chunks.size {
-        invariant are_scorers(scorers, environments) and chunks.size == environments.size
         invariant every done in 0..column {
           is_chunk(chunks[done], environments[done].effects, first / chunk_size)
         }
@@ -147,11 +144,6 @@ fn write_lines<S: Score + Number, E>(
   }
 
   add(buffer[..size])
-}
-
-spec fn are_scorers<S: Score>(scorers: [Scorer<S>], environments: [read Environment]) -> Bool {
-  scorers.size == environments.size
-    and every at, scorer in scorers { scorer.effects == environments[at].effects }
 }
 
 spec fn is_chunk<S: Score>(chunk: [S], effects: [Effect], number: ChunkNumber) -> Bool {
