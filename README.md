@@ -42,7 +42,7 @@ A gene can't be named `fitness`, which is kept for the score. `Fitness` and `fit
 | `climb` | The steepest path from an ancestor, why it stops, and a shortest uphill path to each peak within reach. `--from` takes the genes that are on (`pump,fast`) or a pattern (`10010`). Without it, all are off. |
 | `odds` | The chance of ending on each peak, in one environment or through a series of them. |
 | `compare` | Which peaks vanish, appear or stay when the first environment changes to the second. |
-| `scores` | Every combination's fitness, as CSV. |
+| `scores` | Every combination's fitness, as CSV, in one environment or in several side by side. |
 
 Without `-e`, the model's first environment is used. A list of peaks has ten rows, unless `--top N` asks for another number. An option that's given twice is refused, even with the same value, and `-e` and `--environment` are one option. The `climb` above prints, in part:
 
@@ -97,11 +97,27 @@ In a series, a lineage enters each environment from the very combination where i
 
 A table has only the peaks where a lineage can stop, from the highest printed chance down, and then by peak number. The top is all the peaks of the highest fitness together. `0%` means impossible and `100%` means certain. Any other chance is rounded to a tenth of a percent, or shown as `<0.1%` or `>99.9%`.
 
+## Put environments side by side
+    scores MODEL [-e ENV,ENV,...]
+
+With one environment, the CSV's last column is `fitness`. With two or more, each has a column under its own name, in the order given, so a trade-off can be plotted from one file. This one starts:
+
+    tmp/landscape scores examples/bacteria.txt -e clean,antibiotic
+
+    pump,enzyme,activator,fast,pigment,clean,antibiotic
+    0,0,0,0,0,100,60
+    1,0,0,0,0,97,69
+    0,1,0,0,0,96,56
+    1,1,0,0,0,93,45
+
+An unknown or empty name is refused, with exit code 2 and no CSV. No two columns may have the same name, so a list is also refused if it names an environment twice, or has one that's named like a gene. Such an environment can still be printed alone.
+
 ## What's proved
 For any genes and effects, once they've been read. Each line ends with where its proof stops.
 
-- **Scores.** Every combination's score is exactly the sum of the effects that apply to it. That covers the vector code and its wrapping sums, the choice of 16, 32 or 64 bits, the table that `compare` scores again, and each score that the CSV formats. That the CSV has a line for every combination, with the right genes and digits, is only tested.
-- **Columns.** No two of the names that the CSV's header is made from are the same. That a name has no comma or quote, which would make it read as something else, is only tested.
+- **Scores.** Every combination's score is exactly the sum of the effects that apply to it. That covers the vector code and its wrapping sums, the choice of 16, 32 or 64 bits, the table that `compare` scores again, and each score that's handed to the CSV's formatter, for every environment in the list. Putting those scores in their columns, with the right digits, is only tested.
+- **Rows.** The CSV's formatter is given every combination once, in order, however many environments are listed. That it writes one line for each, with the right genes, and that all of those are printed, is only tested.
+- **Columns.** No two of the names that the CSV's header is made from are the same. The check of a list finds a repeated name exactly when there is one, and never for one environment alone. That a name has no comma or quote, which would make it read as something else, is only tested.
 - **Peaks.** The peaks that a report starts from have every combination that has no better neighbor, once, and no other. They're in order of fitness, and all of a peak's members have its fitness. The order of peaks that tie is only tested.
 - **Plateaus.** Neighboring peaks are always on one plateau, which is open exactly when a member ties with a neighbor that can climb. What's called a lone peak is higher than all of its neighbors. That peaks which tie but aren't joined are kept apart is only tested.
 - **Paths.** Every step on a reported path changes exactly one gene and strictly raises fitness. The steepest path starts at the ancestor, always takes a change that helps most, and stops only where none helps. Each of the other paths starts at the ancestor too, and ends on the peak that it's listed beside. `climb` follows its paths in the same scores that its peaks came from. That those other paths are shortest is only tested.
@@ -121,7 +137,7 @@ The proofs cover runs that finish. Index and overflow checks that aren't proved 
 - All that the proofs above leave out, and turning results into text. The whole of each report is compared with a plain version's, on generated models (src/plain_reports.tests). That includes the nearest top that a stuck climb is pointed to, and the notice of rows that were left out.
 - The plain reader and the mistakes that it reports, cutting a file into pieces and lines, and choosing the environment and the ancestor. The two readers are compared on generated models, on every one-byte change to two usual lines, and on every condition of up to five words from a small set. Both are tried with each of Unicode's line breaks at the end of each kind of line. That the first mistake is the one pointed out is tried on generated models with bytes that aren't UTF-8.
 - That an option which is given twice is refused. Each option of each command is tried, apart from `--help`, which just prints the help.
-- The built program, with its real vector instructions. test/twenty_genes.py compares all 1,048,576 scores of three models with a plain version's, along with their peaks and paths. test/twenty_odds.py compares the odds through two environments that have thousands of peaks.
+- The built program, with its real vector instructions. test/twenty_genes.py compares all 1,048,576 scores of three models with a plain version's, along with their peaks and paths, and those of a fourth in three environments side by side. test/twenty_odds.py compares the odds through two environments that have thousands of peaks.
 
 ## How it's fast
 A command is short enough that starting threads or touching fresh memory would take most of its time. So it runs on one core, and keeps one table of scores, in the narrowest type that holds them.
@@ -131,6 +147,6 @@ A command is short enough that starting threads or touching fresh memory would t
 - src/summits.stet compares 64 combinations at a time with their best neighbors, and drops a block as soon as all of it is beaten.
 - src/reach.stet first follows only the paths that never undo a change, which takes one pass and reaches most peaks. It goes further only for the peaks that are left.
 - src/lineages.stet never lists the paths. It visits each combination once, from the lowest up, and divides its chance among its neighbors. With twenty genes and thousands of peaks, `--from-all` takes about 0.5 s for each environment, or 0.7 s if the scores need 64 bits.
-- src/scores_csv.stet scores 8,192 combinations at a time, and never holds the rest.
+- src/scores_csv.stet scores 8,192 combinations at a time, and never holds the rest. That takes 32 to 128 KB for each environment in a list. Twenty genes in three environments take about 12 ms, or 0.1 s if the scores have more than eight digits.
 
 `bench/homework.py tmp/landscape` times a class's homework, of 480 commands on 40 twenty-gene models. With two builds, it also checks that they print the same. It takes about 1.3 s, of which a third is the system writing 40 files of 46 MB, and no command needs more than 5 MB.
