@@ -113,25 +113,25 @@ With one environment, the CSV's last column is `fitness`. With two or more, each
 An unknown or empty name is refused, with exit code 2 and no CSV. No two columns may have the same name, so a list is also refused if it names an environment twice, or has one that's named like a gene. Such an environment can still be printed alone.
 
 ## What's proved
-For any genes and effects, once they've been read. Each line ends with where its proof stops.
+These rules hold for any genes and effects, once they've been read. Two jobs that they all rely on are only tested: giving each calculation the environments, ancestor and rule that you asked for, and turning its answer into text. Any other gap is named beside its rule.
 
-- **Scores.** Every combination's score is exactly the sum of the effects that apply to it. That covers the vector code and its wrapping sums, the choice of 16, 32 or 64 bits, the table that `compare` scores again, and each score that's handed to the CSV's formatter, for every environment in the list. Putting those scores in their columns, with the right digits, is only tested.
-- **Rows.** The CSV's formatter is given every combination once, in order, however many environments are listed. That it writes one line for each, with the right genes, and that all of those are printed, is only tested.
-- **Columns.** No two of the names that the CSV's header is made from are the same. The check of a list finds a repeated name exactly when there is one, and never for one environment alone. That a name has no comma or quote, which would make it read as something else, is only tested.
-- **Peaks.** The peaks that a report starts from have every combination that has no better neighbor, once, and no other. They're in order of fitness, and all of a peak's members have its fitness. The order of peaks that tie is only tested.
-- **Plateaus.** Neighboring peaks are always on one plateau, which is open exactly when a member ties with a neighbor that can climb. What's called a lone peak is higher than all of its neighbors. That peaks which tie but aren't joined are kept apart is only tested.
-- **Paths.** Every step on a reported path changes exactly one gene and strictly raises fitness. The steepest path starts at the ancestor, always takes a change that helps most, and stops only where none helps. Each of the other paths starts at the ancestor too, and ends on the peak that it's listed beside. `climb` follows its paths in the same scores that its peaks came from. That those other paths are shortest is only tested.
-- **Reach.** The search calls a peak out of reach only if no uphill path leads there. So the count of peaks within reach is never too low, and the top is never wrongly judged out of reach. A peak that's listed with a path really is within reach. That the same holds for those that are only counted, past the last row, is only tested.
-- **Comparing.** Each environment's peaks are found in its own scores. A peak is classed as vanishing or appearing exactly when each of its combinations has a better neighbor in the other environment, and as staying exactly when none has. Putting each class under its heading, and the remark beside each peak, are only tested.
-- **Endings.** Given where lineages can be as they enter an environment, a combination is an ending exactly when a path that the rule allows stops there, however tiny its chance. A peak is one exactly when one of its members is. Passing the chosen rule, start and each environment's scores to the climb is only tested.
-- **Chances.** After every environment, the peaks' chances add up to exactly 100% before they're rounded for printing. Given the chances on entering an environment, the chance of stopping on any set of combinations is the sum over the paths that end there, to within five trillionths (src/by_hand.stet). A peak has the sum of its members' chances, and the endings are put in order of their nearest tenths of a percent, and then of their numbers. That bound is for each environment, so it promises a billionth for a series of up to 200. The chance of the top, and when `0%` or `100%` is printed, are only tested.
+- **Scores.** Every combination's score is exactly the sum of the effects that apply to it, in every command and in each environment of a list.
+- **Rows.** `scores` goes through every combination once, in order, however many environments you list. That each comes out as one line, with the right genes and with each score under the right heading, is only tested.
+- **Columns.** No two columns of the CSV are given the same name. The check for this refuses a list exactly when a name would repeat, and never refuses one environment alone. That no name has a comma or a quote is only tested.
+- **Peaks.** Every combination that has no better neighbor is on exactly one peak, and no other combination is on any. The peaks are in order of fitness, and all of a peak's members have its fitness. The order of peaks that tie is only tested.
+- **Plateaus.** Neighbors that are both peaks are always on one plateau, which is open exactly when a member ties with a neighbor that can climb. A lone peak is higher than all of its neighbors. A plateau's size and pattern are only tested, and so is keeping apart peaks that tie but aren't joined.
+- **Paths.** Every step on a reported path changes exactly one gene and strictly raises fitness. The steepest path starts at the ancestor, always takes a change that helps most, and stops only where none helps. Each of the other paths runs from the ancestor to the peak that it's listed beside. Those are checked step by step on every run, so `climb` would crash rather than show a false one. That one is always found, and is a shortest, is only tested.
+- **Reach.** A peak is called out of reach only if no uphill path leads there. So the count of peaks within reach is never too low, and the top is never wrongly called out of reach. That the count is never too high, and that "including the top" is right, are only tested.
+- **Comparing.** Each environment's peaks are found in its own scores. A peak vanishes or appears exactly when each of its combinations has a better neighbor in the other environment, and stays exactly when none has. Putting each peak under the right heading, and the remark beside it, are only tested.
+- **Endings.** In each environment, `odds` counts a peak as an ending exactly when a lineage that enters it can stop there under the rule, however tiny its chance.
+- **Chances.** After every environment, the peaks' chances add up to exactly 100% before they're rounded for printing. Each peak's chance is the sum over the paths that end there (src/by_hand.stet). Each environment adds an error of at most five trillionths, which comes to a billionth in a series of 200. The endings are in order of their chances, to the nearest tenth of a percent, and then of their peak numbers. The chance of the top, and when `0%` or `100%` is printed, are only tested.
 
-Of reading a model, three things are proved:
+A model's usual lines go to a quick reader, and the rest to a plain one. Only three things are proved about reading:
 - A model always has an environment.
 - No gene has another's name, or is named `fitness`.
-- The quick reader only passes on an effect if its line spells that amount and that condition, with known genes, none twice, and nothing after them but blanks or a comment (src/usual_lines.stet). That the plain reader reads such a line in the same way is only tested.
+- Any effect that the quick reader takes is just what its line says, with known genes and none twice (src/usual_lines.stet). That no effect is dropped, and that each goes to the right environments, are only tested.
 
-The proofs cover runs that finish. Index and overflow checks that aren't proved are made at run time, as are `require` and `where` lines. The longer arguments are in src/proofs/.
+The proofs don't rule out a crash, or a run that never ends. An index, a sum or a condition that isn't proved safe is checked as the command runs, and stops it if it's wrong. The longer proofs are in src/proofs/.
 
 ## What's only tested
 - All that the proofs above leave out, and turning results into text. The whole of each report is compared with a plain version's, on generated models (src/plain_reports.tests). That includes the nearest top that a stuck climb is pointed to, and the notice of rows that were left out.
