@@ -340,6 +340,89 @@ test "a plateau can partly vanish, or be partly new" with scenarios {
   })
 }
 
+test "compare says that a lone peak has become an open plateau" with scenarios {
+  with_tool(() => {
+    write_file("m", "genes a b\nenvironment x\n-1 a\n-1 b\nenvironment y\n+1 a and b\n")
+    expect_output(
+      "compare m x y",
+      """
+        In x, 4 combinations of 2 genes have 1 peak.
+        In y, 4 combinations of 2 genes have 2 peaks, including 1 plateau.
+
+        Peaks that vanish: none
+
+        Peaks that appear: 1 of the 2 in y
+
+        peak  fitness  kind       pattern  in x           genes on
+           1        1  lone peak  11       -a helps (+1)  a b
+
+        Peaks that stay: 1 of the 1 in x
+
+        peak  fitness  kind       pattern  in y                              genes on
+           1        0  lone peak  00       fitness 0, now open plateau of 1  none
+        """,
+    )
+  })
+}
+
+test "compare gives a new kind only for the peak whose kind changes" with scenarios {
+  with_tool(() => {
+    write_file(
+      "m",
+      "genes a b c\n-5 a\n-5 b\n+13 a and b\n-1 c and a\nenvironment x\n-1 c and not a\nenvironment y\n+2 always\n",
+    )
+    expect_output(
+      "compare m x y",
+      """
+        In x, 8 combinations of 3 genes have 2 peaks.
+        In y, 8 combinations of 3 genes have 2 peaks, including 1 plateau.
+
+        Peaks that vanish: none
+
+        Peaks that appear: none
+
+        Plateaus that are partly new: 1 of the 2 in y
+
+        peak  fitness  kind          pattern  in x                 genes on
+           2        2  plateau of 2  00*      1 of them on a peak  none (optional: c)
+
+        Peaks that stay: 2 of the 2 in x
+
+        peak  fitness  kind       pattern  in y                         genes on
+           1        3  lone peak  110      fitness 5                    a b
+           2        0  lone peak  000      fitness 2, now plateau of 2  none
+        """,
+    )
+  })
+}
+
+test "a plateau that only grows has a new kind" with scenarios {
+  with_tool(() => {
+    write_file("m", "genes a b c\n+4 a\nenvironment x\n-1 c\nenvironment y\n-6 always\n")
+    expect_output(
+      "compare m x y",
+      """
+        In x, 8 combinations of 3 genes have 1 peak, including 1 plateau.
+        In y, 8 combinations of 3 genes have 1 peak, including 1 plateau.
+
+        Peaks that vanish: none
+
+        Peaks that appear: none
+
+        Plateaus that are partly new: 1 of the 1 in y
+
+        peak  fitness  kind          pattern  in x                 genes on
+           1       -2  plateau of 4  1**      2 of them on a peak  a (optional: b c)
+
+        Peaks that stay: 1 of the 1 in x
+
+        peak  fitness  kind          pattern  in y                          genes on
+           1        4  plateau of 2  1*0      fitness -2, now plateau of 4  a (optional: b)
+        """,
+    )
+  })
+}
+
 // Returns the numbers of the peaks that are listed under a title.
 fn listed_under(title: Str, output: Str) -> List<Int> {
   var found = List<Int>(), is_inside = false
