@@ -31,6 +31,14 @@ test "a plateau that changes in part is counted in the other environment" {
   expect compared(1, [], [when_on(1, 1)], 10).has(row)
 }
 
+fn expect_plain_comparison(gene_count: GeneCount, x: [Effect], y: [Effect]) {
+  before = World { name: "x", gene_count, heights: plain.scores(gene_count, x) }
+  after = World { name: "y", gene_count, heights: plain.scores(gene_count, y) }
+  for top in [1, 99] {
+    expect compared(gene_count, x, y, top) == compare_lines(before, after, top)
+  }
+}
+
 // With one row, a larger model's gains come from its effects, and with many from its scores. The
 // environments' own amounts may need different widths.
 test "the whole comparison matches the plain version" (
@@ -43,9 +51,18 @@ test "the whole comparison matches the plain version" (
   shared = plain.random_effects(seed, gene_count, 8, 2)
   x = shared + plain.random_effects(seed +% 1, gene_count, 3, largest[Int(x_width)])
   y = shared + plain.random_effects(seed +% 2, gene_count, 3, largest[Int(y_width)])
-  before = World { name: "x", gene_count, heights: plain.scores(gene_count, x) }
-  after = World { name: "y", gene_count, heights: plain.scores(gene_count, y) }
-  for top in [1, 99] {
-    expect compared(gene_count, x, y, top) == compare_lines(before, after, top)
-  }
+  expect_plain_comparison(gene_count, x, y)
+}
+
+// With small amounts that are mostly shared, many peaks stay, and they open, close, grow and merge.
+// With eight genes, a plateau can span several blocks.
+test "a peak that stays has its new kind exactly when that changes" (
+  seed: u64,
+  gene_count: plain.TerrainGenes,
+) {
+  shared = plain.random_effects(seed, gene_count, 2 * gene_count, 2)
+  x = shared + plain.random_effects(seed +% 1, gene_count, 2, 1)
+  y = shared + plain.random_effects(seed +% 2, gene_count, 2, 1)
+  expect_plain_comparison(gene_count, x, y)
+  expect_plain_comparison(gene_count, y, x)
 }

@@ -188,10 +188,10 @@ pub fn compare_lines(before: World, after: World, top: Int) -> List<Text> {
 }
 
 fn section_lines(title: Str, own: World, other: World, wanted: Fate, top: Int) -> List<Text> {
-  peaks = own.peaks()
+  (peaks, other_peaks) = (own.peaks(), other.peaks())
   var rows = List<Text>()
   for index, peak in peaks {
-    (fate, remark) = other.fate_of(peak)
+    (fate, remark) = other.fate_of(peak, other_peaks)
     if fate == wanted { rows.push(own.peak_row(index, peak, [remark])) }
   }
 
@@ -203,11 +203,17 @@ fn section_lines(title: Str, own: World, other: World, wanted: Fate, top: Int) -
     + table_lines("peak fitness kind pattern in {other.name} genes on", rows, top)
 }
 
-// Says what becomes of another environment's peak in this one.
-fn World.fate_of(self, peak: PlainPeak) -> (Fate, Text) {
+// Says what becomes of another environment's peak in this one, which has these `peaks`.
+fn World.fate_of(self, peak: PlainPeak, peaks: [PlainPeak]) -> (Fate, Text) {
   first = peak.members[0]
   kept = peak.members.count(member => @best_gene(member) is none)
-  if kept == peak.members.size { return (:kept, "fitness {@heights[first]}") }
+  if kept == peak.members.size {
+    now = peaks.first_where(own => peak.members.all(member => own.members.has(member)))
+      else panic("one peak holds them all")
+    news = if kind(now) == kind(peak) { "" } else { ", now {kind(now)}" }
+    return (:kept, "fitness {@heights[first]}{news}")
+  }
+
   if kept > 0 { return (:split, "{kept} of them on a peak") }
   gene = @best_gene(first) else panic("no member is a peak")
   place = if peak.members.size == 1 { "" } else { " at {@pattern(first)}" }
