@@ -17,6 +17,7 @@
 11. Each chance is what I'd get by hand, by adding up the chances of all the paths that end there.
 12. Each environment's column of the CSV has, row for row, exactly the scores that `scores` prints for that environment alone.
 13. Every combination has exactly one row of the CSV, however many environments I list.
+14. When a peak stays, I'm told its new kind exactly when its kind changes.
 
 ## Other rules
 - A model has 1 to 20 genes.

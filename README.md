@@ -62,6 +62,8 @@ Without `-e`, the model's first environment is used. A list of peaks has ten row
 
 A pattern has a digit for each gene, in the model's order, and `*` means either. `+pump` turns that gene on, and `-pump` turns it off. A *lone peak* is higher than all of its neighbors. A *plateau* is a group of neighbors that tie, where no single change helps. It's *open* if it also ties with a neighbor that can climb, so that drift could find a way off it.
 
+In `compare`, a peak that stays is shown with its fitness in the second environment. If the peak that holds its combinations there is of another kind, or just another size, that's shown too, as in `fitness 0, now open plateau of 1`.
+
 The exit code is 1 for a mistake in the model, 2 for a wrong argument or a file that can't be read, and 3 if a report couldn't be written in full. A byte that isn't UTF-8 is a mistake in the model, even in a comment, and is pointed out with its line. A pipe that closes early, as with `| head`, ends the command quietly with 141.
 
 ## Work out the odds

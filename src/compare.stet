@@ -6,7 +6,7 @@ import ./model { Environment, GeneNames }
 import ./paths
 import ./peaks { Peak }
 import ./stuck { Stuck }
-import ./survey { Survey, Top, omission, peak_columns }
+import ./survey { Survey, Top, kind, omission, peak_columns }
 import ./wording { changed_gene, format_table, pattern, signed, words }
 
 // How much of a peak is also a peak in another environment. Only a plateau can be one in part.
@@ -71,21 +71,14 @@ pub fn report(names: GeneNames, first: Environment, second: Environment, top: To
   fates = Listing { own: before, other: after, top }
   origins = Listing { own: after, other: before, top }
 
-  vanishing = fates.section("Peaks that vanish", :nothing, peak => {
+  vanishing = fates.section("Peaks that vanish", fates.select(:nothing), peak => {
     way_up(names, peak, best_change(landscape, peak.first_member()))
   })
-
-  // Members that are all still peaks still tie, so one fitness serves for them all.
-  staying = fates.section(
-    "Peaks that stay",
-    :whole,
-    peak => "fitness {landscape.score(peak.first_member())}",
-  )
 
   // The first environment's scores are gone. For a few rows, it's quicker to go by its effects.
   is_few = min(top, after.peaks.size) * first.effects.size <= landscape.genotype_count() / 4
   if not is_few { landscape.rescore(first.effects) }
-  appearing = origins.section("Peaks that appear", :nothing, peak => {
+  appearing = origins.section("Peaks that appear", origins.select(:nothing), peak => {
     from = peak.first_member()
     way_up(
       names,
@@ -105,7 +98,7 @@ pub fn report(names: GeneNames, first: Environment, second: Environment, top: To
     fates.partial_section("Plateaus that partly vanish"),
     appearing,
     origins.partial_section("Plateaus that are partly new"),
-    staying,
+    fates.staying_section("Peaks that stay"),
   ].join("")
 }
 
@@ -113,35 +106,61 @@ pub fn report(names: GeneNames, first: Environment, second: Environment, top: To
 type Listing { own: read Survey, other: read Survey, top: Top }
   claim @own.names.size == @other.names.size
 
-// Lists the peaks that have the `wanted` overlap. `standing` says how one fares in `other`.
-fn Listing.section(self, title: Str, wanted: Overlap, standing: fn(Peak) -> Text) -> Text {
-  var rows = List<List<Text>>(), count = 0
+// How many peaks have some overlap, and the indexes of those that get a row.
+data Selection { count: Int, shown: List<Size> }
+
+fn Listing.select(self, wanted: Overlap) -> Selection {
+  var shown = List<Size>(), count = 0
   for index, peak in @own.peaks {
     if overlap(peak, @other) != wanted { continue }
     count += 1
-    if rows.size == @top { continue }
-    var cells = @own.peak_cells(index)
-    cells.insert(cells.size - 1, standing(peak))
-    rows.push(cells)
+    if shown.size < @top { shown.push(index) }
   }
 
-  if count == 0 {
-    return if wanted is :part { "" } else { "\n{title}: none\n" }
-  }
+  Selection { count, shown }
+}
+
+// Lists the selected peaks. `standing` says how one fares in `other`.
+fn Listing.section(self, title: Str, selection: Selection, standing: fn(Peak) -> Text) -> Text {
+  count = selection.count
+  if count == 0 { return "\n{title}: none\n" }
+  rows = selection.shown.map(index => {
+    var cells = @own.peak_cells(index)
+    cells.insert(cells.size - 1, standing(@own.peaks[index]))
+    cells
+  })
 
   var columns = peak_columns()
   columns.insert(columns.size - 1, words("in {@other.environment}"))
   "\n{title}: {count.with_commas()} of the {@own.peaks.size.with_commas()} in {@own.environment}\n\n"
     + format_table(columns, rows)
-    + omission(count, rows.size)
+    + omission(count, selection.shown.size)
 }
 
-// Lists the plateaus that are only partly on peaks in `other`.
+// Lists the plateaus that are only partly on peaks in `other`, if there are any.
 fn Listing.partial_section(self, title: Str) -> Text {
-  @section(title, :part, peak => {
+  selection = @select(:part)
+  if selection.count == 0 { return "" }
+  @section(title, selection, peak => {
     kept = peak.members().sum(patch => (patch.lanes & @other.stuck.lanes(patch.block)).count_ones())
     "{kept.with_commas()} of them on a peak"
   })
+}
+
+// Lists the peaks that are wholly on peaks in `other`. A peak's members are joined, so they're all
+// on the same one there, and the first is enough to find it.
+fn Listing.staying_section(self, title: Str) -> Text {
+  selection = @select(:whole)
+  holders = @other.locate(selection.shown.map(index => @own.peaks[index].first_member()))
+  @section(title, selection, peak => new_standing(peak, @other.peaks[holders[peak.first_member()]]))
+}
+
+// Gives the fitness of the peak that now holds this one, and its kind if that differs.
+fn new_standing(peak: Peak, holder: Peak) -> Text {
+  proved require holder.includes(peak.first_member())
+
+  new_kind = kind(holder)
+  "fitness {holder.fitness}{if new_kind == kind(peak) { "" } else { ", now {new_kind}" }}"
 }
 
 // Names the change that would help the peak's first member most, in an environment where it isn't

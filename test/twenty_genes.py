@@ -166,5 +166,14 @@ peak_count = math.comb(GENES, 10)
 assert run("peaks", "model", "--top", "9999999").count(" 100  lone peak ") == peak_count
 assert f"reach {peak_count:,} of {peak_count:,} peaks" in run("climb", "model")
 
+# The same with 19 genes. Once the last gene stops helping, each of those peaks is a plateau.
+effects = [(19, [gene], []) for gene in range(GENES - 1)] + [p for p in pairs if 19 not in p[1]]
+write_model(effects, x=[(1, [19], [])], y=[])
+comparison = run("compare", "model", "x", "y", "--top", "9999999")
+assert comparison.count(" fitness 100, now plateau of 2 ") == math.comb(GENES - 1, 10)
+
+write_model([], x=[(1, [gene], []) for gene in range(GENES)], y=[])
+assert " fitness 0, now plateau of 1,048,576 " in run("compare", "model", "x", "y")
+
 comparison = run("compare", HARE, "snow", "thaw")
 assert "vanish: 8 of the 16 in snow" in comparison and "appear: 24 of the 32 in thaw" in comparison
