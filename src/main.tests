@@ -752,6 +752,84 @@ test "odds lists an ending however tiny its chance" with scenarios {
   })
 }
 
+test "equal chances that are halfway both round up, and go by peak number" with scenarios {
+  with_tool(() => {
+    write_file(
+      "m",
+      "genes a b c\n+1 a and not b and not c\n+1 b and not a and not c\n+78 c and not a and not b\n",
+    )
+    expect_output(
+      "odds m",
+      """
+        In default, evolution can end on 3 of 4 peaks. The chance of the top is 97.5%.
+
+        peak  chance  fitness  kind       pattern  genes on
+           1   97.5%       78  lone peak  001      c
+           2    1.3%        1  lone peak  100      a
+           3    1.3%        1  lone peak  010      b
+        """,
+    )
+  })
+}
+
+test "a halfway chance of the top rounds up" with scenarios {
+  with_tool(() => {
+    write_file("m", "genes a b c d\n+3 a\n-4 d\n-1 a and d\n+4 b and c\n+3 b and d\n")
+    expect_output(
+      "odds m --from-all --rule equal",
+      """
+        In default, evolution can end on 2 of 2 peaks. The chance of the top is 81.3%.
+
+        peak  chance  fitness  kind               pattern  genes on
+           1   81.3%        7  lone peak          1110     a b c
+           2   18.8%        3  open plateau of 1  1000     a
+
+        No single change helps on an open plateau, but it ties with a neighbor that can climb.
+        """,
+    )
+  })
+}
+
+test "exactly 0.05% and 99.95% round up too" with scenarios {
+  with_tool(() => {
+    write_file("m", "genes a b\n+1 a and not b\n+1999 b and not a\n")
+    expect_output(
+      "odds m",
+      """
+        In default, evolution can end on 2 of 2 peaks. The chance of the top is >99.9%.
+
+        peak  chance  fitness  kind       pattern  genes on
+           1  >99.9%     1999  lone peak  01       b
+           2    0.1%        1  lone peak  10       a
+        """,
+    )
+  })
+}
+
+test "a halfway chance still rounds up at the end of 200 environments" with scenarios {
+  with_tool(() => {
+    write_file(
+      "m",
+      """
+        genes a b c d e
+        +1 a and not b and not c
+        +1 b and not a and not c
+        +78 c and not a and not b
+        environment split
+        +1 d and not e
+        +2 e and not d
+        environment join
+        -1 d
+        -1 e
+        """,
+    )
+    output = run_command("odds m -e split,join{",split,join".repeat(99)}").stdout
+    rows =
+      "2    1.3%        1  lone peak  10000    a\n   3    1.3%        1  lone peak  01000    b\n"
+    expect output.count(rows) == 100
+  })
+}
+
 test "odds counts the rows that it leaves out" with scenarios {
   with_tool(() => {
     write_file("m", "genes a b c\n+1 a\n+2 b\n-9 a and b\n+1 b and c\n+5 a and c\n")
