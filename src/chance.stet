@@ -14,8 +14,19 @@ pub fn Chance.new(these: [Share?], others: [Share?]) -> Chance {
   :about(nearest_tenths(these.sum(share => share else 0)))
 }
 
+const billion = 1_000_000_000
+
+// The chance `part / all` is rounded as it is by hand, where halfway goes up. One that's at most
+// two billionths below halfway may count as halfway.
+spec fn rounds_to(part: Int, all: Int, tenths: Int) -> Bool {
+  billionths = tenths * 1_000_000
+  (billionths - 500_000 - 2) * all <= part * billion < (billionths + 500_000) * all
+}
+
 pub fn nearest_tenths(share: Share) -> Tenths {
-  claim -whole <= 2 * (result * whole - share * 1000) <= whole
+  // It's right for any true chance from a billionth below the share to a billionth above it.
+  claim rounds_to(share * billion - whole, whole * billion, result)
+  claim rounds_to(share * billion + whole, whole * billion, result)
 
   Int((i128(share) * 1000 + whole / 2) / whole)
 }

@@ -26,6 +26,18 @@ test "chances that print the same go by peak number, even if the later one is hi
     == ["1 50.0% 20000 lone peak 101 g0 g2", "2 50.0% 10001 lone peak 010 g1"]
 }
 
+test "every halfway chance rounds up, in its row and as the chance of the top" {
+  for below in 0..1000 {
+    // From 000, the top is reached by way of 100, and the rest of the lineages stop on 010.
+    (own, rest) = (2 * below + 1, 1999 - 2 * below)
+    lines = from_none(3, [0, own, rest, -1, -1, 2000, -1, -2])
+    (top, other) = (Chance.about(below + 1).percent(), Chance.about(1000 - below).percent())
+    expect lines[0].ends_with("The chance of the top is {top}.")
+    expect lines.has("1 {top} 2000 lone peak 101 g0 g2")
+    expect lines.has("2 {other} {rest} lone peak 010 g1")
+  }
+}
+
 test "each section matches the plain version" (experiment: Experiment, rows: u8) {
   (gene_count, top) = (experiment.gene_count(), 1 + Int(rows))
   var chances = plain_odds.start(gene_count, experiment.ancestor())

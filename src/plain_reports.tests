@@ -221,14 +221,15 @@ fn World.fate_of(self, peak: PlainPeak, peaks: [PlainPeak]) -> (Fate, Text) {
 }
 
 // Returns the chance of ending on any of `members`, in tenths of a percent and as it's printed. One
-// that's halfway may round either way, so it's rounded down only if `printed_line` has it so.
+// that's halfway rounds up. One that's at most two billionths below may too, so it's rounded down
+// only if `printed_line` has it so. The 1e-12 is for this version's own floats.
 fn rounded(chances: Chances, members: [Int], printed_line: Str) -> (Int, Text) {
   possible = members.filter(member => chances.has(member))
   if possible.is_empty() { return (0, "0%") }
   if possible.size == chances.size { return (1000, "100%") }
   var total = 0.0
   for member in possible { total += chances[member] }
-  ways = [total - 1e-12, total + 1e-12].map(chance => {
+  ways = [total + 1e-12, total + 2e-9].map(chance => {
     tenths = (chance * 1000.0).round().to_int() else panic("a chance is at most 1")
     digits = (F64(tenths) / 10.0).to_fixed(1)
     (
@@ -240,7 +241,8 @@ fn rounded(chances: Chances, members: [Int], printed_line: Str) -> (Int, Text) {
   if printed_line.contains(" {ways[0].1}") { ways[0] } else { ways[1] }
 }
 
-// A section of `odds`. `printed` is the section with all its rows, and only settles what's halfway.
+// A section of `odds`. `printed` is the section with all its rows, and only settles what's just
+// below halfway.
 pub fn World.odds_lines(self, chances: Chances, top: Int, printed: [Text]) -> List<Text> {
   peaks = @peaks()
   var rows = List<(Int, Int, Text)>()
