@@ -99,6 +99,8 @@ In a series, a lineage enters each environment from the very combination where i
 
 A table has only the peaks where a lineage can stop, from the highest printed chance down, and then by peak number. The top is all the peaks of the highest fitness together. `0%` means impossible and `100%` means certain. Any other chance is rounded to a tenth of a percent, or shown as `<0.1%` or `>99.9%`.
 
+A chance that's exactly halfway between two tenths rounds up, so 1 in 80 prints as `1.3%`, exactly 0.05% as `0.1%`, and exactly 99.95% as `>99.9%`. That holds in any series of up to 200 environments. A chance that's at most two billionths below halfway may count as halfway.
+
 ## Put environments side by side
     scores MODEL [-e ENV,ENV,...]
 

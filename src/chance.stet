@@ -23,12 +23,15 @@ spec fn rounds_to(part: Int, all: Int, tenths: Int) -> Bool {
   (billionths - 500_000 - 2) * all <= part * billion < (billionths + 500_000) * all
 }
 
+// Each environment can put a share off by five trillionths (`Lineages.climb`), so 200 can by a
+// billionth. Adding that much keeps a chance that's exactly halfway from rounding down.
 pub fn nearest_tenths(share: Share) -> Tenths {
   // It's right for any true chance from a billionth below the share to a billionth above it.
   claim rounds_to(share * billion - whole, whole * billion, result)
   claim rounds_to(share * billion + whole, whole * billion, result)
 
-  Int((i128(share) * 1000 + whole / 2) / whole)
+  billionths = Int(i128(share) * billion / whole) + 1
+  (billionths + 500_000) / 1_000_000
 }
 
 pub fn Chance.percent(self) -> Text {

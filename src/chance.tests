@@ -14,13 +14,20 @@ fn in_a_million(count: Int) -> Text {
 
 test in_a_million {
   499     => "<0.1%"
+  500     => "0.1%"
   501     => "0.1%"
   81_499  => "8.1%"
   81_501  => "8.2%"
   99_501  => "10.0%"
   500_000 => "50.0%"
   999_499 => "99.9%"
+  999_500 => ">99.9%"
   999_501 => ">99.9%"
+}
+
+test "a chance that's more than two billionths below halfway rounds down" {
+  share = whole / 80 - whole / 499_000_000
+  expect printed(share, whole - share) == "1.2%"
 }
 
 test "several endings are added up before they're rounded" {
