@@ -80,7 +80,7 @@ test "peaks lists the highest first, and says what it left out" with scenarios {
         """,
     )
     expect run_command("peaks bacteria.txt -e antibiotic --top 1").stdout
-      .ends_with("activator pigment\n... and 1 more. To see them all, add --top 2.\n")
+      .ends_with("activator pigment\n... and 1 more. To see them all, use --top 2.\n")
     expect run_command("peaks bacteria.txt --top 0").exit_code == 2
   })
 }
@@ -205,7 +205,7 @@ test "climb shows a path to each peak within reach" with scenarios {
       """)
     expect run_command("climb bacteria.txt -e antibiotic --from enzyme,fast").stdout == output
     expect run_command("climb bacteria.txt -e antibiotic --from 01010 --top 1").stdout
-      .ends_with("+activator 90\n... and 1 more. To see them all, add --top 2.\n")
+      .ends_with("+activator 90\n... and 1 more. To see them all, use --top 2.\n")
   })
 }
 
@@ -295,7 +295,7 @@ test "compare shows what vanishes and appears, and the change that explains it" 
         """,
     )
     expect run_command("compare bacteria.txt clean antibiotic --top 1").stdout
-      .contains("activator pigment\n... and 1 more. To see them all, add --top 2.\n")
+      .contains("activator pigment\n... and 1 more. To see them all, use --top 2.\n")
     expect run_command("compare bacteria.txt clean hot")
       == refusal(2, "there's no environment named \"hot\"; the model has clean, antibiotic")
   })
@@ -585,7 +585,7 @@ test "different options go together, with a gene that's named twice in one" with
 
         peak  fitness  kind       a shortest uphill path
            1        3  lone peak  start -1, +b 3
-        ... and 1 more. To see them all, add --top 2.
+        ... and 1 more. To see them all, use --top 2.
         """,
     )
   })
@@ -840,7 +840,7 @@ test "odds counts the rows that it leaves out" with scenarios {
 
         peak  chance  fitness  kind       pattern  genes on
            2   66.7%        3  lone peak  011      b c
-        ... and 1 more. To see them all, add --top 2.
+        ... and 1 more. To see them all, use --top 2.
         """,
     )
   })
@@ -948,7 +948,7 @@ test "each section has its own notices" with scenarios {
 
       peak  chance  fitness  kind       pattern  genes on
          1   75.0%        1  lone peak  11       a b
-      ... and 1 more. To see them all, add --top 2.
+      ... and 1 more. To see them all, use --top 2.
       """
     expect_output("odds m -e default,default --from-all --top 1", "In {short}\n\nThen in {short}")
   })

@@ -70,7 +70,7 @@ fn table_lines(heading: Str, rows: [Text], top: Int) -> List<Text> {
   var lines: List<Text> = [heading]
   lines.extend(rows.first_items(top))
   if rows.size > top {
-    lines.push("... and {rows.size - top} more. To see them all, add --top {rows.size}.")
+    lines.push("... and {rows.size - top} more. To see them all, use --top {rows.size}.")
   }
 
   lines
