@@ -557,6 +557,25 @@ test "every command refuses an option that's given twice" with scenarios {
   })
 }
 
+test "doing as a notice says shows all the rows, whether or not --top was given" with scenarios {
+  with_tool(() => {
+    // In x each pair has one gene on, and in y both or neither, so each has 16 peaks.
+    var x = "", y = ""
+    for (a, b) in [("a", "b"), ("c", "d"), ("e", "f"), ("g", "h")] {
+      x.add("+1 {a}\n+1 {b}\n-2 {a} and {b}\n")
+      y.add("-1 {a}\n-1 {b}\n+2 {a} and {b}\n")
+    }
+
+    write_file("m", "genes a b c d e f g h\nenvironment x\n{x}environment y\n{y}")
+    command = each("peaks m", "climb m", "odds m", "compare m x y", "compare m x x")
+    given = each("", "--top 2")
+    (_, notice) = run_command("{command} {given}").stdout.cut_text("To see them all, ")
+    advice = (notice else panic("some rows are left out")).cut('.').0
+    options = advice.replace("add ", "{given} ").replace("use ", "")
+    expect run_command("{command} {options}") == run_command("{command} --top 999")
+  })
+}
+
 test "a file that's named like an option doesn't count as one" with scenarios {
   with_tool(() => {
     write_file("--members", bacteria)
