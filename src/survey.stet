@@ -85,7 +85,7 @@ pub const open_plateau_note =
 // Says how many rows of a table were left out.
 pub fn omission(total: Int, shown: Int) -> Text {
   if shown == total { return "" }
-  "... and {(total - shown).with_commas()} more. To see them all, add --top {total}.\n"
+  "... and {(total - shown).with_commas()} more. To see them all, use --top {total}.\n"
 }
 
 // Lists every genotype of each of the highest plateaus.
