@@ -713,6 +713,15 @@ test "the first mistake is pointed out with its line, whatever bytes the file ha
   })
 }
 
+test "a quoted word shows its zero-width or no-break space" with scenarios {
+  with_tool(() => {
+    expect_mistake("genes a b\n+3 a\u{200b}\n", 2, `there's no gene named "a<U+200B>"`)
+    write_file("m", "genes a b\nenvironment wet\n+1 a\nenvironment été\n+1 b\n")
+    expect run_command("scores m -e wet,\u{a0}été")
+      == refusal(2, `there's no environment named "<U+00A0>été"; the model has wet, été`)
+  })
+}
+
 test "odds picks changes in proportion to their gains" with scenarios {
   with_tool(() => {
     expect_output(
