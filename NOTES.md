@@ -19,6 +19,7 @@
 13. Every combination has exactly one row of the CSV, however many environments I list.
 14. When a peak stays, I'm told its new kind exactly when its kind changes.
 15. A chance that's exactly halfway between two tenths of a percent rounds up, as I'd round it by hand, in any series of up to 200 environments.
+16. A word that's quoted from my model never hides a format character.
 
 ## Other rules
 - A model has 1 to 20 genes.

@@ -66,6 +66,8 @@ In `compare`, a peak that stays is shown with its fitness in the second environm
 
 The exit code is 1 for a mistake in the model, 2 for a wrong argument or a file that can't be read, and 3 if a report couldn't be written in full. A byte that isn't UTF-8 is a mistake in the model, even in a comment, and is pointed out with its line. A pipe that closes early, as with `| head`, ends the command quietly with 141.
 
+When a message quotes a word of the model, or a gene or environment from the command line, it spells out each Unicode format character (category Cf) and each space but the plain one (Zs). So a zero-width space that's pasted after `a` shows as `"a<U+200B>"`. Only those two categories are shown this way, so another invisible character, such as a variation selector, or a letter that looks like another, can still hide.
+
 ## Work out the odds
     odds MODEL [-e ENV,ENV,...] [--from GENES | --from-all] [--rule gain|equal|steepest] [--top N]
 

@@ -9,6 +9,7 @@ import ./landscape { Landscape }
 import ./lineages { Lineages }
 import ./model { Environment, Model, Wanted }
 import ./odds
+import ./quoting { quoted }
 import ./rules { Rule }
 import ./scores_csv
 import ./survey { Survey, Top }
@@ -105,7 +106,7 @@ fn choose_environment(model: Model, chosen: Str?) -> read Environment {
   name = chosen else model.environment_names[0][..]
   model.environment(name) else {
     known = model.environment_names.join(", ")
-    fail Failure.bad_argument("there's no environment named \"{name}\"; the model has {known}")
+    fail Failure.bad_argument("there's no environment named {quoted(name)}; the model has {known}")
   }
 }
 
@@ -185,7 +186,7 @@ fn print_scores(file: cli.File, options: ScoresOptions) {
   environments = choose_series(model, named else [model.environment_names[0]])
   if scores_csv.repeated_title(model.genes, environments) is some(title) {
     fail Failure.bad_argument(
-      "two columns would be named \"{title}\": "
+      "two columns would be named {quoted(title)}: "
         + "list each environment once, and rename any that has a gene's name"
     )
   }

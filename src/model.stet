@@ -10,6 +10,7 @@ import unicode
 import ./genes { Effect, Gene, Genotype, add_magnitude, max_genes }
 import ./line_breaks { has_inner_break }
 import ./quick_effects { EffectReader }
+import ./quoting { quoted }
 
 pub type GeneNames = List<Text> where 1 <= it.size <= max_genes
 
@@ -65,13 +66,13 @@ pub fn Problem.message(self) -> Text {
     :late_genes => "all of the genes have to be named before any effect or environment"
     :too_many_genes => "a model can have at most {max_genes} genes"
     :unnamed_environment => "expected one name, as in \"environment dry_season\""
-    :bad_name(name) => "\"{name}\" can't be a name: start with a letter, use only letters, "
+    :bad_name(name) => "{quoted(name)} can't be a name: start with a letter, use only letters, "
       + "digits, _ and -, and avoid the words {reserved_words.join(", ")}"
     :gene_named_as_score => "\"{score_name}\" can't be a gene: that name is kept for the score"
-    :repeated_name(name) => "\"{name}\" is named twice"
-    :unknown_gene(name) => "there's no gene named \"{name}\""
+    :repeated_name(name) => "{quoted(name)} is named twice"
+    :unknown_gene(name) => "there's no gene named {quoted(name)}"
     :bad_amount(word) => "expected \"genes\", \"environment\" or a whole number such as +5, "
-      + "but found \"{word}\" (for fractions, multiply every effect by 10 or 100)"
+      + "but found {quoted(word)} (for fractions, multiply every effect by 10 or 100)"
     :bad_condition => "expected a condition such as \"always\", \"pump\" or \"pump and not wall\""
     :too_large => "an environment's effects, without their signs, "
       + "can add up to at most {Int.max_value().with_commas()}"
