@@ -778,6 +778,20 @@ test "wherever a format character is pasted in a model, no message hides it" wit
   })
 }
 
+test "only a word that looks like a fraction gets the advice on fractions" with scenarios {
+  with_tool(() => {
+    start = `expected "genes", "environment" or a whole number such as +5, but found`
+    expect_mistake("genes a\nenviroment x", 2, "{start} \"enviroment\"")
+    expect_mistake("genes a\n+ 3 a", 2, "{start} \"+\"")
+    expect_mistake("genes a\n\u{2212}3 a", 2, "{start} \"\u{2212}3\"")
+    expect_mistake(
+      "genes a\n0.5 a",
+      2,
+      "{start} \"0.5\" (for fractions, multiply every effect by 10 or 100)",
+    )
+  })
+}
+
 test "odds picks changes in proportion to their gains" with scenarios {
   with_tool(() => {
     expect_output(
