@@ -84,6 +84,22 @@ test mistake_in {
   "genes a\n-9223372036854775807 a\n+1 a" => (3, :too_large)
 }
 
+test "a word gets the advice on fractions exactly when it has a digit and a fraction's mark" {
+  (digits, marks) = (["0", "9"], [".", ",", "/", "%"])
+
+  // The last of these is shown with digits, but isn't one.
+  pieces = digits[..] + marks + ["-", ":", "e", "½", "٣", "\u{200b}"]
+  for first in pieces {
+    for second in pieces {
+      word = "{first}x{second}"
+      (_, problem) = mistake_in("genes a\n{word} a") else panic("it isn't a whole number")
+      is_fraction =
+        (digits.has(first) and marks.has(second)) or (marks.has(first) and digits.has(second))
+      expect problem.message().ends_with(if is_fraction { "by 10 or 100)" } else { quoted(word) })
+    }
+  }
+}
+
 test "the limit on amounts covers each environment with the shared effects" {
   text = "genes a\n9223372036854775806 a\nenvironment x\n+1 a\nenvironment y\n-1 a"
   expect mistake_in(text) is none
