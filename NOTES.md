@@ -27,7 +27,7 @@
 - Names are compared byte for byte, so `é` as one character and as two make different names.
 - A line ends with LF or CR LF. Any other line break, such as a lone CR, is a mistake if the line has text on both sides of it, even in a comment.
 - There may be several `genes` lines, but all come before any effect or environment.
-- An effect that's a fraction is refused, with advice to scale the model.
+- An effect that's a fraction is refused. The advice to scale the model is given only if the word has a digit from 0 to 9, and one of `.`, `,`, `/` and `%`. That goes by the word as it was written, so the digits in `<U+200B>` don't count.
 - A condition can't name a gene twice. Two effects with the same condition both count.
 - An environment's effects, with the shared ones and without their signs, may add up to at most 2^63 - 1, so that every score and every gain is exact.
 - A model with no `environment` line has one environment, named `default`.

@@ -72,12 +72,18 @@ pub fn Problem.message(self) -> Text {
     :repeated_name(name) => "{quoted(name)} is named twice"
     :unknown_gene(name) => "there's no gene named {quoted(name)}"
     :bad_amount(word) => "expected \"genes\", \"environment\" or a whole number such as +5, "
-      + "but found {quoted(word)} (for fractions, multiply every effect by 10 or 100)"
+      + "but found {quoted(word)}{fraction_advice(word)}"
     :bad_condition => "expected a condition such as \"always\", \"pump\" or \"pump and not wall\""
     :too_large => "an environment's effects, without their signs, "
       + "can add up to at most {Int.max_value().with_commas()}"
     :bad_pattern(gene_count) => "a pattern needs a 0 or a 1 for each gene, so {gene_count} in all"
   }
+}
+
+fn fraction_advice(word: Str) -> Text {
+  is_fraction = word.bytes.any(byte => byte.is_digit())
+    and word.bytes.any(byte => byte is '.' | ',' | '/' | '%')
+  if is_fraction { " (for fractions, multiply every effect by 10 or 100)" } else { "" }
 }
 
 const reserved_words: List<Text> = ["always", "and", "none", "not"]
