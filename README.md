@@ -153,6 +153,20 @@ A command is short enough that starting threads or touching fresh memory would t
 - src/summits.stet compares 64 combinations at a time with their best neighbors, and drops a block as soon as all of it is beaten.
 - src/reach.stet first follows only the paths that never undo a change, which takes one pass and reaches most peaks. It goes further only for the peaks that are left.
 - src/lineages.stet never lists the paths. It visits each combination once, from the lowest up, and divides its chance among its neighbors. With twenty genes and thousands of peaks, `--from-all` takes about 0.5 s for each environment, or 0.7 s if the scores need 64 bits.
-- src/scores_csv.stet scores 8,192 combinations at a time, and never holds the rest. That takes 32 to 128 KB for each environment in a list. Twenty genes in three environments take about 12 ms, or 0.1 s if the scores have more than eight digits.
+- src/scores_csv.stet scores 8,192 combinations at a time, and never holds the rest. Twenty genes in three environments take about 12 ms, or 0.1 s if the scores have more than eight digits.
 
 `bench/homework.py tmp/landscape` times a class's homework, of 480 commands on 40 twenty-gene models. With two builds, it also checks that they print the same. It takes about 1.3 s, of which a third is the system writing 40 files of 46 MB, and no command needs more than 5 MB.
+
+## How much memory `scores` takes
+Its memory grows with the number of environments in the list, times the effects of each, since each has its own copy of the shared ones. It also grows with the size of the scores, which take 16, 32 or 64 bits, and with the `not`s in a condition: each one on genes 6 to 13 can double what that effect takes. These were measured with twenty genes:
+
+| Shared effects | Environments | Memory |
+|-|-:|-:|
+| 20, each on one gene | 1 | 1 MB |
+| | 100 | 5 MB |
+| | 1,000 | 37 MB |
+| 10,240, each on nine genes | 1 | 2 MB |
+| | 100 | 102 MB |
+| | 1,000 | 1.1 GB |
+| 2,187 of twelve digits, each with genes 6 to 13 off and a different condition on genes 14 to 20 | 1 | 141 MB |
+| | 10 | 1.4 GB |
