@@ -1,7 +1,7 @@
 # Notes
 
 ## Open questions about the spec
-- Should `scores` print anything for a list that names an environment twice, or that has an environment with a gene's name? Heading each column with its environment's name would break rule 8, so for now such a list is refused. The other way is to head those columns differently, as in `calm.2`.
+None.
 
 ## Rules that must always hold
 1. Every combination's score is exactly the sum of the effects that apply to it, as I'd get by hand.
@@ -28,7 +28,7 @@
 - A line ends with LF or CR LF. Any other line break, such as a lone CR, is a mistake if the line has text on both sides of it, even in a comment.
 - There may be several `genes` lines, but all come before any effect or environment.
 - An effect that's a fraction is refused. The advice to scale the model is given only if the word has a digit from 0 to 9, and one of `.`, `,`, `/` and `%`. That goes by the word as it was written, so the digits in `<U+200B>` don't count.
-- A condition can't name a gene twice. Two effects with the same condition both count.
+- A condition can't name a gene twice. Two effects with the same condition both count, and so does one that's written twice, with no notice.
 - An environment's effects, with the shared ones and without their signs, may add up to at most 2^63 - 1, so that every score and every gain is exact.
 - A model with no `environment` line has one environment, named `default`.
 - Only the first mistake in a model is reported. Within a line, a byte that isn't UTF-8 comes before any other mistake.

@@ -128,9 +128,9 @@ These rules hold for any genes and effects, once they've been read. Two jobs tha
 - **Plateaus.** Neighbors that are both peaks are always on one plateau, which is open exactly when a member ties with a neighbor that can climb. A lone peak is higher than all of its neighbors. A plateau's size and pattern are only tested, and so is keeping apart peaks that tie but aren't joined.
 - **Paths.** Every step on a reported path changes exactly one gene and strictly raises fitness. The steepest path starts at the ancestor, always takes a change that helps most, and stops only where none helps. Each of the other paths runs from the ancestor to the peak that it's listed beside. Those are checked step by step on every run, so `climb` would crash rather than show a false one. That one is always found, and is a shortest, is only tested.
 - **Reach.** A peak is called out of reach only if no uphill path leads there. So the count of peaks within reach is never too low, and the top is never wrongly called out of reach. That the count is never too high, and that "including the top" is right, are only tested.
-- **Comparing.** Each environment's peaks are found in its own scores. A peak vanishes or appears exactly when each of its combinations has a better neighbor in the other environment, and stays exactly when none has. Putting each peak under the right heading, and the remark beside it, are only tested.
+- **Comparing.** Each environment's peaks are found in its own scores. A peak vanishes or appears exactly when each of its combinations has a better neighbor in the other environment, and stays exactly when none has. For a peak that stays, the new fitness and kind are taken from the peak that holds its first combination. That the same peak holds the rest, putting each peak under the right heading, and the remark beside it, including when it gives a new kind, are only tested.
 - **Endings.** In each environment, `odds` counts a peak as an ending exactly when a lineage that enters it can stop there under the rule, however tiny its chance.
-- **Chances.** After every environment, the peaks' chances add up to exactly 100% before they're rounded for printing. Each peak's chance is the sum over the paths that end there (src/by_hand.stet). Each environment adds an error of at most five trillionths, which comes to a billionth in a series of 200. The endings are in order of their chances, to the nearest tenth of a percent, and then of their peak numbers. The chance of the top, and when `0%` or `100%` is printed, are only tested.
+- **Chances.** After every environment, the peaks' chances add up to exactly 100% before they're rounded for printing. Each peak's chance is the sum over the paths that end there (src/by_hand.stet). Each environment adds an error of at most five trillionths. While the error is at most a billionth, the true chance is rounded as described above, with halfway going up. That 200 environments stay within that billionth comes from adding up their errors by hand, and one such series is tested. The endings are in order of their rounded chances, and then of their peak numbers. The chance of the top, and when `0%` or `100%` is printed, are only tested.
 
 A model's usual lines go to a quick reader, and the rest to a plain one. Only three things are proved about reading:
 - A model always has an environment.
@@ -142,6 +142,7 @@ The proofs don't rule out a crash, or a run that never ends. An index, a sum or 
 ## What's only tested
 - All that the proofs above leave out, and turning results into text. The whole of each report is compared with a plain version's, on generated models (src/plain_reports.tests). That includes the nearest top that a stuck climb is pointed to, and the notice of rows that were left out.
 - The plain reader and the mistakes that it reports, cutting a file into pieces and lines, and choosing the environment and the ancestor. The two readers are compared on generated models, on every one-byte change to two usual lines, and on every condition of up to five words from a small set. Both are tried with each of Unicode's line breaks at the end of each kind of line. That the first mistake is the one pointed out is tried on generated models with bytes that aren't UTF-8.
+- The words that messages quote. Every format character is tried in each kind of word of a model and in each kind of name on the command line, where every space but the plain one is tried too.
 - That an option which is given twice is refused. Each option of each command is tried, apart from `--help`, which just prints the help.
 - The built program, with its real vector instructions. test/twenty_genes.py compares all 1,048,576 scores of three models with a plain version's, along with their peaks and paths, and those of a fourth in three environments side by side. test/twenty_odds.py compares the odds through two environments that have thousands of peaks.
 
