@@ -152,12 +152,14 @@ fn Listing.partial_section(self, title: Str) -> Text {
 fn Listing.staying_section(self, title: Str) -> Text {
   selection = @select(:whole)
   holders = @other.locate(selection.shown.map(index => @own.peaks[index].first_member()))
-  @section(title, selection, peak => new_standing(peak, @other.peaks[holders[peak.first_member()]]))
+  @section(title, selection, peak => {
+    @new_standing(peak, @other.peaks[holders[peak.first_member()]])
+  })
 }
 
 // Gives the fitness of the peak that now holds this one, and its kind if that differs.
-fn new_standing(peak: Peak, holder: Peak) -> Text {
-  proved require holder.includes(peak.first_member())
+fn Listing.new_standing(self, peak: Peak, holder: Peak) -> Text {
+  proved require holder.is_of(@other.landscape), holder.includes(peak.first_member())
 
   new_kind = kind(holder)
   "fitness {holder.fitness}{if new_kind == kind(peak) { "" } else { ", now {new_kind}" }}"
