@@ -6,16 +6,29 @@ import ./plain
 
 const bacteria: [u8] = embed "../examples/bacteria.txt"
 
-type FewGenes = Int where 1 <= it <= 7
+pub type FewGenes = Int where 1 <= it <= 7
 
-fn with_tool(scene: fn()) {
+pub fn with_tool(scene: fn()) {
   scenarios.run(main, autostart: false, () => {
     write_file("bacteria.txt", bacteria)
     scene()
   })
 }
 
-fn refusal(exit_code: u8, message: Str) -> CommandResult {
+pub fn expect_output(command: Str, expected: Str) {
+  expect run_command(command) == CommandResult { stdout: "{expected}\n" }
+}
+
+test "an ancestor that doesn't fit the model is refused" with scenarios {
+  with_tool(() => {
+    expect run_command("climb bacteria.txt --from pump,wall")
+      == refusal(2, "--from: there's no gene named \"wall\"")
+    expect run_command("climb bacteria.txt --from {each("0101", "010101", "01012", ",")}")
+      == refusal(2, "--from: a pattern needs a 0 or a 1 for each gene, so 5 in all")
+  })
+}
+
+pub fn refusal(exit_code: u8, message: Str) -> CommandResult {
   CommandResult { exit_code, stderr: "landscape: {message}\n" }
 }
 
@@ -61,215 +74,6 @@ test "a reader that goes away ends the tool with 141" with scenarios {
     process = start_command("{each("scores", "scores -e clean,antibiotic", "odds")} bacteria.txt")
     process.close_output()
     expect process.wait_for_exit(1m) == 141
-  })
-}
-
-fn expect_output(command: Str, expected: Str) {
-  expect run_command(command) == CommandResult { stdout: "{expected}\n" }
-}
-
-test "peaks lists the highest first, and says what it left out" with scenarios {
-  with_tool(() => {
-    expect_output(
-      "peaks bacteria.txt -e antibiotic",
-      """
-        In antibiotic, 32 combinations of 5 genes have 2 peaks.
-
-        peak  fitness  kind       pattern  genes on
-           1       90  lone peak  01101    enzyme activator pigment
-           2       70  lone peak  10001    pump pigment
-        """,
-    )
-    expect run_command("peaks bacteria.txt -e antibiotic --top 1").stdout
-      .ends_with("activator pigment\n... and 1 more. To see them all, use --top 2.\n")
-    expect run_command("peaks bacteria.txt --top 0").exit_code == 2
-  })
-}
-
-test "a plateau has stars only if all that fits them is on it" with scenarios {
-  with_tool(() => {
-    expect run_command("peaks bacteria.txt").stdout
-      .ends_with("104  plateau of 2  0001*    fast (optional: pigment)\n")
-    write_file("m", "genes a b c\n-1 a and b\n+1 c")
-    expect_output(
-      "peaks m --members",
-      """
-        In default, 8 combinations of 3 genes have 1 peak, including 1 plateau.
-
-        peak  fitness  kind          pattern  genes on
-           1        1  plateau of 3  001      for example: c
-
-        Peak 1 has 3 combinations:
-          001  c
-          101  a c
-          011  b c
-        """,
-    )
-  })
-}
-
-test "an open plateau is explained" with scenarios {
-  with_tool(() => {
-    write_file("m", "genes a b\n+1 a and b")
-    expect_output(
-      "peaks m",
-      """
-        In default, 4 combinations of 2 genes have 2 peaks, including 1 plateau.
-
-        peak  fitness  kind               pattern  genes on
-           1        1  lone peak          11       a b
-           2        0  open plateau of 1  00       none
-
-        No single change helps on an open plateau, but it ties with a neighbor that can climb.
-        """,
-    )
-  })
-}
-
-fn fits(genotype: Int, pattern: Str) -> Bool {
-  for gene, symbol in pattern.bytes {
-    if symbol != '*' and (symbol == '1') != plain.is_on(genotype, gene) { return false }
-  }
-
-  true
-}
-
-test "the printed patterns cover every genotype with no better neighbor, and no other" (
-  seed: u64,
-  gene_count: FewGenes,
-) with scenarios {
-  effects = plain.random_effects(seed, gene_count, 8, 2)
-  heights = plain.scores(gene_count, effects)
-  with_tool(() => {
-    write_file("m", plain.model_text(gene_count, effects))
-    output = run_command("peaks m --members --top 999").stdout
-
-    // A pattern is the last word of 0s, 1s and stars in a row, since only names follow it.
-    patterns = output.lines()
-      .filter(line => line.starts_with(" "))
-      .filter_map(
-        line => line.words().filter(word => word.trim_chars(pattern_symbols) == "").last()
-      )
-    for genotype in 0..heights.size {
-      expect patterns.any(pattern => fits(genotype, pattern))
-        == not plain.has_better_neighbor(gene_count, heights, genotype)
-    }
-  })
-}
-
-const pattern_symbols = ascii_set("01*")
-
-test "climb shows the steps, and why they stop on a lesser peak" with scenarios {
-  with_tool(() => {
-    expect_output(
-      "climb bacteria.txt -e antibiotic --from fast",
-      """
-        In antibiotic, 32 combinations of 5 genes have 2 peaks.
-
-        The steepest path, which always takes the change that helps most:
-
-        step  change    gain  fitness  pattern  genes on
-           0  ancestor             58  00010    fast
-           1  +pump       +9       67  10010    pump fast
-           2  -fast       +2       69  10000    pump
-           3  +pigment    +1       70  10001    pump pigment
-
-        It's stuck on peak 2 (lone peak), 20 below the top.
-        These 3 changes together would reach the top, at 01101, but none helps alone:
-
-        change      gain alone
-        -pump               -9
-        +enzyme            -24
-        +activator          -2
-
-        Uphill paths from this ancestor reach 1 of 2 peaks, and the top is out of reach.
-
-        peak  fitness  kind       a shortest uphill path
-           2       70  lone peak  start 58, +pigment 59, -fast 61, +pump 70
-        """,
-    )
-  })
-}
-
-test "climb shows a path to each peak within reach" with scenarios {
-  with_tool(() => {
-    output = run_command("climb bacteria.txt -e antibiotic --from 01010").stdout
-    expect output.ends_with("""
-      It ends on peak 1 (lone peak), and nothing is higher.
-
-      Uphill paths from this ancestor reach 2 of 2 peaks, including the top.
-
-      peak  fitness  kind       a shortest uphill path
-         1       90  lone peak  start 54, +pigment 55, -fast 57, +activator 90
-         2       70  lone peak  start 54, +pigment 55, -fast 57, -enzyme 61, +pump 70
-
-      """)
-    expect run_command("climb bacteria.txt -e antibiotic --from enzyme,fast").stdout == output
-    expect run_command("climb bacteria.txt -e antibiotic --from 01010 --top 1").stdout
-      .ends_with("+activator 90\n... and 1 more. To see them all, use --top 2.\n")
-  })
-}
-
-test "a peak that ties with the highest counts as the top" with scenarios {
-  with_tool(() => {
-    write_file("m", "genes a b\n+1 a and b\n+1 not a and not b")
-    output = run_command("climb m --from a,b").stdout
-    expect output.contains("It ends on peak 2 (lone peak), and nothing is higher.")
-    expect output.contains("reach 1 of 2 peaks, including the top.")
-  })
-}
-
-test "an ancestor that doesn't fit the model is refused" with scenarios {
-  with_tool(() => {
-    expect run_command("climb bacteria.txt --from pump,wall")
-      == refusal(2, "--from: there's no gene named \"wall\"")
-    expect run_command("climb bacteria.txt --from {each("0101", "010101", "01012", ",")}")
-      == refusal(2, "--from: a pattern needs a 0 or a 1 for each gene, so 5 in all")
-  })
-}
-
-// Replays a printed path such as "start 5, +g1 7", checks each fitness, and returns its genotypes.
-fn replay(printed: Str, ancestor: Int, heights: [Int]) -> List<Int> {
-  var path = List<Int>(), here = ancestor
-  for step in printed.split(',') {
-    [change, fitness] = step.words().list() else panic("expected a change and a fitness")
-    if change != "start" {
-      gene = change[2..].to_int() else panic("expected a gene's number")
-      expect plain.is_on(here, gene) == change.starts_with("-")
-      here = plain.neighbor(here, gene)
-    }
-
-    expect fitness == "{heights[here]}"
-    path.push(here)
-  }
-
-  path
-}
-
-test "the printed paths go uphill, to every peak that the plain version reaches" (
-  seed: u64,
-  gene_count: FewGenes,
-  start: u8,
-) with scenarios {
-  effects = plain.random_effects(seed, gene_count, 20, 4)
-  heights = plain.scores(gene_count, effects)
-  ancestor = Int(start) % heights.size
-  from = List.filled_by(gene_count, gene => "{Int(plain.is_on(ancestor, gene))}").join("")
-  steps = plain.steps_from(gene_count, heights, ancestor)
-  within_reach =
-    plain.peaks(gene_count, heights).filter(peak => peak.members.any(g => steps.has(g)))
-  with_tool(() => {
-    write_file("m", plain.model_text(gene_count, effects))
-    output = run_command("climb m --from {from} --top 999").stdout
-    printed = output.lines().filter_map(line => line.cut_text("  start ").1)
-    expect printed.size == within_reach.size
-    for index, peak in within_reach {
-      path = replay("start {printed[index]}", ancestor, heights)
-      expect plain.is_uphill(gene_count, heights, path) and peak.members.has(path[path.size - 1])
-      expect peak.members.filter_map(member => steps.get(member)).min() == path.size - 1
-    }
-
-    expect output.contains("including the top") == (heights.max() == within_reach[0].fitness)
   })
 }
 
