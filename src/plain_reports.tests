@@ -1,5 +1,5 @@
 // What each report has to say, worked out from the plain scores. Nothing here calls the code that
-// it's compared with. The layout of the tables is left to the examples in main.tests.
+// it's compared with. The layout of the tables is left to the examples in commands/.
 import ./plain { PlainPeak }
 import ./plain_odds { Chances }
 
