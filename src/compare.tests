@@ -1,10 +1,8 @@
-import ./plain
+import ./plain { GenesUpTo }
 import ./plain_reports { World, compare_lines, tidied }
 import ./widths
 
-type FewGenes = Int where 1 <= it <= 6
-
-test "the effects give the same best change as the scores" (seed: u64, gene_count: FewGenes) {
+test "the effects give the same best change as the scores" (seed: u64, gene_count: GenesUpTo<6>) {
   effects = plain.random_effects(seed, gene_count, 10, each(2, 1 << 59))
   landscape = Landscape.of_scores(gene_count, plain.scores(gene_count, effects))
   for from in 0..1 << gene_count {
@@ -43,7 +41,7 @@ fn expect_plain_comparison(gene_count: GeneCount, x: [Effect], y: [Effect]) {
 // environments' own amounts may need different widths.
 test "the whole comparison matches the plain version" (
   seed: u64,
-  gene_count: FewGenes,
+  gene_count: GenesUpTo<6>,
   x_width: widths.Width,
   y_width: widths.Width,
 ) {
@@ -58,7 +56,7 @@ test "the whole comparison matches the plain version" (
 // With eight genes, a plateau can span several blocks.
 test "a peak that stays has its new kind exactly when that changes" (
   seed: u64,
-  gene_count: plain.TerrainGenes,
+  gene_count: GenesUpTo<8>,
 ) {
   shared = plain.random_effects(seed, gene_count, 2 * gene_count, 2)
   x = shared + plain.random_effects(seed +% 1, gene_count, 2, 1)

@@ -18,8 +18,6 @@ pub const weather = """
 
 pub const bytes_per_read = buffer_size
 
-pub type FewGenes = Int where 1 <= it <= 7
-
 pub fn with_tool(scene: fn()) {
   scenarios.run(main, autostart: false, () => {
     write_file("bacteria.txt", bacteria)

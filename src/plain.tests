@@ -3,6 +3,9 @@
 import random
 import ./genes { Effect, GeneCount }
 
+// How many genes a generated model has.
+pub type GenesUpTo<most> = Int where 1 <= it <= most
+
 pub fn is_on(genotype: Int, gene: Int) -> Bool { genotype / 2.pow(gene) % 2 == 1 }
 
 pub fn score(gene_count: Int, effects: [Effect], genotype: Int) -> Int {
@@ -73,8 +76,7 @@ pub fn has_better_neighbor(gene_count: Int, heights: [Int], genotype: Int) -> Bo
 }
 
 // A landscape to generate. With few levels it's full of ties, and with 8 genes it has four blocks.
-pub data Terrain { seed: u64, gene_count: TerrainGenes, levels: Levels, is_random: Bool }
-pub type TerrainGenes = Int where 1 <= it <= 8
+pub data Terrain { seed: u64, gene_count: GenesUpTo<8>, levels: Levels, is_random: Bool }
 pub type Levels = Int where 1 <= it <= 12
 
 // The heights either come from a few effects, or have nothing to do with each other.

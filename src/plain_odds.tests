@@ -57,7 +57,7 @@ pub fn endings(gene_count: Int, heights: [Int], rule: Rule, starts: Chances) -> 
 pub data Experiment { terrains: Terrains, start: u8?, rule: Rule }
 pub type Terrains = List<Terrain> where 1 <= it.size <= 3
 
-pub fn Experiment.gene_count(self) -> plain.TerrainGenes { @terrains[0].gene_count }
+pub fn Experiment.gene_count(self) -> plain.GenesUpTo<8> { @terrains[0].gene_count }
 pub fn Experiment.ancestor(self) -> Int? { @start.map(start => Int(start) % 2.pow(@gene_count())) }
 
 pub fn Experiment.series(self) -> List<List<Int>> {

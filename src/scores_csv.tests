@@ -1,4 +1,4 @@
-import ./plain
+import ./plain { GenesUpTo }
 
 fn table_of(names: GeneNames, environments: [Environment]) -> List<u8> {
   var listed = List<read Environment>(), output = List<u8>()
@@ -29,12 +29,11 @@ fn plain_csv(names: GeneNames, effects: [Effect]) -> List<u8> {
   plain_table(names, [Environment { name: "fitness", effects }])
 }
 
-type FewGenes = Int where 1 <= it <= 9
 type AmountBits = Int where 0 <= it <= 59
 
 test "the lines match the plain version, for amounts of any size" (
   seed: u64,
-  gene_count: FewGenes,
+  gene_count: GenesUpTo<9>,
   bits: AmountBits,
 ) {
   names = List.filled_by(gene_count, gene => "g{gene}")
@@ -75,7 +74,7 @@ type SeveralSizes = List<AmountBits> where 2 <= it.size <= 5
 
 test "several environments match the plain version, whatever sizes of amount they mix" (
   seed: u64,
-  gene_count: FewGenes,
+  gene_count: GenesUpTo<9>,
   sizes: SeveralSizes,
 ) {
   names = plain.gene_names(gene_count)

@@ -1,6 +1,5 @@
-import ./plain
+import ./plain { GenesUpTo }
 
-type FewGenes = Int where 1 <= it <= 9
 type EffectCount = Int where 0 <= it <= 24
 
 test "two genes that only help together" {
@@ -15,7 +14,7 @@ test "two genes that only help together" {
 
 test "every score matches the plain version" (
   seed: u64,
-  gene_count: FewGenes,
+  gene_count: GenesUpTo<9>,
   effect_count: EffectCount,
 ) {
   effects = plain.random_effects(seed, gene_count, effect_count, 1 << 50)

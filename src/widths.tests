@@ -1,4 +1,4 @@
-import ./plain
+import ./plain { GenesUpTo }
 
 fn on_first_gene(amounts: [(Int, Int)]) -> Width {
   choose(amounts.map(((amount, wanted)) => Effect { amount, mask: 1, wanted }))
@@ -17,10 +17,8 @@ test on_first_gene {
   [(-2_147_483_649, 1)]              => :bits64
 }
 
-type FewGenes = Int where 1 <= it <= 4
-
 // With so few genes, effects on the same ones often follow each other.
-test "every score is within the bounds" (seed: u64, gene_count: FewGenes) {
+test "every score is within the bounds" (seed: u64, gene_count: GenesUpTo<4>) {
   effects = plain.random_effects(seed, gene_count, 12, 100)
   for limits in [loose_bounds(effects), bounds(effects)] {
     expect plain.scores(gene_count, effects).all(score => limits.low <= score <= limits.high)

@@ -1,7 +1,7 @@
 // What `climb` prints.
 import server/scenarios { run_command, write_file }
-import ../main { FewGenes, expect_output, with_tool }
-import ../plain
+import ../main { expect_output, with_tool }
+import ../plain { GenesUpTo }
 
 test "climb shows the steps, and why they stop on a lesser peak" with scenarios {
   with_tool(() => {
@@ -83,7 +83,7 @@ fn replay(printed: Str, ancestor: Int, heights: [Int]) -> List<Int> {
 
 test "the printed paths go uphill, to every peak that the plain version reaches" (
   seed: u64,
-  gene_count: FewGenes,
+  gene_count: GenesUpTo<7>,
   start: u8,
 ) with scenarios {
   effects = plain.random_effects(seed, gene_count, 20, 4)

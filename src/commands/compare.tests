@@ -1,7 +1,7 @@
 // What `compare` prints.
 import server/scenarios { run_command, write_file }
-import ../main { FewGenes, expect_output, refusal, with_tool }
-import ../plain
+import ../main { expect_output, refusal, with_tool }
+import ../plain { GenesUpTo }
 
 test "compare shows what vanishes and appears, and the change that explains it" with scenarios {
   with_tool(() => {
@@ -183,7 +183,7 @@ fn plain_list(
   found
 }
 
-test "compare sorts the peaks as the plain version does" (seed: u64, gene_count: FewGenes)
+test "compare sorts the peaks as the plain version does" (seed: u64, gene_count: GenesUpTo<7>)
     with scenarios {
   effects = plain.random_effects(seed, gene_count, 14, 2)
   x = plain.scores(gene_count, effects[..12])

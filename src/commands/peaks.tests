@@ -1,7 +1,7 @@
 // What `peaks` prints.
 import server/scenarios { run_command, write_file }
-import ../main { FewGenes, expect_output, with_tool }
-import ../plain
+import ../main { expect_output, with_tool }
+import ../plain { GenesUpTo }
 
 test "peaks lists the highest first, and says what it left out" with scenarios {
   with_tool(() => {
@@ -73,7 +73,7 @@ fn fits(genotype: Int, pattern: Str) -> Bool {
 
 test "the printed patterns cover every genotype with no better neighbor, and no other" (
   seed: u64,
-  gene_count: FewGenes,
+  gene_count: GenesUpTo<7>,
 ) with scenarios {
   effects = plain.random_effects(seed, gene_count, 8, 2)
   heights = plain.scores(gene_count, effects)

@@ -1,8 +1,8 @@
 // What `scores` prints.
 import random
 import server/scenarios { CommandResult, run_command, write_file }
-import ../main { FewGenes, expect_output, weather, with_tool }
-import ../plain
+import ../main { expect_output, weather, with_tool }
+import ../plain { GenesUpTo }
 
 test "scores uses the first environment unless another is named" with scenarios {
   with_tool(() => {
@@ -25,7 +25,8 @@ test "an environment may be named fitness, and a gene nearly so" with scenarios 
   })
 }
 
-test "the printed scores match the plain version" (seed: u64, gene_count: FewGenes) with scenarios {
+test "the printed scores match the plain version" (seed: u64, gene_count: GenesUpTo<7>)
+    with scenarios {
   effects = plain.random_effects(seed, gene_count, 10, 1000)
   var expected = List.filled_by(gene_count, gene => "g{gene},").join("") + "fitness\n"
   for genotype, score in plain.scores(gene_count, effects) {
@@ -119,8 +120,10 @@ test "small and large scores stand side by side" with scenarios {
   })
 }
 
-test "a list prints what joining each environment's own CSV would" (seed: u64, gene_count: FewGenes)
-    with scenarios {
+test "a list prints what joining each environment's own CSV would" (
+  seed: u64,
+  gene_count: GenesUpTo<7>,
+) with scenarios {
   var rng = random.new(seed), names: List<Text> = ["w", "x", "y", "z"]
   var text = plain.model_text(gene_count, plain.random_effects(seed, gene_count, 3, 1000))
   for at, name in names {
