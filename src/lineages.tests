@@ -1,7 +1,12 @@
 import ./plain { Terrain }
 import ./plain_odds { Chances, Experiment }
 
-fn after_climb(gene_count: GeneCount, heights: [Int], rule: Rule, ancestor: Genotype) -> Lineages {
+pub fn start_of(experiment: Experiment) -> Lineages {
+  ancestor = experiment.ancestor() else return Lineages.from_all(experiment.gene_count())
+  Lineages.from_one(experiment.gene_count(), ancestor)
+}
+
+fn climbed_from(gene_count: GeneCount, heights: [Int], rule: Rule, ancestor: Genotype) -> Lineages {
   var lineages = Lineages.from_one(gene_count, ancestor)
   lineages.climb(Landscape.of_scores(gene_count, heights), rule)
   lineages
@@ -16,7 +21,7 @@ fn expect_chances(lineages: Lineages, expected: Chances) {
 }
 
 test "a lineage never crosses a tie" {
-  expect after_climb(2, [5, 5, 1, 9], each(Rule.all), 0).shares == [whole, none, none, none]
+  expect climbed_from(2, [5, 5, 1, 9], each(Rule.all), 0).shares == [whole, none, none, none]
 }
 
 test "an ending is possible even if its share is too small to count" {
@@ -24,14 +29,14 @@ test "an ending is possible even if its share is too small to count" {
   var heights = List.filled(32, -1)
   for steps in 0..=4 { heights[(1 << steps) - 1] = steps }
   for trap in [0b10000, 0b10001, 0b10011] { heights[trap] = 1 << 60 }
-  expect after_climb(5, heights, :gain, 0).shares[0b01111] == 0
-  expect after_climb(5, heights, :steepest, 0).shares[0b01111] is none
+  expect climbed_from(5, heights, :gain, 0).shares[0b01111] == 0
+  expect climbed_from(5, heights, :steepest, 0).shares[0b01111] is none
 }
 
 test "the gains may add up to more than an Int holds" {
   var heights = List.filled(256, 0)
   heights[0] = -Int.max_value()
-  shares = after_climb(8, heights, :gain, 0).shares
+  shares = climbed_from(8, heights, :gain, 0).shares
   expect shares[1 << each(0..8)] == whole / 8
 }
 
@@ -49,18 +54,13 @@ test "each chance is the sum over the paths that end there" (
   (heights, ancestor) = (Terrain { ..terrain, gene_count: 5 }.heights(), Int(start) % 32)
   var expected = Map<Int, F64>()
   add_paths(edit expected, heights, rule, ancestor, 1.0)
-  expect_chances(after_climb(5, heights, rule, ancestor), expected)
+  expect_chances(climbed_from(5, heights, rule, ancestor), expected)
 }
 
 test "the chances match the plain version, through a series" (experiment: Experiment) {
   gene_count = experiment.gene_count()
   var expected = plain_odds.start(gene_count, experiment.ancestor())
-  var lineages = if experiment.ancestor() is some(ancestor) {
-    Lineages.from_one(gene_count, ancestor)
-  } else {
-    Lineages.from_all(gene_count)
-  }
-
+  var lineages = start_of(experiment)
   for heights in experiment.series() {
     lineages.climb(Landscape.of_scores(gene_count, heights), experiment.rule)
     expected = plain_odds.endings(gene_count, heights, experiment.rule, expected)

@@ -1,10 +1,12 @@
 import ./landscape { Landscape }
+import ./lineages { start_of }
 import ./plain
 import ./plain_odds { Experiment }
 import ./plain_reports { World, tidied }
 import ./rules
 
-fn after_climb(edit lineages: Lineages, world: World, rule: rules.Rule, top: Top) -> List<Text> {
+// Takes the lineages through one more environment, and returns its section of the report.
+fn next_section(edit lineages: Lineages, world: World, rule: rules.Rule, top: Top) -> List<Text> {
   landscape = Landscape.of_scores(world.gene_count, world.heights)
   lineages.climb(landscape, rule)
   survey = Survey.new(plain.gene_names(world.gene_count), world.name, landscape)
@@ -13,7 +15,7 @@ fn after_climb(edit lineages: Lineages, world: World, rule: rules.Rule, top: Top
 
 fn from_none(gene_count: Int, heights: [Int]) -> List<Text> {
   var lineages = Lineages.from_one(gene_count, 0)
-  after_climb(edit lineages, World { name: "x", gene_count, heights }, :gain, 10)
+  next_section(edit lineages, World { name: "x", gene_count, heights }, :gain, 10)
 }
 
 test "peaks that tie for the top count together" {
@@ -41,19 +43,14 @@ test "every halfway chance rounds up, in its row and as the chance of the top" {
 test "each section matches the plain version" (experiment: Experiment, rows: u8) {
   (gene_count, top) = (experiment.gene_count(), 1 + Int(rows))
   var chances = plain_odds.start(gene_count, experiment.ancestor())
-  var lineages = if experiment.ancestor() is some(ancestor) {
-    Lineages.from_one(gene_count, ancestor)
-  } else {
-    Lineages.from_all(gene_count)
-  }
-
+  var lineages = start_of(experiment)
   for heights in experiment.series() {
     world = World { name: "x", gene_count, heights }
     chances = plain_odds.endings(gene_count, heights, experiment.rule, chances)
-    printed = after_climb(edit lineages, world, experiment.rule, top)
+    printed = next_section(edit lineages, world, experiment.rule, top)
 
     // Climbing again moves nothing.
-    in_full = after_climb(edit lineages, world, experiment.rule, heights.size)
+    in_full = next_section(edit lineages, world, experiment.rule, heights.size)
     expect in_full == world.odds_lines(chances, heights.size, in_full)
     expect printed == world.odds_lines(chances, top, in_full)
   }

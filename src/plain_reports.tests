@@ -1,11 +1,32 @@
 // What each report has to say, worked out from the plain scores. Nothing here calls the code that
 // it's compared with. The layout of the tables is left to the examples in commands/.
+import ./genes { Effect }
+import ./model { Environment }
 import ./plain { PlainPeak }
 import ./plain_odds { Chances }
 
 // Returns a report's lines that aren't blank, with one space between words.
 pub fn tidied(report: Str) -> List<Text> {
   report.lines().filter(line => not line.is_blank()).map(line => line.words().list().join(" "))
+}
+
+// The CSV, with a column of scores under each environment's name.
+pub fn csv_of_list(names: [Text], environments: [Environment]) -> Text {
+  var text = "{names.join(",")},{environments.map(listed => listed.name).join(",")}\n"
+  for genotype in 0..2.pow(names.size) {
+    for gene in 0..names.size {
+      text.add(if plain.is_on(genotype, gene) { "1," } else { "0," })
+    }
+
+    scores = environments.map(listed => "{plain.score(names.size, listed.effects, genotype)}")
+    text.add("{scores.join(",")}\n")
+  }
+
+  text
+}
+
+pub fn csv_of_one(names: [Text], effects: [Effect]) -> Text {
+  csv_of_list(names, [Environment { name: "fitness", effects }])
 }
 
 // One environment of a model whose genes are named g0, g1 and so on.

@@ -1,32 +1,15 @@
 import ./plain { GenesUpTo }
+import ./plain_reports
 
-fn table_of(names: GeneNames, environments: [Environment]) -> List<u8> {
+fn csv_of_list(names: GeneNames, environments: [Environment]) -> Text {
   var listed = List<read Environment>(), output = List<u8>()
   for environment in environments { listed.push(environment) }
   write(names, listed, piece => output.extend(piece))
-  output
+  output.into_text() else panic("the CSV is UTF-8")
 }
 
-fn plain_table(names: GeneNames, environments: [Environment]) -> List<u8> {
-  var text = "{names.join(",")},{environments.map(listed => listed.name).join(",")}\n"
-  for genotype in 0..2.pow(names.size) {
-    for gene in 0..names.size {
-      text.add(if plain.is_on(genotype, gene) { "1," } else { "0," })
-    }
-
-    scores = environments.map(listed => "{plain.score(names.size, listed.effects, genotype)}")
-    text.add("{scores.join(",")}\n")
-  }
-
-  text.into_bytes()
-}
-
-fn csv_of(names: GeneNames, effects: [Effect]) -> List<u8> {
-  table_of(names, [Environment { name: "alone", effects }])
-}
-
-fn plain_csv(names: GeneNames, effects: [Effect]) -> List<u8> {
-  plain_table(names, [Environment { name: "fitness", effects }])
+fn csv_of_one(names: GeneNames, effects: [Effect]) -> Text {
+  csv_of_list(names, [Environment { name: "alone", effects }])
 }
 
 type AmountBits = Int where 0 <= it <= 59
@@ -36,9 +19,9 @@ test "the lines match the plain version, for amounts of any size" (
   gene_count: GenesUpTo<9>,
   bits: AmountBits,
 ) {
-  names = List.filled_by(gene_count, gene => "g{gene}")
+  names = plain.gene_names(gene_count)
   effects = plain.random_effects(seed, gene_count, 8, 1 << bits)
-  expect csv_of(names, effects) == plain_csv(names, effects)
+  expect csv_of_one(names, effects) == plain_reports.csv_of_one(names, effects)
 }
 
 test "a score is written exactly on either side of each power of ten" {
@@ -48,26 +31,26 @@ test "a score is written exactly on either side of each power of ten" {
         Effect { amount: score, mask: 0, wanted: 0 },
         Effect { amount: -score.sign(), mask: 1, wanted: 1 },
       ]
-      expect csv_of(["a"], effects) == plain_csv(["a"], effects)
+      expect csv_of_one(["a"], effects) == plain_reports.csv_of_one(["a"], effects)
     }
   }
 }
 
 test "a score is written exactly the second time, at the ends of 16 bits" {
   effects = [Effect { amount: each(-32_769, -32_768, 32_767, 32_768), mask: 1, wanted: 1 }]
-  expect csv_of(["a", "b"], effects) == plain_csv(["a", "b"], effects)
+  expect csv_of_one(["a", "b"], effects) == plain_reports.csv_of_one(["a", "b"], effects)
 }
 
 test "the longest lines run on across pieces and chunks" {
-  names = List.filled_by(14, gene => "g{gene}")
+  names = plain.gene_names(14)
   effects =
     plain.random_effects(1, 14, 3, 1000) + [Effect { amount: -(1 << 62), mask: 0, wanted: 0 }]
-  expect csv_of(names, effects) == plain_csv(names, effects)
+  expect csv_of_one(names, effects) == plain_reports.csv_of_one(names, effects)
 }
 
 test "a header can be longer than a piece" {
   names: GeneNames = ["a".repeat(2 * piece_size + 1)]
-  expect csv_of(names, []) == plain_csv(names, [])
+  expect csv_of_one(names, []) == plain_reports.csv_of_one(names, [])
 }
 
 type SeveralSizes = List<AmountBits> where 2 <= it.size <= 5
@@ -83,7 +66,7 @@ test "several environments match the plain version, whatever sizes of amount the
     effects: plain.random_effects(seed +% u64(at), gene_count, 8, 1 << sizes[at]),
   })
 
-  expect table_of(names, environments) == plain_table(names, environments)
+  expect csv_of_list(names, environments) == plain_reports.csv_of_list(names, environments)
 }
 
 test "the widest environment is exact wherever it stands" {
@@ -94,7 +77,7 @@ test "the widest environment is exact wherever it stands" {
     wanted: 1,
   })
 
-  expect table_of(["a"], environments) == plain_table(["a"], environments)
+  expect csv_of_list(["a"], environments) == plain_reports.csv_of_list(["a"], environments)
 }
 
 // Every score in these has a sign and 19 digits.
@@ -108,10 +91,10 @@ fn longest_environments(gene_count: GeneCount, count: Size) -> List<Environment>
 
 test "each environment's column runs on across pieces and chunks" {
   (names, environments) = (plain.gene_names(14), longest_environments(14, 3))
-  expect table_of(names, environments) == plain_table(names, environments)
+  expect csv_of_list(names, environments) == plain_reports.csv_of_list(names, environments)
 }
 
 test "one batch of lines can fill several pieces" {
   (names, environments) = (plain.gene_names(9), longest_environments(9, 120))
-  expect table_of(names, environments) == plain_table(names, environments)
+  expect csv_of_list(names, environments) == plain_reports.csv_of_list(names, environments)
 }

@@ -3,6 +3,7 @@ import random
 import server/scenarios { CommandResult, run_command, write_file }
 import ../main { expect_output, weather, with_tool }
 import ../plain { GenesUpTo }
+import ../plain_reports
 
 test "scores uses the first environment unless another is named" with scenarios {
   with_tool(() => {
@@ -28,15 +29,7 @@ test "an environment may be named fitness, and a gene nearly so" with scenarios 
 test "the printed scores match the plain version" (seed: u64, gene_count: GenesUpTo<7>)
     with scenarios {
   effects = plain.random_effects(seed, gene_count, 10, 1000)
-  var expected = List.filled_by(gene_count, gene => "g{gene},").join("") + "fitness\n"
-  for genotype, score in plain.scores(gene_count, effects) {
-    for gene in 0..gene_count {
-      expected.add(if plain.is_on(genotype, gene) { "1," } else { "0," })
-    }
-
-    expected.add("{score}\n")
-  }
-
+  expected = plain_reports.csv_of_one(plain.gene_names(gene_count), effects)
   with_tool(() => {
     write_file("m", plain.model_text(gene_count, effects))
     expect run_command("scores m") == CommandResult { stdout: expected }
