@@ -2,11 +2,21 @@
 import server/scenarios { run_command, write_file }
 import ../main { expect_output, refusal, weather, with_tool }
 
+const calm_and_b = "genes a b\nenvironment calm\n+3 a\nenvironment b\n+5 b\n"
+
 test "peaks and climb take just one environment" with scenarios {
   with_tool(() => {
     write_file("m", weather)
     expect run_command("{each("peaks", "climb")} m -e calm,storm")
       == refusal(2, `there's no environment named "calm,storm"; the model has calm, storm`)
+  })
+}
+
+test "outside a list, an empty name is just unknown" with scenarios {
+  with_tool(() => {
+    write_file("m", calm_and_b)
+    expect run_command("{each("peaks", "climb")} m --environment=")
+      == refusal(2, `there's no environment named ""; the model has calm, b`)
   })
 }
 
@@ -40,6 +50,10 @@ test "a list that would give two columns one name is refused" with scenarios {
 
     expect run_command("scores m -e x,x,y")
       == refusal(2, `there's no environment named "y"; the model has x, b, fitness`)
+
+    write_file("m", calm_and_b)
+    expect run_command("scores m -e calm,b")
+      == refusal(2, "two columns would be named \"b\": {advice}")
   })
 }
 
@@ -49,6 +63,14 @@ test "an ancestor that doesn't fit the model is refused" with scenarios {
       == refusal(2, "--from: there's no gene named \"wall\"")
     expect run_command("climb bacteria.txt --from {each("0101", "010101", "01012", ",")}")
       == refusal(2, "--from: a pattern needs a 0 or a 1 for each gene, so 5 in all")
+  })
+}
+
+test "a wrong ancestor is reported before a wrong environment" with scenarios {
+  with_tool(() => {
+    write_file("m", calm_and_b)
+    expect run_command("{each("odds", "climb")} m -e calm,hail --from wall")
+      == refusal(2, `--from: there's no gene named "wall"`)
   })
 }
 

@@ -35,6 +35,48 @@ test "climb shows the steps, and why they stop on a lesser peak" with scenarios 
   })
 }
 
+test "a stuck climb is pointed to the nearer of two tops" with scenarios {
+  with_tool(() => {
+    write_file(
+      "m",
+      """
+        genes a b c d e
+        -1 a
+        -1 b
+        -1 c
+        -1 d
+        -2 e
+        +8 a and b and c and not d and not e
+        +8 d and e and not a and not b and not c
+        """,
+    )
+    expect_output(
+      "climb m --from a",
+      """
+        In default, 32 combinations of 5 genes have 3 peaks.
+
+        The steepest path, which always takes the change that helps most:
+
+        step  change    gain  fitness  pattern  genes on
+           0  ancestor             -1  10000    a
+           1  -a          +1        0  00000    none
+
+        It's stuck on peak 3 (lone peak), 5 below the top.
+        These 2 changes together would reach the top, at 00011, but none helps alone:
+
+        change  gain alone
+        +d              -1
+        +e              -2
+
+        Uphill paths from this ancestor reach 1 of 3 peaks, and the top is out of reach.
+
+        peak  fitness  kind       a shortest uphill path
+           3        0  lone peak  start -1, -a 0
+        """,
+    )
+  })
+}
+
 test "climb shows a path to each peak within reach" with scenarios {
   with_tool(() => {
     output = run_command("climb bacteria.txt -e antibiotic --from 01010").stdout

@@ -71,6 +71,105 @@ test "a plateau can partly vanish, or be partly new" with scenarios {
   })
 }
 
+test "a plateau that vanishes is listed apart from one that partly does" with scenarios {
+  with_tool(() => {
+    write_file(
+      "m",
+      """
+        genes a b c d e f
+        -1 f
+        environment x
+        +2 a
+        +2 a
+        +4 not b
+        -1 c
+        -1 d
+        +5 c and d
+        environment y
+        +1 a
+        +3 b
+        -9 a and b
+        -1 c
+        -1 d
+        +1 e
+        """,
+    )
+    expect_output(
+      "compare m x y",
+      """
+        In x, 64 combinations of 6 genes have 2 peaks, including 2 plateaus.
+        In y, 64 combinations of 6 genes have 2 peaks.
+
+        Peaks that vanish: 1 of the 2 in x
+
+        peak  fitness  kind          pattern  in y                     genes on
+           1       11  plateau of 2  1011*0   -c helps (+1) at 101100  a c d (optional: e)
+
+        Plateaus that partly vanish: 1 of the 2 in x
+
+        peak  fitness  kind          pattern  in y                 genes on
+           2        8  plateau of 2  1000*0   1 of them on a peak  a (optional: e)
+
+        Peaks that appear: 1 of the 2 in y
+
+        peak  fitness  kind       pattern  in x           genes on
+           1        4  lone peak  010010   +a helps (+4)  b e
+
+        Peaks that stay: none
+        """,
+    )
+  })
+}
+
+test "each peak that appears gets the first of the changes that help most" with scenarios {
+  with_tool(() => {
+    write_file(
+      "m",
+      """
+        genes a b c d e f
+        -1 f
+        environment x
+        +2 a
+        +2 a
+        +4 not b
+        -1 c
+        -3 d
+        -1 e
+        environment y
+        -1 a
+        +3 b
+        +2 c
+        +1 d
+        +1 e
+        -9 c and d
+        -9 c and e
+        -9 d and e
+        """,
+    )
+    expect_output(
+      "compare m x y",
+      """
+        In x, 64 combinations of 6 genes have 1 peak.
+        In y, 64 combinations of 6 genes have 3 peaks.
+
+        Peaks that vanish: 1 of the 1 in x
+
+        peak  fitness  kind       pattern  in y           genes on
+           1        8  lone peak  100000   +b helps (+3)  a
+
+        Peaks that appear: 3 of the 3 in y
+
+        peak  fitness  kind       pattern  in x           genes on
+           1        5  lone peak  011000   +a helps (+4)  b c
+           2        4  lone peak  010100   +a helps (+4)  b d
+           3        4  lone peak  010010   +a helps (+4)  b e
+
+        Peaks that stay: none
+        """,
+    )
+  })
+}
+
 test "compare says that a lone peak has become an open plateau" with scenarios {
   with_tool(() => {
     write_file("m", "genes a b\nenvironment x\n-1 a\n-1 b\nenvironment y\n+1 a and b\n")

@@ -61,6 +61,35 @@ test "an open plateau is explained" with scenarios {
   })
 }
 
+test "the members of each plateau follow the table and its notice" with scenarios {
+  with_tool(() => {
+    write_file("m", "genes a b c d\n+2 a and b\n-1 c and d and a\n")
+    expect_output(
+      "peaks m --members",
+      """
+        In default, 16 combinations of 4 genes have 2 peaks, including 2 plateaus.
+
+        peak  fitness  kind               pattern  genes on
+           1        2  plateau of 3       1100     for example: a b
+           2        0  open plateau of 4  00**     none (optional: c d)
+
+        No single change helps on an open plateau, but it ties with a neighbor that can climb.
+
+        Peak 1 has 3 combinations:
+          1100  a b
+          1110  a b c
+          1101  a b d
+
+        Peak 2 has 4 combinations:
+          0000  none
+          0010  c
+          0001  d
+          0011  c d
+        """,
+    )
+  })
+}
+
 const pattern_symbols = ascii_set("01*")
 
 fn fits(genotype: Int, pattern: Str) -> Bool {

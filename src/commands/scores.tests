@@ -113,6 +113,17 @@ test "small and large scores stand side by side" with scenarios {
   })
 }
 
+test "a Windows file's scores are exact at the edges of 16 bits and eight digits" with scenarios {
+  with_tool(() => {
+    shared = "\u{feff}genes a b\r\n+3 a\r\n+3 a\r\n"
+    write_file("m", "{shared}environment x\r\n+99999994 b\r\nenvironment y\r\n-32774 b\r\n")
+    expect_output(
+      "scores m -e y,x",
+      "a,b,y,x\n0,0,0,0\n1,0,6,6\n0,1,-32774,99999994\n1,1,-32768,100000000",
+    )
+  })
+}
+
 test "a list prints what joining each environment's own CSV would" (
   seed: u64,
   gene_count: GenesUpTo<7>,
