@@ -1,39 +1,14 @@
 #!/usr/bin/env python3
 # Runs the built program, $PROGRAM, on models of twenty genes, and compares all 1,048,576
 # combinations with a plain version. Only the built program uses the real vector instructions.
-import itertools
 import math
-import os
 import pathlib
 import random
 import re
-import subprocess
 
-GENES = 20
-ALL = range(1 << GENES)
-BITS = [1 << gene for gene in range(GENES)]
-NAMES = [f"g{gene}" for gene in range(GENES)]
+from twenty import ALL, BITS, GENES, NAMES, any_ten_of, rugged, run, when_like, when_on, write_model
+
 HARE = str(pathlib.Path(__file__).resolve().parent.parent / "examples" / "hare.txt")
-
-
-def run(*arguments):
-    command = [os.environ["PROGRAM"], *arguments]
-    return subprocess.run(command, check=True, capture_output=True, text=True).stdout
-
-
-def effect_lines(effects):
-    lines = []
-    for amount, on, off in effects:
-        terms = [NAMES[gene] for gene in on] + ["not " + NAMES[gene] for gene in off]
-        lines.append(f"{amount} {' and '.join(terms) or 'always'}")
-    return lines
-
-
-def write_model(effects, **environments):
-    lines = ["genes " + " ".join(NAMES), *effect_lines(effects)]
-    for name, own_effects in environments.items():
-        lines += [f"environment {name}", *effect_lines(own_effects)]
-    pathlib.Path("model").write_text("\n".join(lines))
 
 
 def random_effects(rng, count, largest):
@@ -41,14 +16,21 @@ def random_effects(rng, count, largest):
     for _ in range(count):
         genes = rng.sample(range(GENES), rng.randint(0, 4))
         split = rng.randint(0, len(genes))
-        effects.append((rng.randint(-largest, largest), genes[:split], genes[split:]))
+        condition = [(gene, at < split) for at, gene in enumerate(genes)]
+        effects.append((rng.randint(-largest, largest), condition))
     return effects
+
+
+# Puts the `not`s last, so that the quick reader meets the same genes in a changing order.
+def with_nots_last(effects):
+    return [(amount, sorted(terms, key=lambda term: not term[1])) for amount, terms in effects]
 
 
 def plain_scores(effects):
     scores = [0] * len(ALL)
-    for amount, on, off in effects:
-        needed, barred = sum(BITS[gene] for gene in on), sum(BITS[gene] for gene in off)
+    for amount, condition in effects:
+        needed = sum(BITS[gene] for gene, is_on in condition if is_on)
+        barred = sum(BITS[gene] for gene, is_on in condition if not is_on)
         for genotype in ALL:
             if genotype & needed == needed and not genotype & barred:
                 scores[genotype] += amount
@@ -122,18 +104,10 @@ for seed, largest in [(1, 3), (2, 1 << 56)]:
 # Each gene has a table of effects with five others. That makes a file of several pieces, with scores
 # of 32 bits, and paths that reach most of the landscape.
 rng = random.Random(3)
-effects, scores = [], [0] * len(ALL)
-for _ in range(GENES):
-    genes = rng.sample(range(GENES), 6)
-    table = {}
-    for state in itertools.product([False, True], repeat=len(genes)):
-        on = [gene for gene, is_on in zip(genes, state) if is_on]
-        off = [gene for gene in genes if gene not in on]
-        effects.append((rng.randint(-9999, 9999), on, off))
-        table[sum(BITS[gene] for gene in on)] = effects[-1][0]
-    mask = sum(BITS[gene] for gene in genes)
-    scores = [score + table[genotype & mask] for genotype, score in enumerate(scores)]
-write_model(effects)
+effects, scores = rugged(
+    GENES, lambda _: rng.sample(range(GENES), 6), lambda: rng.randint(-9999, 9999)
+)
+write_model(with_nots_last(effects))
 check_scores(scores)
 check_climb(scores, check_peaks(scores), rng.choice(ALL))
 
@@ -150,8 +124,7 @@ check_columns(middling=middling, large=large, small=small)
 path = [0, 1]
 for gene in range(1, GENES - 1, 2):
     path += [path[-1] | BITS[gene]] + [g | BITS[gene] | BITS[gene + 1] for g in reversed(path)]
-states = [[[gene for gene in range(GENES) if g >> gene & 1 == bit] for bit in (1, 0)] for g in path]
-write_model([(step + 1, on, off) for step, (on, off) in enumerate(states)])
+write_model(with_nots_last([(step + 1, when_like(here)) for step, here in enumerate(path)]))
 last_line = run("climb", "model").splitlines()[-1]
 assert [int(n) for n in re.findall(r"g\d+ (\d+)", last_line)] == list(range(2, len(path) + 1))
 
@@ -159,20 +132,18 @@ assert [int(n) for n in re.findall(r"g\d+ (\d+)", last_line)] == list(range(2, l
 write_model([])
 assert "plateau of 1,048,576  " + "*" * GENES in run("peaks", "model")
 
-# With k genes on, the score is k * (20 - k), so each way of having ten on is a lone peak.
-pairs = [(-2, [a, b], []) for a in range(GENES) for b in range(a)]
-write_model([(19, [gene], []) for gene in range(GENES)] + pairs)
+# Each way of having ten genes on is a lone peak.
+write_model(any_ten_of(GENES))
 peak_count = math.comb(GENES, 10)
 assert run("peaks", "model", "--top", "9999999").count(" 100  lone peak ") == peak_count
 assert f"reach {peak_count:,} of {peak_count:,} peaks" in run("climb", "model")
 
 # The same with 19 genes. Once the last gene stops helping, each of those peaks is a plateau.
-effects = [(19, [gene], []) for gene in range(GENES - 1)] + [p for p in pairs if 19 not in p[1]]
-write_model(effects, x=[(1, [19], [])], y=[])
+write_model(any_ten_of(GENES - 1), x=[(1, when_on(19))], y=[])
 comparison = run("compare", "model", "x", "y", "--top", "9999999")
 assert comparison.count(" fitness 100, now plateau of 2 ") == math.comb(GENES - 1, 10)
 
-write_model([], x=[(1, [gene], []) for gene in range(GENES)], y=[])
+write_model([], x=[(1, when_on(gene)) for gene in range(GENES)], y=[])
 assert " fitness 0, now plateau of 1,048,576 " in run("compare", "model", "x", "y")
 
 comparison = run("compare", HARE, "snow", "thaw")
