@@ -2,6 +2,7 @@
 import cli
 import io
 import system
+import ./choice { Choice }
 import ./climb
 import ./compare
 import ./genes { Genotype }
@@ -96,47 +97,32 @@ fn read_model(file: cli.File, wanted: Wanted) -> Model {
   }
 }
 
-fn only(chosen: Str?) -> Wanted {
-  if chosen is some(name) { :named([name]) } else { :first }
+// A model, and the choice of environments that it was read for. Only those have their effects kept.
+type Input { model: Model, choice: Choice }
+
+fn read_input(file: cli.File, take choice: Choice) -> Input {
+  Input { model: read_model(file, choice.wanted()), choice }
 }
 
-fn split_names(list: Str) -> List<Text> { list.split(',').map(name => "{name}") }
-
-fn choose_environment(model: Model, chosen: Str?) -> read Environment {
-  name = chosen else model.environment_names[0][..]
-  model.environment(name) else {
-    known = model.environment_names.join(", ")
-    fail Failure.bad_argument("there's no environment named {quoted(name)}; the model has {known}")
-  }
-}
-
-// Every name is checked before anything is printed.
-fn choose_series(model: Model, names: [Text]) -> List<read Environment> {
-  var series = List<read Environment>()
-  for name in names {
-    if name.is_empty() {
-      fail Failure.bad_argument(
-        "--environment has an empty name: join the names with single commas"
-      )
-    }
-
-    series.push(choose_environment(model, name))
-  }
-
-  series
-}
-
-fn choose_ancestor(model: Model, from: Str) -> Genotype {
-  model.parse_genotype(from) catch problem {
+// A command that has an ancestor asks for it first, so that a wrong one is reported before a wrong
+// environment.
+fn Input.ancestor(self, from: Str) -> Genotype {
+  @model.parse_genotype(from) catch problem {
     fail Failure.bad_argument("--from: {problem.message()}")
   }
 }
 
+// This checks every name at once, so a command fails before it has printed anything.
+fn Input.environments(self) -> List<read Environment> {
+  @choice.find_in(@model) catch problem { fail Failure.bad_argument(problem.message(@model)) }
+}
+
 fn print_peaks(file: cli.File, options: PeaksOptions) {
-  model = read_model(file, only(options.environment))
-  environment = choose_environment(model, options.environment)
-  landscape = Landscape.new(model.genes.size, environment.effects)
-  survey = Survey.new(model.genes, environment.name, landscape)
+  input = read_input(file, Choice.one(options.environment))
+  genes = input.model.genes
+  environment = input.environments()[0]
+  landscape = Landscape.new(genes.size, environment.effects)
+  survey = Survey.new(genes, environment.name, landscape)
   io.with_stdout(add => {
     add(survey.peaks_report(options.top))
     if options.members { survey.write_members(options.top, add) }
@@ -144,28 +130,29 @@ fn print_peaks(file: cli.File, options: PeaksOptions) {
 }
 
 fn print_climb(file: cli.File, options: ClimbOptions) {
-  model = read_model(file, only(options.environment))
-  ancestor = choose_ancestor(model, options.from)
-  environment = choose_environment(model, options.environment)
-  landscape = Landscape.new(model.genes.size, environment.effects)
-  survey = Survey.new(model.genes, environment.name, landscape)
+  input = read_input(file, Choice.one(options.environment))
+  genes = input.model.genes
+  ancestor = input.ancestor(options.from)
+  environment = input.environments()[0]
+  landscape = Landscape.new(genes.size, environment.effects)
+  survey = Survey.new(genes, environment.name, landscape)
   io.with_stdout(add => add(climb.report(survey, landscape, ancestor, options.top)))
 }
 
 fn print_odds(file: cli.File, options: OddsOptions) {
-  named = options.environment.map(list => split_names(list))
-  model = read_model(file, if named is some(names) { :named(names) } else { :first })
+  input = read_input(file, Choice.list(options.environment))
+  genes = input.model.genes
   var lineages = if options.from_all {
-    Lineages.from_all(model.genes.size)
+    Lineages.from_all(genes.size)
   } else {
-    Lineages.from_one(model.genes.size, choose_ancestor(model, options.from else "none"))
+    Lineages.from_one(genes.size, input.ancestor(options.from else "none"))
   }
 
-  series = choose_series(model, named else [model.environment_names[0]])
+  series = input.environments()
   io.with_stdout(add => {
     for turn, environment in series {
-      landscape = Landscape.new(model.genes.size, environment.effects)
-      survey = Survey.new(model.genes, environment.name, landscape)
+      landscape = Landscape.new(genes.size, environment.effects)
+      survey = Survey.new(genes, environment.name, landscape)
       lineages.climb(landscape, options.rule)
       add(if turn == 0 { "In " } else { "\nThen in " })
       add(odds.section(survey, lineages, options.top))
@@ -173,25 +160,24 @@ fn print_odds(file: cli.File, options: OddsOptions) {
   })
 }
 
-fn print_comparison(file: cli.File, before_name: Str, after_name: Str, top: Top) {
-  model = read_model(file, :named([before_name, after_name]))
-  before = choose_environment(model, before_name)
-  after = choose_environment(model, after_name)
-  io.with_stdout(add => add(compare.report(model.genes, before, after, top)))
+fn print_comparison(file: cli.File, before: Str, after: Str, options: CompareOptions) {
+  input = read_input(file, Choice.pair(before, after))
+  pair = input.environments()
+  io.with_stdout(add => add(compare.report(input.model.genes, pair[0], pair[1], options.top)))
 }
 
 fn print_scores(file: cli.File, options: ScoresOptions) {
-  named = options.environment.map(list => split_names(list))
-  model = read_model(file, if named is some(names) { :named(names) } else { :first })
-  environments = choose_series(model, named else [model.environment_names[0]])
-  if scores_csv.repeated_title(model.genes, environments) is some(title) {
+  input = read_input(file, Choice.list(options.environment))
+  genes = input.model.genes
+  environments = input.environments()
+  if scores_csv.repeated_title(genes, environments) is some(title) {
     fail Failure.bad_argument(
       "two columns would be named {quoted(title)}: "
         + "list each environment once, and rename any that has a gene's name"
     )
   }
 
-  io.with_stdout(add => scores_csv.write(model.genes, environments, add))
+  io.with_stdout(add => scores_csv.write(genes, environments, add))
 }
 
 fn run(command: Command) {
@@ -199,7 +185,7 @@ fn run(command: Command) {
     :peaks(file, options) => print_peaks(file, options)
     :climb(file, options) => print_climb(file, options)
     :odds(file, options) => print_odds(file, options)
-    :compare(file, before, after, options) => print_comparison(file, before, after, options.top)
+    :compare(file, before, after, options) => print_comparison(file, before, after, options)
     :scores(file, options) => print_scores(file, options)
   }
 }
