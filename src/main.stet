@@ -198,10 +198,13 @@ fn report_error(exit_code: u8, message: Str) -> u8 {
 fn read_command() -> Command {
   command = cli.read<Command>("landscape", reject_repeats: true)
 
-  // `reject_repeats` only covers the options that take a value. Options end at "--".
-  for flag in ["--members", "--from-all"] {
-    if Env.args().split_where(word => word == "--")[0].count(word => word == flag) > 1 {
-      fail cli.invalid("landscape", "{system.unquoted_line(flag)} was given twice")
+  // `reject_repeats` only covers the options that take a value, so this looks for a repeated flag.
+  // In a line that was accepted, each word that starts with "--" is an option, up to "--" itself.
+  words = Env.args()
+  before_dashes = words.split_where(word => word == "--")[0]
+  for word in before_dashes {
+    if word.starts_with("--") and before_dashes.count(other => other == word) > 1 {
+      fail cli.invalid("landscape", "{system.unquoted_line(word)} was given twice")
     }
   }
 

@@ -89,6 +89,37 @@ test "every command refuses an option that's given twice" with scenarios {
   })
 }
 
+// Returns the first column of the help, as in "peaks MODEL" or "-e, --environment NAME".
+fn help_entries(command: Str) -> List<Text> {
+  run_command("{command} --help").stdout
+    .lines()
+    .filter(line => line.starts_with("  ") and not line.contains("--help"))
+    .map(line => "{line.trim().cut_text("  ").0}")
+}
+
+// This goes by the help, so it also tries any flag that's added later.
+test "every flag is refused the second time, under any of its names" with scenarios {
+  with_tool(() => {
+    var tried = List<Text>()
+    for command in help_entries("") {
+      for option in help_entries(command) {
+        names = option.words().map(word => word.trim_suffix(","))
+        is_flag = names.all(name => name.starts_with("-"))
+        if not is_flag { continue }
+        for first in names {
+          for second in names {
+            expect run_command("{command} {first} {second}").stderr.contains("was given twice")
+          }
+        }
+
+        tried.push(option)
+      }
+    }
+
+    expect tried.has("--members") and tried.has("--from-all")
+  })
+}
+
 test "a file that's named like an option doesn't count as one" with scenarios {
   with_tool(() => {
     write_file("--members", bacteria)
