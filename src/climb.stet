@@ -4,10 +4,15 @@ import ./landscape { Landscape }
 import ./paths { is_out_of_reach, is_uphill }
 import ./peaks { Peak }
 import ./reach { Reach }
-import ./survey { Survey, Top, kind, omission, open_plateau_note }
+import ./survey { Survey, RowLimit, kind, omission, open_plateau_note }
 import ./wording { changed_gene, counted, format_table, genes_on, numbers, pattern, signed, words }
 
-pub fn report(survey: Survey, landscape: Landscape, ancestor: Genotype, top: Top) -> Text {
+pub fn report(
+  survey: Survey,
+  landscape: Landscape,
+  ancestor: Genotype,
+  max_rows: RowLimit,
+) -> Text {
   proved require survey.is_of(landscape)
 
   path = paths.steepest(landscape, ancestor)
@@ -15,7 +20,7 @@ pub fn report(survey: Survey, landscape: Landscape, ancestor: Genotype, top: Top
     survey.summary(),
     steepest_table(survey, landscape, path),
     verdict(survey, landscape, path[path.size - 1]),
-    reachable_peaks(survey, landscape, ancestor, top),
+    reachable_peaks(survey, landscape, ancestor, max_rows),
   ].join("\n")
 }
 
@@ -103,7 +108,12 @@ fn barrier(survey: Survey, landscape: Landscape, end: Genotype, best: Genotype) 
     + "but none helps alone:\n\n{format_table([words("change"), numbers("gain alone")], rows)}"
 }
 
-fn reachable_peaks(survey: Survey, landscape: Landscape, ancestor: Genotype, top: Top) -> Text {
+fn reachable_peaks(
+  survey: Survey,
+  landscape: Landscape,
+  ancestor: Genotype,
+  max_rows: RowLimit,
+) -> Text {
   proved require survey.is_of(landscape)
 
   var reach = Reach.new(landscape, ancestor)
@@ -114,7 +124,7 @@ fn reachable_peaks(survey: Survey, landscape: Landscape, ancestor: Genotype, top
     if not reach.reaches(landscape, peak.members()) { continue }
     count += 1
     if peak.fitness == survey.best_fitness() { reaches_top = true }
-    if rows.size == top { continue }
+    if rows.size == max_rows { continue }
     goal = reach.nearest(landscape, peak.members()) else panic("the peak is within reach")
     path = paths.shortest(landscape, reach, goal)
     line = one_line(survey, landscape, path, proof_only(ancestor), proof_only(peak))

@@ -1,9 +1,14 @@
 import ./plain { Terrain }
 import ./plain_reports { World, tidied }
 
-fn climb_in(gene_count: genes.GeneCount, heights: [Int], ancestor: Genotype, top: Top) -> Text {
+fn climb_in(
+  gene_count: genes.GeneCount,
+  heights: [Int],
+  ancestor: Genotype,
+  max_rows: RowLimit,
+) -> Text {
   landscape = Landscape.of_scores(gene_count, heights)
-  report(Survey.new(plain.gene_names(gene_count), "x", landscape), landscape, ancestor, top)
+  report(Survey.new(plain.gene_names(gene_count), "x", landscape), landscape, ancestor, max_rows)
 }
 
 test "a stuck climb is pointed to the nearest of the peaks that tie for the top" {
@@ -18,7 +23,7 @@ test "a stuck climb is pointed to the nearest of the peaks that tie for the top"
 
 test "the whole climb report matches the plain version" (terrain: Terrain, start: u8, rows: u8) {
   world = World { name: "x", gene_count: terrain.gene_count, heights: terrain.heights() }
-  (ancestor, top) = (Int(start) % world.heights.size, 1 + Int(rows))
-  expect tidied(climb_in(terrain.gene_count, world.heights, ancestor, top))
-    == world.climb_lines(ancestor, top)
+  (ancestor, max_rows) = (Int(start) % world.heights.size, 1 + Int(rows))
+  expect tidied(climb_in(terrain.gene_count, world.heights, ancestor, max_rows))
+    == world.climb_lines(ancestor, max_rows)
 }

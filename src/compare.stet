@@ -6,7 +6,7 @@ import ./model { Environment, GeneNames }
 import ./paths
 import ./peaks { Peak }
 import ./stuck { Stuck }
-import ./survey { Survey, Top, kind, omission, peak_columns }
+import ./survey { Survey, RowLimit, kind, omission, peak_columns }
 import ./wording { changed_gene, format_table, pattern, signed, words }
 
 // How much of a peak is also a peak in another environment. Only a plateau can be one in part.
@@ -57,7 +57,12 @@ fn overlap(peak: Peak, other: Survey) -> Overlap {
 }
 
 // The environments take turns in one table of scores.
-pub fn report(names: GeneNames, first: Environment, second: Environment, top: Top) -> Text {
+pub fn report(
+  names: GeneNames,
+  first: Environment,
+  second: Environment,
+  max_rows: RowLimit,
+) -> Text {
   // Each environment's peaks are found in its own scores.
   claim before Survey.new(_, name, scores) {
     (name == first.name and scores.is_of(first.effects))
@@ -68,15 +73,15 @@ pub fn report(names: GeneNames, first: Environment, second: Environment, top: To
   before = Survey.new(names, first.name, landscape)
   landscape.rescore(second.effects)
   after = Survey.new(names, second.name, landscape)
-  fates = Listing { own: before, other: after, top }
-  origins = Listing { own: after, other: before, top }
+  fates = Listing { own: before, other: after, max_rows }
+  origins = Listing { own: after, other: before, max_rows }
 
   vanishing = fates.section("Peaks that vanish", fates.select(:nothing), peak => {
     way_up(names, peak, best_change(landscape, peak.first_member()))
   })
 
   // The first environment's scores are gone. For a few rows, it's quicker to go by its effects.
-  is_few = min(top, after.peaks.size) * first.effects.size <= landscape.genotype_count() / 4
+  is_few = min(max_rows, after.peaks.size) * first.effects.size <= landscape.genotype_count() / 4
   if not is_few { landscape.rescore(first.effects) }
   appearing = origins.section("Peaks that appear", origins.select(:nothing), peak => {
     from = peak.first_member()
@@ -103,7 +108,7 @@ pub fn report(names: GeneNames, first: Environment, second: Environment, top: To
 }
 
 // How to list the peaks of `own` by their overlap with `other`.
-type Listing { own: read Survey, other: read Survey, top: Top }
+type Listing { own: read Survey, other: read Survey, max_rows: RowLimit }
   claim @own.names.size == @other.names.size
 
 // How many peaks have some overlap, and the indexes of those that get a row.
@@ -114,7 +119,7 @@ fn Listing.select(self, wanted: Overlap) -> Selection {
   for index, peak in @own.peaks {
     if overlap(peak, @other) != wanted { continue }
     count += 1
-    if shown.size < @top { shown.push(index) }
+    if shown.size < @max_rows { shown.push(index) }
   }
 
   Selection { count, shown }

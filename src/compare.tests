@@ -10,9 +10,9 @@ test "the effects give the same best change as the scores" (seed: u64, gene_coun
   }
 }
 
-fn compared(gene_count: GeneCount, x: [Effect], y: [Effect], top: Top) -> List<Text> {
+fn compared(gene_count: GeneCount, x: [Effect], y: [Effect], max_rows: RowLimit) -> List<Text> {
   (first, second) = (Environment { name: "x", effects: x }, Environment { name: "y", effects: y })
-  tidied(report(plain.gene_names(gene_count), first, second, top))
+  tidied(report(plain.gene_names(gene_count), first, second, max_rows))
 }
 
 fn when_on(amount: Int, mask: Genotype) -> Effect { Effect { amount, mask, wanted: mask } }
@@ -32,8 +32,8 @@ test "a plateau that changes in part is counted in the other environment" {
 fn expect_plain_comparison(gene_count: GeneCount, x: [Effect], y: [Effect]) {
   before = World { name: "x", gene_count, heights: plain.scores(gene_count, x) }
   after = World { name: "y", gene_count, heights: plain.scores(gene_count, y) }
-  for top in [1, 99] {
-    expect compared(gene_count, x, y, top) == compare_lines(before, after, top)
+  for max_rows in [1, 99] {
+    expect compared(gene_count, x, y, max_rows) == compare_lines(before, after, max_rows)
   }
 }
 

@@ -13,7 +13,7 @@ import ./odds
 import ./quoting { quoted }
 import ./rules { Rule }
 import ./scores_csv
-import ./survey { Survey, Top }
+import ./survey { Survey, RowLimit }
 
 // Scores every combination of a model's genes, and shows why evolution can get stuck.
 type Command =
@@ -25,27 +25,27 @@ type Command =
   | scores(model: cli.File, ScoresOptions)  // print every combination's fitness as CSV
 
 data PeaksOptions {
-  environment: Text?,  // the environment, or else the model's first
-  top: Top = 10,       // how many peaks to list
-  members: Bool,       // also list every combination on those plateaus
+  environment: Text?,       // the environment, or else the model's first
+  max_rows: RowLimit = 10,  // how many peaks to list
+  members: Bool,            // also list every combination on those plateaus
 }
 
 data ClimbOptions {
-  from: Text = "none",  // the ancestor, as in pump,fast or 10010
-  environment: Text?,   // the environment, or else the model's first
-  top: Top = 10,        // how many of the peaks within reach to list
+  from: Text = "none",      // the ancestor, as in pump,fast or 10010
+  environment: Text?,       // the environment, or else the model's first
+  max_rows: RowLimit = 10,  // how many of the peaks within reach to list
 }
 
 data OddsOptions {
-  environment: Text?,  // the environments, in turn, or else the model's first
-  from: Text?,         // the ancestor, as in pump,fast or 10010 (none by default)
-  from_all: Bool,      // make every combination equally likely to be the ancestor
-  rule: Rule = :gain,  // how to pick among the changes that help
-  top: Top = 10,       // how many peaks to list for each environment
+  environment: Text?,       // the environments, in turn, or else the model's first
+  from: Text?,              // the ancestor, as in pump,fast or 10010 (none by default)
+  from_all: Bool,           // make every combination equally likely to be the ancestor
+  rule: Rule = :gain,       // how to pick among the changes that help
+  max_rows: RowLimit = 10,  // how many peaks to list for each environment
 } where from is none or not from_all, "--from and --from-all can't be used together"
 
 data CompareOptions {
-  top: Top = 10,  // how many peaks to list of each kind
+  max_rows: RowLimit = 10,  // how many peaks to list of each kind
 }
 
 data ScoresOptions {
@@ -53,17 +53,20 @@ data ScoresOptions {
 }
 
 Command is cli.Cli
-PeaksOptions is cli.Cli { environment as "-e --environment NAME" }
+PeaksOptions is cli.Cli { environment as "-e --environment NAME", max_rows as "--top" }
 
 ClimbOptions is cli.Cli {
-  from as "--from GENES", environment as "-e --environment NAME"
+  from as "--from GENES", environment as "-e --environment NAME", max_rows as "--top"
 }
 
 OddsOptions is cli.Cli {
-  environment as "-e --environment ENV,ENV,...", from as "--from GENES", rule as "--rule"
+  environment as "-e --environment ENV,ENV,...",
+  from as "--from GENES",
+  rule as "--rule",
+  max_rows as "--top"
 }
 
-CompareOptions is cli.Cli
+CompareOptions is cli.Cli { max_rows as "--top" }
 ScoresOptions is cli.Cli { environment as "-e --environment ENV,ENV,..." }
 
 type Failure = bad_model(Text) | bad_argument(Text)
@@ -124,8 +127,8 @@ fn print_peaks(file: cli.File, options: PeaksOptions) {
   landscape = Landscape.new(genes.size, environment.effects)
   survey = Survey.new(genes, environment.name, landscape)
   io.with_stdout(add => {
-    add(survey.peaks_report(options.top))
-    if options.members { survey.write_members(options.top, add) }
+    add(survey.peaks_report(options.max_rows))
+    if options.members { survey.write_members(options.max_rows, add) }
   })
 }
 
@@ -136,7 +139,7 @@ fn print_climb(file: cli.File, options: ClimbOptions) {
   environment = input.environments()[0]
   landscape = Landscape.new(genes.size, environment.effects)
   survey = Survey.new(genes, environment.name, landscape)
-  io.with_stdout(add => add(climb.report(survey, landscape, ancestor, options.top)))
+  io.with_stdout(add => add(climb.report(survey, landscape, ancestor, options.max_rows)))
 }
 
 fn print_odds(file: cli.File, options: OddsOptions) {
@@ -155,7 +158,7 @@ fn print_odds(file: cli.File, options: OddsOptions) {
       survey = Survey.new(genes, environment.name, landscape)
       lineages.climb(landscape, options.rule)
       add(if turn == 0 { "In " } else { "\nThen in " })
-      add(odds.section(survey, lineages, options.top))
+      add(odds.section(survey, lineages, options.max_rows))
     }
   })
 }
@@ -163,7 +166,7 @@ fn print_odds(file: cli.File, options: OddsOptions) {
 fn print_comparison(file: cli.File, before: Str, after: Str, options: CompareOptions) {
   input = read_input(file, Choice.pair(before, after))
   pair = input.environments()
-  io.with_stdout(add => add(compare.report(input.model.genes, pair[0], pair[1], options.top)))
+  io.with_stdout(add => add(compare.report(input.model.genes, pair[0], pair[1], options.max_rows)))
 }
 
 fn print_scores(file: cli.File, options: ScoresOptions) {

@@ -4,11 +4,11 @@ import ./chance { Chance, nearest_tenths }
 import ./lineages { Lineages }
 import ./peaks { Peak, are_among, on_one_peak }
 import ./shares { Share, add_share, total, total_among, whole }
-import ./survey { Survey, Top, omission, open_plateau_note, peak_columns }
+import ./survey { Survey, RowLimit, omission, open_plateau_note, peak_columns }
 import ./wording { counted, format_table, numbers }
 
 // What a section says after "In", once the lineages have climbed.
-pub fn section(survey: Survey, lineages: Lineages, top: Top) -> Text {
+pub fn section(survey: Survey, lineages: Lineages, max_rows: RowLimit) -> Text {
   proved require lineages.have_stopped(survey.landscape)
 
   shares = shares_by_peak(survey, lineages)
@@ -17,7 +17,7 @@ pub fn section(survey: Survey, lineages: Lineages, top: Top) -> Text {
   top_chance = Chance.new(shares[..top_count], shares[top_count..])
   "{survey.environment}, evolution can end on {endings.size.with_commas()} of "
     + "{counted(survey.peaks.size, "peak")}. The chance of the top is {top_chance.percent()}.\n\n"
-    + endings_table(survey, endings, top)
+    + endings_table(survey, endings, max_rows)
 }
 
 // Each peak has the sum of its members' shares, and is possible exactly when one of them is.
@@ -125,8 +125,8 @@ fn ranked_endings(shares: [Share?]) -> List<Ending> {
   endings
 }
 
-fn endings_table(survey: Survey, endings: [Ending], top: Top) -> Text {
-  shown = endings.first_items(top)
+fn endings_table(survey: Survey, endings: [Ending], max_rows: RowLimit) -> Text {
+  shown = endings.first_items(max_rows)
   var columns = peak_columns()
   columns.insert(1, numbers("chance"))
   rows = shown.map(ending => {

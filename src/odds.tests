@@ -6,11 +6,16 @@ import ./plain_reports { World, tidied }
 import ./rules
 
 // Takes the lineages through one more environment, and returns its section of the report.
-fn next_section(edit lineages: Lineages, world: World, rule: rules.Rule, top: Top) -> List<Text> {
+fn next_section(
+  edit lineages: Lineages,
+  world: World,
+  rule: rules.Rule,
+  max_rows: RowLimit,
+) -> List<Text> {
   landscape = Landscape.of_scores(world.gene_count, world.heights)
   lineages.climb(landscape, rule)
   survey = Survey.new(plain.gene_names(world.gene_count), world.name, landscape)
-  tidied("In {section(survey, lineages, top)}")
+  tidied("In {section(survey, lineages, max_rows)}")
 }
 
 fn from_none(gene_count: Int, heights: [Int]) -> List<Text> {
@@ -41,17 +46,17 @@ test "every halfway chance rounds up, in its row and as the chance of the top" {
 }
 
 test "each section matches the plain version" (experiment: Experiment, rows: u8) {
-  (gene_count, top) = (experiment.gene_count(), 1 + Int(rows))
+  (gene_count, max_rows) = (experiment.gene_count(), 1 + Int(rows))
   var chances = plain_odds.start(gene_count, experiment.ancestor())
   var lineages = start_of(experiment)
   for heights in experiment.series() {
     world = World { name: "x", gene_count, heights }
     chances = plain_odds.endings(gene_count, heights, experiment.rule, chances)
-    printed = next_section(edit lineages, world, experiment.rule, top)
+    printed = next_section(edit lineages, world, experiment.rule, max_rows)
 
     // Climbing again moves nothing.
     in_full = next_section(edit lineages, world, experiment.rule, heights.size)
     expect in_full == world.odds_lines(chances, heights.size, in_full)
-    expect printed == world.odds_lines(chances, top, in_full)
+    expect printed == world.odds_lines(chances, max_rows, in_full)
   }
 }

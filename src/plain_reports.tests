@@ -87,11 +87,11 @@ fn World.summary(self) -> Text {
     + if plateaus == 0 { "." } else { ", including {plateaus.with_noun("plateau", "plateaus")}." }
 }
 
-fn table_lines(heading: Str, rows: [Text], top: Int) -> List<Text> {
+fn table_lines(heading: Str, rows: [Text], max_rows: Int) -> List<Text> {
   var lines: List<Text> = [heading]
-  lines.extend(rows.first_items(top))
-  if rows.size > top {
-    lines.push("... and {rows.size - top} more. To see them all, use --top {rows.size}.")
+  lines.extend(rows.first_items(max_rows))
+  if rows.size > max_rows {
+    lines.push("... and {rows.size - max_rows} more. To see them all, use --top {rows.size}.")
   }
 
   lines
@@ -115,15 +115,15 @@ fn World.peak_row(self, index: Int, peak: PlainPeak, remarks: [Text]) -> Text {
 const open_note =
   "No single change helps on an open plateau, but it ties with a neighbor that can climb."
 
-pub fn World.peaks_lines(self, top: Int) -> List<Text> {
+pub fn World.peaks_lines(self, max_rows: Int) -> List<Text> {
   peaks = @peaks()
   rows = List.filled_by(peaks.size, index => @peak_row(index, peaks[index], []))
-  var lines = [@summary()] + table_lines("peak fitness kind pattern genes on", rows, top)
-  if peaks.first_items(top).any(peak => peak.is_open) { lines.push(open_note) }
+  var lines = [@summary()] + table_lines("peak fitness kind pattern genes on", rows, max_rows)
+  if peaks.first_items(max_rows).any(peak => peak.is_open) { lines.push(open_note) }
   lines
 }
 
-pub fn World.climb_lines(self, ancestor: Int, top: Int) -> List<Text> {
+pub fn World.climb_lines(self, ancestor: Int, max_rows: Int) -> List<Text> {
   var here = ancestor
   var step = 0
   var lines: List<Text> = [
@@ -142,7 +142,7 @@ pub fn World.climb_lines(self, ancestor: Int, top: Int) -> List<Text> {
     here = next
   }
 
-  lines + @verdict_lines(here) + @reach_lines(ancestor, top)
+  lines + @verdict_lines(here) + @reach_lines(ancestor, max_rows)
 }
 
 fn World.verdict_lines(self, end: Int) -> List<Text> {
@@ -171,7 +171,7 @@ fn World.verdict_lines(self, end: Int) -> List<Text> {
   lines + genes.map(gene => "{change(end, gene)} {@gain(end, gene)}")
 }
 
-fn World.reach_lines(self, ancestor: Int, top: Int) -> List<Text> {
+fn World.reach_lines(self, ancestor: Int, max_rows: Int) -> List<Text> {
   peaks = @peaks()
   steps = plain.steps_from(@gene_count, @heights, ancestor)
   var rows = List<Text>(), outlook = "and the top is out of reach"
@@ -184,7 +184,7 @@ fn World.reach_lines(self, ancestor: Int, top: Int) -> List<Text> {
 
   share = "{rows.size} of {peaks.size.with_noun("peak", "peaks")}"
   ["Uphill paths from this ancestor reach {share}, {outlook}."]
-    + table_lines("peak fitness kind a shortest uphill path", rows, top)
+    + table_lines("peak fitness kind a shortest uphill path", rows, max_rows)
 }
 
 // Of the shortest paths, this is the one whose last step changes the earliest gene, and so on back.
@@ -199,16 +199,16 @@ fn World.path_to(self, goal: Int, steps: Map<Int, Int>) -> Text {
 
 type Fate = lost | split | kept
 
-pub fn compare_lines(before: World, after: World, top: Int) -> List<Text> {
+pub fn compare_lines(before: World, after: World, max_rows: Int) -> List<Text> {
   [before.summary(), after.summary()]
-    + section_lines("Peaks that vanish", before, after, :lost, top)
-    + section_lines("Plateaus that partly vanish", before, after, :split, top)
-    + section_lines("Peaks that appear", after, before, :lost, top)
-    + section_lines("Plateaus that are partly new", after, before, :split, top)
-    + section_lines("Peaks that stay", before, after, :kept, top)
+    + section_lines("Peaks that vanish", before, after, :lost, max_rows)
+    + section_lines("Plateaus that partly vanish", before, after, :split, max_rows)
+    + section_lines("Peaks that appear", after, before, :lost, max_rows)
+    + section_lines("Plateaus that are partly new", after, before, :split, max_rows)
+    + section_lines("Peaks that stay", before, after, :kept, max_rows)
 }
 
-fn section_lines(title: Str, own: World, other: World, wanted: Fate, top: Int) -> List<Text> {
+fn section_lines(title: Str, own: World, other: World, wanted: Fate, max_rows: Int) -> List<Text> {
   (peaks, other_peaks) = (own.peaks(), other.peaks())
   var rows = List<Text>()
   for index, peak in peaks {
@@ -221,7 +221,7 @@ fn section_lines(title: Str, own: World, other: World, wanted: Fate, top: Int) -
   }
 
   ["{title}: {rows.size} of the {peaks.size} in {own.name}"]
-    + table_lines("peak fitness kind pattern in {other.name} genes on", rows, top)
+    + table_lines("peak fitness kind pattern in {other.name} genes on", rows, max_rows)
 }
 
 // Says what becomes of another environment's peak in this one, which has these `peaks`.
@@ -264,7 +264,7 @@ fn rounded(chances: Chances, members: [Int], printed_line: Str) -> (Int, Text) {
 
 // A section of `odds`. `printed` is the section with all its rows, and only settles what's just
 // below halfway.
-pub fn World.odds_lines(self, chances: Chances, top: Int, printed: [Text]) -> List<Text> {
+pub fn World.odds_lines(self, chances: Chances, max_rows: Int, printed: [Text]) -> List<Text> {
   peaks = @peaks()
   var rows = List<(Int, Int, Text)>()
   for index, peak in peaks {
@@ -281,7 +281,7 @@ pub fn World.odds_lines(self, chances: Chances, top: Int, printed: [Text]) -> Li
     "In {@name}, evolution can end on {rows.size} of {peaks.size.with_noun("peak", "peaks")}. "
       + "The chance of the top is {rounded(chances, highest, printed[0]).1}."
   var lines = [summary]
-    + table_lines("peak chance fitness kind pattern genes on", rows.map(row => row.2), top)
-  if rows.first_items(top).any(row => peaks[row.1].is_open) { lines.push(open_note) }
+    + table_lines("peak chance fitness kind pattern genes on", rows.map(row => row.2), max_rows)
+  if rows.first_items(max_rows).any(row => peaks[row.1].is_open) { lines.push(open_note) }
   lines
 }

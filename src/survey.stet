@@ -7,8 +7,9 @@ import ./peaks { Peak, are_apart, are_ranked, is_listed }
 import ./stuck { Stuck }
 import ./wording { Column, counted, format_table, genes_on, numbers, pattern, words }
 
-// The most rows that a table may have.
-pub type Top = Int where it >= 1, "has to be at least 1"
+// The most rows that a table may have. Its option is --top, but in the code "the top" only ever
+// means the highest peaks.
+pub type RowLimit = Int where it >= 1, "has to be at least 1"
 
 pub type Survey {
   pub readonly names: GeneNames,
@@ -70,8 +71,8 @@ pub fn Survey.summary(self) -> Text {
     + if plateaus == 0 { ".\n" } else { ", including {counted(plateaus, "plateau")}.\n" }
 }
 
-pub fn Survey.peaks_report(self, top: Top) -> Text {
-  shown = @peaks[..min(top, @peaks.size)]
+pub fn Survey.peaks_report(self, max_rows: RowLimit) -> Text {
+  shown = @peaks[..min(max_rows, @peaks.size)]
   var report = "{@summary()}\n"
   report.add(format_table(peak_columns(), List.filled_by(shown.size, index => @peak_cells(index))))
   report.add(omission(@peaks.size, shown.size))
@@ -89,8 +90,8 @@ pub fn omission(total: Int, shown: Int) -> Text {
 }
 
 // Lists every genotype of each of the highest plateaus.
-pub fn Survey.write_members<E>(self, top: Top, add: fn([u8]) fails E) {
-  for index, peak in @peaks[..min(top, @peaks.size)] {
+pub fn Survey.write_members<E>(self, max_rows: RowLimit, add: fn([u8]) fails E) {
+  for index, peak in @peaks[..min(max_rows, @peaks.size)] {
     if peak.member_count() == 1 { continue }
     add("\nPeak {index + 1} has {counted(peak.member_count(), "combination")}:\n")
     for member in peak.sorted_members() {
