@@ -2,10 +2,14 @@
 import ./genes { Genotype, distance }
 import ./landscape { Landscape }
 import ./paths { is_out_of_reach, is_uphill }
+import ./peak_wording { kind, open_plateau_note, summary }
 import ./peaks { Peak }
 import ./reach { Reach }
-import ./survey { Survey, RowLimit, kind, omission, open_plateau_note }
-import ./wording { changed_gene, counted, format_table, genes_on, numbers, pattern, signed, words }
+import ./survey { Survey }
+import ./wording {
+  RowLimit, changed_gene, counted, format_table, genes_on, numbers, omission, pattern, signed,
+  words,
+}
 
 pub fn report(
   survey: Survey,
@@ -17,7 +21,7 @@ pub fn report(
 
   path = paths.steepest(landscape, ancestor)
   [
-    survey.summary(),
+    summary(survey),
     steepest_table(survey, landscape, path),
     verdict(survey, landscape, path[path.size - 1]),
     reachable_peaks(survey, landscape, ancestor, max_rows),

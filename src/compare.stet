@@ -4,10 +4,11 @@ import ./genes { Effect, GeneCount, Genotype }
 import ./landscape { Landscape }
 import ./model { Environment, GeneNames }
 import ./paths
+import ./peak_wording { kind, peak_cells, peak_columns, summary }
 import ./peaks { Peak }
 import ./stuck { Stuck }
-import ./survey { Survey, RowLimit, kind, omission, peak_columns }
-import ./wording { changed_gene, format_table, pattern, signed, words }
+import ./survey { Survey }
+import ./wording { RowLimit, changed_gene, format_table, omission, pattern, signed, words }
 
 // How much of a peak is also a peak in another environment. Only a plateau can be one in part.
 type Overlap = whole | part | nothing
@@ -97,8 +98,8 @@ pub fn report(
   })
 
   [
-    before.summary(),
-    after.summary(),
+    summary(before),
+    summary(after),
     vanishing,
     fates.partial_section("Plateaus that partly vanish"),
     appearing,
@@ -130,7 +131,7 @@ fn Listing.section(self, title: Str, selection: Selection, standing: fn(Peak) ->
   count = selection.count
   if count == 0 { return "\n{title}: none\n" }
   rows = selection.shown.map(index => {
-    var cells = @own.peak_cells(index)
+    var cells = peak_cells(@own, index)
     cells.insert(cells.size - 1, standing(@own.peaks[index]))
     cells
   })

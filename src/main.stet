@@ -10,10 +10,12 @@ import ./landscape { Landscape }
 import ./lineages { Lineages }
 import ./model { Environment, Model, Wanted }
 import ./odds
+import ./peaks_report
 import ./quoting { quoted }
 import ./rules { Rule }
 import ./scores_csv
-import ./survey { Survey, RowLimit }
+import ./survey { Survey }
+import ./wording { RowLimit }
 
 // Scores every combination of a model's genes, and shows why evolution can get stuck.
 type Command =
@@ -127,8 +129,8 @@ fn print_peaks(file: cli.File, options: PeaksOptions) {
   landscape = Landscape.new(genes.size, environment.effects)
   survey = Survey.new(genes, environment.name, landscape)
   io.with_stdout(add => {
-    add(survey.peaks_report(options.max_rows))
-    if options.members { survey.write_members(options.max_rows, add) }
+    add(peaks_report.report(survey, options.max_rows))
+    if options.members { peaks_report.write_members(survey, options.max_rows, add) }
   })
 }
 

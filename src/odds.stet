@@ -2,10 +2,11 @@
 import ./blocks { Patch }
 import ./chance { Chance, nearest_tenths }
 import ./lineages { Lineages }
+import ./peak_wording { open_plateau_note, peak_cells, peak_columns }
 import ./peaks { Peak, are_among, on_one_peak }
 import ./shares { Share, add_share, total, total_among, whole }
-import ./survey { Survey, RowLimit, omission, open_plateau_note, peak_columns }
-import ./wording { counted, format_table, numbers }
+import ./survey { Survey }
+import ./wording { RowLimit, counted, format_table, numbers, omission }
 
 // What a section says after "In", once the lineages have climbed.
 pub fn section(survey: Survey, lineages: Lineages, max_rows: RowLimit) -> Text {
@@ -131,7 +132,7 @@ fn endings_table(survey: Survey, endings: [Ending], max_rows: RowLimit) -> Text 
   columns.insert(1, numbers("chance"))
   rows = shown.map(ending => {
     chance = if endings.size == 1 { Chance.certain } else { :about(nearest_tenths(ending.share)) }
-    var cells = survey.peak_cells(ending.index)
+    var cells = peak_cells(survey, ending.index)
     cells.insert(1, chance.percent())
     cells
   })

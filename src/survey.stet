@@ -1,15 +1,10 @@
-// One environment's peaks, and the report that lists them.
+// One environment's peaks, and the facts about them that the reports ask for.
 import ./blocks { Lanes, Patch, block_size, lane_of }
 import ./genes { Genotype }
 import ./landscape { Landscape }
 import ./model { GeneNames }
 import ./peaks { Peak, are_apart, are_ranked, is_listed }
 import ./stuck { Stuck }
-import ./wording { Column, counted, format_table, genes_on, numbers, pattern, words }
-
-// The most rows that a table may have. Its option is --top, but in the code "the top" only ever
-// means the highest peaks.
-pub type RowLimit = Int where it >= 1, "has to be at least 1"
 
 pub type Survey {
   pub readonly names: GeneNames,
@@ -62,72 +57,4 @@ pub fn Survey.locate(self, genotypes: [Genotype]) -> Map<Genotype, Size> {
   }
 
   found
-}
-
-pub fn Survey.summary(self) -> Text {
-  plateaus = @peaks.count(peak => peak.is_plateau())
-  "In {@environment}, {counted(1 << @names.size, "combination")} of "
-    + "{counted(@names.size, "gene")} have {counted(@peaks.size, "peak")}"
-    + if plateaus == 0 { ".\n" } else { ", including {counted(plateaus, "plateau")}.\n" }
-}
-
-pub fn Survey.peaks_report(self, max_rows: RowLimit) -> Text {
-  shown = @peaks[..min(max_rows, @peaks.size)]
-  var report = "{@summary()}\n"
-  report.add(format_table(peak_columns(), List.filled_by(shown.size, index => @peak_cells(index))))
-  report.add(omission(@peaks.size, shown.size))
-  if shown.any(peak => peak.is_open) { report.add("\n{open_plateau_note}\n") }
-  report
-}
-
-pub const open_plateau_note =
-  "No single change helps on an open plateau, but it ties with a neighbor that can climb."
-
-// Says how many rows of a table were left out.
-pub fn omission(total: Int, shown: Int) -> Text {
-  if shown == total { return "" }
-  "... and {(total - shown).with_commas()} more. To see them all, use --top {total}.\n"
-}
-
-// Lists every genotype of each of the highest plateaus.
-pub fn Survey.write_members<E>(self, max_rows: RowLimit, add: fn([u8]) fails E) {
-  for index, peak in @peaks[..min(max_rows, @peaks.size)] {
-    if peak.member_count() == 1 { continue }
-    add("\nPeak {index + 1} has {counted(peak.member_count(), "combination")}:\n")
-    for member in peak.sorted_members() {
-      add("  {pattern(@names, member)}  {genes_on(@names, member)}\n")
-    }
-  }
-}
-
-pub fn peak_columns() -> List<Column> {
-  [numbers("peak"), numbers("fitness"), words("kind"), words("pattern"), words("genes on")]
-}
-
-pub fn Survey.peak_cells(self, index: Size) -> List<Text> {
-  peak = @peaks[index]
-  (bits, names) = @describe(peak)
-  ["{index + 1}", "{peak.fitness}", kind(peak), bits, names]
-}
-
-pub fn kind(peak: Peak) -> Text {
-  claim if peak.is_plateau() { result != "lone peak" }
-
-  if not peak.is_plateau() { return "lone peak" }
-  "{if peak.is_open { "open " } else { "" }}plateau of {peak.member_count().with_commas()}"
-}
-
-// Returns a pattern for these genotypes, and its genes. The pattern has stars only if everything
-// that fits it is a member, or it would pass off other genotypes as peaks.
-fn Survey.describe(self, peak: Peak) -> (Text, Text) {
-  first = peak.first_member()
-  var free = 0
-  peak.each_member(member => { free |= member ^ first })
-  fixed = genes_on(@names, first)
-  if free == 0 { return (pattern(@names, first), fixed) }
-  if peak.member_count() != 1 << u64(free).count_ones() {
-    return (pattern(@names, first), "for example: {fixed}")
-  }
-
-  (pattern(@names, first, free), "{fixed} (optional: {genes_on(@names, free)})")
 }

@@ -51,3 +51,13 @@ pub fn format_table(columns: [Column], take rows: List<List<Text>>) -> Text {
   rows.insert(0, columns.map(column => column.title))
   unicode.format_table(rows, columns.map(column => column.align))
 }
+
+// The most rows that a table may have. Its option is --top, but in the code "the top" only ever
+// means the highest peaks.
+pub type RowLimit = Int where it >= 1, "has to be at least 1"
+
+// Says how many rows of a table were left out.
+pub fn omission(total: Int, shown: Int) -> Text {
+  if shown == total { return "" }
+  "... and {(total - shown).with_commas()} more. To see them all, use --top {total}.\n"
+}

@@ -1,3 +1,4 @@
+import ./landscape { Landscape }
 import ./plain { Terrain }
 import ./plain_reports { World, tidied }
 
@@ -5,5 +6,5 @@ test "the whole list of peaks matches the plain version" (terrain: Terrain, rows
   world = World { name: "x", gene_count: terrain.gene_count, heights: terrain.heights() }
   landscape = Landscape.of_scores(terrain.gene_count, world.heights)
   survey = Survey.new(plain.gene_names(terrain.gene_count), "x", landscape)
-  expect tidied(survey.peaks_report(1 + Int(rows))) == world.peaks_lines(1 + Int(rows))
+  expect tidied(report(survey, 1 + Int(rows))) == world.peaks_lines(1 + Int(rows))
 }
