@@ -4,7 +4,7 @@ import ./genes { Effect, GeneCount, Genotype }
 import ./landscape { Landscape }
 import ./model { Environment, GeneNames }
 import ./paths
-import ./peak_wording { kind, peak_cells, peak_columns, summary }
+import ./peak_wording { ExtraColumn, kind, peak_table, summary }
 import ./peaks { Peak }
 import ./stuck { Stuck }
 import ./survey { Survey }
@@ -130,17 +130,14 @@ fn Listing.select(self, wanted: Overlap) -> Selection {
 fn Listing.section(self, title: Str, selection: Selection, standing: fn(Peak) -> Text) -> Text {
   count = selection.count
   if count == 0 { return "\n{title}: none\n" }
-  rows = selection.shown.map(index => {
-    var cells = peak_cells(@own, index)
-    cells.insert(cells.size - 1, standing(@own.peaks[index]))
-    cells
-  })
+  remarks = ExtraColumn {
+    column: words("in {@other.environment}"),
+    after: :pattern,
+    cells: selection.shown.map(index => standing(@own.peaks[index])),
+  }
 
-  var columns = peak_columns()
-  columns.insert(columns.size - 1, words("in {@other.environment}"))
   "\n{title}: {count.with_commas()} of the {@own.peaks.size.with_commas()} in {@own.environment}\n\n"
-    + format_table(columns, rows)
-    + omission(count, selection.shown.size)
+    + peak_table(@own, selection.shown, count, remarks)
 }
 
 // Lists the plateaus that are only partly on peaks in `other`, if there are any.

@@ -2,7 +2,7 @@
 import ./blocks { Patch }
 import ./chance { Chance, nearest_tenths }
 import ./lineages { Lineages }
-import ./peak_wording { open_plateau_note, peak_cells, peak_columns }
+import ./peak_wording { ExtraColumn, peak_table_with_note }
 import ./peaks { Peak, are_among, on_one_peak }
 import ./shares { Share, add_share, total, total_among, whole }
 import ./survey { Survey }
@@ -128,16 +128,11 @@ fn ranked_endings(shares: [Share?]) -> List<Ending> {
 
 fn endings_table(survey: Survey, endings: [Ending], max_rows: RowLimit) -> Text {
   shown = endings.first_items(max_rows)
-  var columns = peak_columns()
-  columns.insert(1, numbers("chance"))
-  rows = shown.map(ending => {
+  cells = shown.map(ending => {
     chance = if endings.size == 1 { Chance.certain } else { :about(nearest_tenths(ending.share)) }
-    var cells = peak_cells(survey, ending.index)
-    cells.insert(1, chance.percent())
-    cells
+    chance.percent()
   })
 
-  var text = format_table(columns, rows) + omission(endings.size, shown.size)
-  if shown.any(ending => survey.peaks[ending.index].is_open) { text.add("\n{open_plateau_note}\n") }
-  text
+  chances = ExtraColumn { column: numbers("chance"), after: :number, cells }
+  peak_table_with_note(survey, shown.map(ending => ending.index), endings.size, chances)
 }

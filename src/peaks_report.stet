@@ -1,17 +1,11 @@
 // The report that lists an environment's peaks.
-import ./peak_wording { open_plateau_note, peak_cells, peak_columns, summary }
+import ./peak_wording { peak_table_with_note, summary }
 import ./survey { Survey }
 import ./wording { RowLimit, counted, format_table, genes_on, omission, pattern }
 
 pub fn report(survey: Survey, max_rows: RowLimit) -> Text {
-  shown = survey.peaks[..min(max_rows, survey.peaks.size)]
-  var report = "{summary(survey)}\n"
-  report.add(
-    format_table(peak_columns(), List.filled_by(shown.size, index => peak_cells(survey, index)))
-  )
-  report.add(omission(survey.peaks.size, shown.size))
-  if shown.any(peak => peak.is_open) { report.add("\n{open_plateau_note}\n") }
-  report
+  shown: List<Size> = List.filled_by(min(max_rows, survey.peaks.size), index => index)
+  "{summary(survey)}\n" + peak_table_with_note(survey, shown, survey.peaks.size)
 }
 
 // Lists every genotype of each of the highest plateaus.
