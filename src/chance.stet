@@ -6,11 +6,13 @@ pub type Chance = impossible | about(Tenths) | certain
 // Tenths of a percent.
 pub type Tenths = Int where 0 <= it <= 1000
 
-// The chance of `these` endings together, given all the `others`. Whether it's impossible or
-// certain goes by which endings are possible, and not by their shares, which have been rounded.
-pub fn Chance.new(these: [Share?], others: [Share?]) -> Chance {
-  if these.all(share => share is none) { return :impossible }
-  if others.all(share => share is none) { return :certain }
+// The chance of `these` peaks together, where a lineage can end on `ending_count` peaks in all.
+// Whether it's impossible or certain goes by which endings are possible, and not by their shares,
+// which have been rounded.
+pub fn Chance.new(these: [Share?], ending_count: Size) -> Chance {
+  possible = these.count(share => share is not none)
+  if possible == 0 { return :impossible }
+  if possible == ending_count { return :certain }
   :about(nearest_tenths(these.sum(share => share else 0)))
 }
 

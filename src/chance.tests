@@ -1,4 +1,6 @@
-fn printed(share: Share?, other: Share?) -> Text { Chance.new([share], [other]).percent() }
+fn printed(share: Share?, other: Share?) -> Text {
+  Chance.new([share], [share, other].count(ending => ending is not none)).percent()
+}
 
 test "only what's impossible is 0%, and only what's certain is 100%" {
   expect printed(none, whole) == "0%"
@@ -32,6 +34,6 @@ test "a chance that's more than two billionths below halfway rounds down" {
 
 test "several endings are added up before they're rounded" {
   third = whole / 3
-  expect Chance.new([third, none, third], [whole - 2 * third]).percent() == "66.7%"
-  expect Chance.new([third, whole - third], []).percent() == "100%"
+  expect Chance.new([third, none, third], ending_count: 3).percent() == "66.7%"
+  expect Chance.new([third, whole - third], ending_count: 2).percent() == "100%"
 }

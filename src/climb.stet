@@ -83,8 +83,7 @@ fn verdict(survey: Survey, landscape: Landscape, end: Genotype) -> Text {
 
 // Of the fittest genotypes, returns one that differs from `start` in the fewest genes.
 fn nearest_best(survey: Survey, start: Genotype) -> Genotype {
-  top_count = survey.peaks.count(peak => peak.fitness == survey.best_fitness())
-  best = survey.peaks[..top_count].map(peak => nearest_member(peak, start))
+  best = survey.peaks[..survey.top_count()].map(peak => nearest_member(peak, start))
   best.min_by(member => distance(start, member)) else panic("the first peak is one of the highest")
 }
 

@@ -14,8 +14,7 @@ pub fn section(survey: Survey, lineages: Lineages, max_rows: RowLimit) -> Text {
 
   shares = shares_by_peak(survey, lineages)
   endings = ranked_endings(shares)
-  top_count = survey.peaks.count(peak => peak.fitness == survey.best_fitness())
-  top_chance = Chance.new(shares[..top_count], shares[top_count..])
+  top_chance = Chance.new(shares[..survey.top_count()], endings.size)
   "{survey.environment}, evolution can end on {endings.size.with_commas()} of "
     + "{counted(survey.peaks.size, "peak")}. The chance of the top is {top_chance.percent()}.\n\n"
     + endings_table(survey, endings, max_rows)
@@ -128,11 +127,7 @@ fn ranked_endings(shares: [Share?]) -> List<Ending> {
 
 fn endings_table(survey: Survey, endings: [Ending], max_rows: RowLimit) -> Text {
   shown = endings.first_items(max_rows)
-  cells = shown.map(ending => {
-    chance = if endings.size == 1 { Chance.certain } else { :about(nearest_tenths(ending.share)) }
-    chance.percent()
-  })
-
+  cells = shown.map(ending => Chance.new([ending.share], endings.size).percent())
   chances = ExtraColumn { column: numbers("chance"), after: :number, cells }
   peak_table_with_note(survey, shown.map(ending => ending.index), endings.size, chances)
 }

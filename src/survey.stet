@@ -37,6 +37,9 @@ pub fn Survey.new(names: GeneNames, environment: Str, landscape: Landscape) -> S
 
 pub fn Survey.best_fitness(self) -> Int { @peaks[0].fitness }
 
+// The top is all the peaks of the highest fitness. They come first in `peaks`.
+pub fn Survey.top_count(self) -> Size { @peaks.count(peak => peak.fitness == @best_fitness()) }
+
 // Returns the index of the peak that each of these genotypes is on. There may be hundreds of
 // thousands of both, so they're all found in one pass.
 pub fn Survey.locate(self, genotypes: [Genotype]) -> Map<Genotype, Size> {
