@@ -2,6 +2,7 @@
 import ./genes { Genotype, distance }
 import ./landscape { Landscape }
 import ./paths { is_out_of_reach, is_uphill }
+import ./peak_lookup
 import ./peak_wording { kind, open_plateau_note, summary }
 import ./peaks { Peak }
 import ./reach { Reach }
@@ -69,8 +70,7 @@ fn steepest_table(survey: Survey, landscape: Landscape, path: [Genotype]) -> Tex
 fn verdict(survey: Survey, landscape: Landscape, end: Genotype) -> Text {
   proved require survey.is_of(landscape)
 
-  index = survey.peaks.find_where(peak => peak.has(end))
-    else panic("a path ends where no single change helps")
+  index = peak_lookup.find_one(survey, end) else panic("a path ends where no single change helps")
   peak = survey.peaks[index]
   place = "peak {index + 1} ({kind(peak)})"
   shortfall = survey.best_fitness() - peak.fitness

@@ -4,6 +4,7 @@ import ./genes { Effect, GeneCount, Genotype }
 import ./landscape { Landscape }
 import ./model { Environment, GeneNames }
 import ./paths
+import ./peak_lookup
 import ./peak_wording { ExtraColumn, kind, peak_table, summary }
 import ./peaks { Peak }
 import ./stuck { Stuck }
@@ -154,7 +155,8 @@ fn Listing.partial_section(self, title: Str) -> Text {
 // on the same one there, and the first is enough to find it.
 fn Listing.staying_section(self, title: Str) -> Text {
   selection = @select(:whole)
-  holders = @other.locate(selection.shown.map(index => @own.peaks[index].first_member()))
+  holders =
+    peak_lookup.find_several(@other, selection.shown.map(index => @own.peaks[index].first_member()))
   @section(title, selection, peak => {
     @new_standing(peak, @other.peaks[holders[peak.first_member()]])
   })

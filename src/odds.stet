@@ -2,6 +2,7 @@
 import ./blocks { Patch }
 import ./chance { Chance, nearest_tenths }
 import ./lineages { Lineages }
+import ./peak_lookup
 import ./peak_wording { ExtraColumn, peak_table_with_note }
 import ./peaks { Peak, are_among, on_one_peak }
 import ./shares { Share, add_share, total, total_among, whole }
@@ -35,7 +36,7 @@ fn shares_by_peak(survey: Survey, lineages: Lineages) -> List<Share?> {
   // No lineage is lost or counted twice, and each peak has just those that stopped on it.
   claim total(result) == whole and are_totals(result, survey.peaks, lineages.shares)
 
-  indexes = peak_indexes(survey)
+  indexes = peak_lookup.find_all(survey)
   var totals: List<Share?> = List.filled(survey.peaks.size, none)
   for genotype, share in lineages.shares {
     invariant total(totals) == total(lineages.shares[..genotype])
@@ -51,46 +52,6 @@ fn shares_by_peak(survey: Survey, lineages: Lineages) -> List<Share?> {
   }
 
   totals
-}
-
-spec fn is_indexed(genotype: Int, indexes: [u32], peaks: [Peak]) -> Bool {
-  indexes.get(genotype) is some(index) and index < peaks.size and peaks[index].includes(genotype)
-}
-
-// For each genotype that's on a peak, that peak's index.
-fn peak_indexes(survey: Survey) -> List<u32> {
-  claim result.size == survey.landscape.genotype_count()
-  claim every genotype in 0..result.size {
-    if survey.landscape.is_peak(genotype) { is_indexed(genotype, result, survey.peaks) }
-  }
-
-  var indexes = List.filled(1 << survey.names.size, u32(0))
-  for index, peak in survey.peaks {
-    invariant every genotype in 0..indexes.size {
-      every done in 0..index {
-        if survey.peaks[done].includes(genotype) { is_indexed(genotype, indexes, survey.peaks) }
-      }
-    }
-
-    mark(edit indexes, peak.members(), u32(index))
-  }
-
-  indexes
-}
-
-fn mark(edit indexes: [u32], members: [Patch], index: u32) {
-  claim every genotype in 0..indexes.size {
-    indexes[genotype] == if are_among(genotype, members) { index } else { (old indexes)[genotype] }
-  }
-
-  for at, patch in members {
-    invariant every genotype in 0..indexes.size {
-      indexes[genotype]
-        == if are_among(genotype, members[..at]) { index } else { (old indexes)[genotype] }
-    }
-
-    patch.fill(edit indexes, index)
-  }
 }
 
 // A peak where a lineage can stop.

@@ -39,25 +39,3 @@ pub fn Survey.best_fitness(self) -> Int { @peaks[0].fitness }
 
 // The top is all the peaks of the highest fitness. They come first in `peaks`.
 pub fn Survey.top_count(self) -> Size { @peaks.count(peak => peak.fitness == @best_fitness()) }
-
-// Returns the index of the peak that each of these genotypes is on. There may be hundreds of
-// thousands of both, so they're all found in one pass.
-pub fn Survey.locate(self, genotypes: [Genotype]) -> Map<Genotype, Size> {
-  claim every genotype, index in result { index < @peaks.size and @peaks[index].includes(genotype) }
-
-  var sought = List.filled(@stuck.summits.size, Lanes(0)), found = Map<Genotype, Size>()
-  for genotype in genotypes {
-    sought[@stuck.slots[genotype / block_size]] |= lane_of(genotype)
-  }
-
-  for index, peak in @peaks {
-    if found.size == genotypes.size { break }
-    for patch in peak.members() {
-      lanes = patch.lanes & sought[@stuck.slots[patch.block]]
-      if lanes == 0 { continue }
-      Patch { block: patch.block, lanes }.each_genotype(genotype => { found[genotype] = index })
-    }
-  }
-
-  found
-}
