@@ -1,5 +1,6 @@
 // The report on which peaks vanish or appear when the environment changes.
 import ./blocks { first_among, is_among }
+import ./changes { ChangeFinder }
 import ./genes { Effect, GeneCount, Genotype }
 import ./landscape { Landscape }
 import ./model { Environment, GeneNames }
@@ -58,7 +59,6 @@ fn overlap(peak: Peak, other: Survey) -> Overlap {
   }
 }
 
-// The environments take turns in one table of scores.
 pub fn report(
   names: GeneNames,
   first: Environment,
@@ -71,46 +71,33 @@ pub fn report(
       or (name == second.name and scores.is_of(second.effects))
   }
 
-  var landscape = Landscape.new(names.size, first.effects)
-  before = Survey.new(names, first.name, landscape)
-  landscape.rescore(second.effects)
-  after = Survey.new(names, second.name, landscape)
-  fates = Listing { own: before, other: after, max_rows }
-  origins = Listing { own: after, other: before, max_rows }
+  // Fresh memory is slow to touch, so each table of scores is made in the memory of the one before.
+  // Using a table after it has been passed on would still be right, but would copy it.
+  first_scores = Landscape.new(names.size, first.effects)
+  before = Survey.new(names, first.name, first_scores)
+  second_scores = first_scores.reused_for(second.effects)
+  after = Survey.new(names, second.name, second_scores)
 
-  vanishing = fates.section("Peaks that vanish", fates.select(:nothing), peak => {
-    way_up(names, peak, best_change(landscape, peak.first_member()))
-  })
+  fates = Listing { own: before, other: after, finder: :by_scores(second_scores), max_rows }
+  vanishing = fates.section("Peaks that vanish", :nothing)
+    + fates.section("Plateaus that partly vanish", :part)
+  staying = fates.section("Peaks that stay", :whole)
 
-  // The first environment's scores are gone. For a few rows, it's quicker to go by its effects.
-  is_few = min(max_rows, after.peaks.size) * first.effects.size <= landscape.genotype_count() / 4
-  if not is_few { landscape.rescore(first.effects) }
-  appearing = origins.section("Peaks that appear", origins.select(:nothing), peak => {
-    from = peak.first_member()
-    way_up(
-      names,
-      peak,
-      if is_few {
-        best_change_by_effects(names.size, first.effects, from)
-      } else {
-        best_change(landscape, from)
-      },
-    )
-  })
+  finder = ChangeFinder.quickest(first.effects, min(max_rows, after.peaks.size), second_scores)
+  origins = Listing { own: after, other: before, finder, max_rows }
+  appearing = origins.section("Peaks that appear", :nothing)
+    + origins.section("Plateaus that are partly new", :part)
 
-  [
-    summary(before),
-    summary(after),
-    vanishing,
-    fates.partial_section("Plateaus that partly vanish"),
-    appearing,
-    origins.partial_section("Plateaus that are partly new"),
-    fates.staying_section("Peaks that stay"),
-  ].join("")
+  [summary(before), summary(after), vanishing, appearing, staying].join("")
 }
 
 // How to list the peaks of `own` by their overlap with `other`.
-type Listing { own: read Survey, other: read Survey, max_rows: RowLimit }
+type Listing {
+  own: read Survey,
+  other: read Survey,
+  finder: ChangeFinder,  // for the changes that help in `other`
+  max_rows: RowLimit,
+}
   claim @own.names.size == @other.names.size
 
 // How many peaks have some overlap, and the indexes of those that get a row.
@@ -127,37 +114,44 @@ fn Listing.select(self, wanted: Overlap) -> Selection {
   Selection { count, shown }
 }
 
-// Lists the selected peaks. `standing` says how one fares in `other`.
-fn Listing.section(self, title: Str, selection: Selection, standing: fn(Peak) -> Text) -> Text {
-  count = selection.count
-  if count == 0 { return "\n{title}: none\n" }
-  remarks = ExtraColumn {
-    column: words("in {@other.environment}"),
-    after: :pattern,
-    cells: selection.shown.map(index => standing(@own.peaks[index])),
+// Lists the peaks that have this overlap, each with a remark on how it fares in `other`. A section
+// of partial overlaps is left out if it's empty.
+fn Listing.section(self, title: Str, wanted: Overlap) -> Text {
+  Selection { count, shown } = @select(wanted)
+  if count == 0 {
+    return if wanted is :part { "" } else { "\n{title}: none\n" }
   }
 
+  cells = match wanted {
+    :nothing => shown.map(index => @way_up(@own.peaks[index]))
+    :part => shown.map(index => @kept_members(@own.peaks[index]))
+    :whole => @new_standings(shown)
+  }
+
+  remarks = ExtraColumn { column: words("in {@other.environment}"), after: :pattern, cells }
   "\n{title}: {count.with_commas()} of the {@own.peaks.size.with_commas()} in {@own.environment}\n\n"
-    + peak_table(@own, selection.shown, count, remarks)
+    + peak_table(@own, shown, count, remarks)
 }
 
-// Lists the plateaus that are only partly on peaks in `other`, if there are any.
-fn Listing.partial_section(self, title: Str) -> Text {
-  selection = @select(:part)
-  if selection.count == 0 { return "" }
-  @section(title, selection, peak => {
-    kept = peak.members().sum(patch => (patch.lanes & @other.stuck.lanes(patch.block)).count_ones())
-    "{kept.with_commas()} of them on a peak"
-  })
+// Names the change that would help the peak's first member most in `other`.
+fn Listing.way_up(self, peak: Peak) -> Text {
+  first = peak.first_member()
+  change = @finder.best_change(first) else panic("it isn't a peak there")
+  place = if peak.member_count() == 1 { "" } else { " at {pattern(@own.names, first)}" }
+  "{changed_gene(@own.names, first, change.to)} helps ({signed(change.gain)}){place}"
 }
 
-// Lists the peaks that are wholly on peaks in `other`. A peak's members are joined, so they're all
-// on the same one there, and the first is enough to find it.
-fn Listing.staying_section(self, title: Str) -> Text {
-  selection = @select(:whole)
-  holders =
-    peak_lookup.find_several(@other, selection.shown.map(index => @own.peaks[index].first_member()))
-  @section(title, selection, peak => {
+fn Listing.kept_members(self, peak: Peak) -> Text {
+  kept = peak.members().sum(patch => (patch.lanes & @other.stuck.lanes(patch.block)).count_ones())
+  "{kept.with_commas()} of them on a peak"
+}
+
+// The members of a peak that stays are joined, so they're all on the same peak in `other`, and the
+// first is enough to find it.
+fn Listing.new_standings(self, shown: [Size]) -> List<Text> {
+  holders = peak_lookup.find_several(@other, shown.map(index => @own.peaks[index].first_member()))
+  shown.map(index => {
+    peak = @own.peaks[index]
     @new_standing(peak, @other.peaks[holders[peak.first_member()]])
   })
 }
@@ -168,38 +162,4 @@ fn Listing.new_standing(self, peak: Peak, holder: Peak) -> Text {
 
   new_kind = kind(holder)
   "fitness {holder.fitness}{if new_kind == kind(peak) { "" } else { ", now {new_kind}" }}"
-}
-
-// Names the change that would help the peak's first member most, in an environment where it isn't
-// a peak.
-fn way_up(names: GeneNames, peak: Peak, best: Change?) -> Text {
-  change = best else panic("it isn't a peak there")
-  first = peak.first_member()
-  place = if peak.member_count() == 1 { "" } else { " at {pattern(names, first)}" }
-  "{changed_gene(names, first, change.to)} helps ({signed(change.gain)}){place}"
-}
-
-data Change { to: Genotype, gain: Int }
-
-// Returns the change that helps most, or none if none helps. Of changes that tie, it's the first.
-fn best_change(landscape: Landscape, from: Genotype) -> Change? {
-  to = try paths.best_neighbor(landscape, from)
-  Change { to, gain: landscape.score(to) - landscape.score(from) }
-}
-
-// Returns the same as `best_change`, with no scores.
-fn best_change_by_effects(gene_count: GeneCount, effects: [Effect], from: Genotype) -> Change? {
-  var gains = List.filled(gene_count, 0)
-  for effect in effects {
-    unmet = (from ^ effect.wanted) & effect.mask
-    if unmet & (unmet - 1) != 0 { continue }
-    if unmet != 0 {
-      gains[u64(unmet).trailing_zeros()] += effect.amount
-    } else {
-      for gene in 0..gene_count { gains[gene] -= effect.amount * ((effect.mask >> gene) & 1) }
-    }
-  }
-
-  gene = try gains.find_max_by(gain => gain)
-  if gains[gene] > 0 { Change { to: from ^ (1 << gene), gain: gains[gene] } } else { none }
 }

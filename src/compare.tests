@@ -2,14 +2,6 @@ import ./plain { GenesUpTo }
 import ./plain_reports { World, compare_lines, tidied }
 import ./widths
 
-test "the effects give the same best change as the scores" (seed: u64, gene_count: GenesUpTo<6>) {
-  effects = plain.random_effects(seed, gene_count, 10, each(2, 1 << 59))
-  landscape = Landscape.of_scores(gene_count, plain.scores(gene_count, effects))
-  for from in 0..1 << gene_count {
-    expect best_change_by_effects(gene_count, effects, from) == best_change(landscape, from)
-  }
-}
-
 fn compared(gene_count: GeneCount, x: [Effect], y: [Effect], max_rows: RowLimit) -> List<Text> {
   (first, second) = (Environment { name: "x", effects: x }, Environment { name: "y", effects: y })
   tidied(report(plain.gene_names(gene_count), first, second, max_rows))

@@ -40,8 +40,8 @@ fn Scores.new(gene_count: GeneCount, effects: [Effect], width: Width) -> Scores 
 }
 
 // Scores other effects in the same memory, if that's wide enough.
-pub fn Landscape.rescore(edit self, effects: [Effect]) {
-  claim @gene_count == old @gene_count and @is_of(effects)
+pub fn Landscape.reused_for(take self, effects: [Effect]) -> Landscape {
+  claim result.gene_count == old @gene_count and result.is_of(effects)
 
   width = widths.choose(effects)
   match edit @scores {
@@ -50,6 +50,8 @@ pub fn Landscape.rescore(edit self, effects: [Effect]) {
     :bits64(scores) => scoring.score_into(edit scores, effects)
     else => @scores = Scores.new(@gene_count, effects, width)
   }
+
+  self
 }
 
 pub fn Landscape.of_scores(gene_count: GeneCount, take scores: List<Int>) -> Landscape {

@@ -43,8 +43,8 @@ test "a block that's only partly used has no extra genotypes" {
 }
 
 test "a landscape can be scored again, from any width to any other" (seed: u64) {
-  var landscape = Landscape.new(4, plain.random_effects(seed, 4, 6, each(9, 1 << 20, 1 << 40)))
+  earlier = Landscape.new(4, plain.random_effects(seed, 4, 6, each(9, 1 << 20, 1 << 40)))
   effects = plain.random_effects(~seed, 4, 6, each(9, 1 << 20, 1 << 40))
-  landscape.rescore(effects)
+  landscape = earlier.reused_for(effects)
   expect List.filled_by(16, genotype => landscape.score(genotype)) == plain.scores(4, effects)
 }
