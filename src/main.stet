@@ -5,6 +5,7 @@ import system
 import ./choice { Choice }
 import ./climb
 import ./compare
+import ./csv_header
 import ./genes { Genotype }
 import ./landscape { Landscape }
 import ./lineages { Lineages }
@@ -175,7 +176,7 @@ fn print_scores(file: cli.File, options: ScoresOptions) {
   input = read_input(file, Choice.list(options.environment))
   genes = input.model.genes
   environments = input.environments()
-  if scores_csv.repeated_title(genes, environments) is some(title) {
+  if csv_header.repeated_title(genes, environments) is some(title) {
     fail Failure.bad_argument(
       "two columns would be named {quoted(title)}: "
         + "list each environment once, and rename any that has a gene's name"
