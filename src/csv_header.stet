@@ -32,10 +32,11 @@ pub fn repeated_title(names: GeneNames, environments: [read Environment]) -> Tex
   none
 }
 
-// A name never needs quoting, since it has only letters, digits, _ and -.
+// This has no newline, since the next line starts with one. A name never needs quoting, since it
+// has only letters, digits, _ and -.
 pub fn header_line(titles: [Text]) -> Text {
   // No two columns have the same name.
   proved require are_distinct(titles)
 
-  "{titles.join(",")}\n"
+  titles.join(",")
 }

@@ -72,7 +72,7 @@ fn write_lines<S: Score + Number, E>(
   batch_lines = min(batch_size, line_count)
   var scorers = environments.map(environment => Scorer<S>.new(environment.effects))
   var chunks = List.filled_by(scorers.size, _ => List.filled(chunk_size, S.wrapped(0)))
-  batch_room = (batch_lines + 1) * max_line_size(chunks.size)
+  batch_room = batch_lines * max_line_size(chunks.size)
   var buffer = List.filled(max(header.size, piece_size) + batch_room, u8(0))
   var texts = List.filled(remembered_scores, ScoreText(0)), size = header.size
   buffer[..size].copy_from(header)
@@ -94,6 +94,8 @@ fn write_lines<S: Score + Number, E>(
     }
 
     size += format_batch(edit buffer[size..], gene_count, first, batch_lines, chunks, edit texts)
+
+    // The whole pieces are passed on, and what's left moves to the front.
     if size >= piece_size {
       for piece in 0..size / piece_size { add(buffer.chunk(piece, piece_size)) }
       buffer.copy_items(size - size % piece_size, 0, size % piece_size)
@@ -101,7 +103,8 @@ fn write_lines<S: Score + Number, E>(
     }
   }
 
-  add(buffer[..size])
+  buffer[size] = '\n'  // Every other line is ended by the start of the next.
+  add(buffer[..size + 1])
 }
 
 spec fn is_chunk<S: Score>(chunk: [S], effects: [Effect], number: ChunkNumber) -> Bool {
