@@ -1,16 +1,13 @@
 // The report on which peaks vanish or appear when the environment changes.
 import ./blocks { first_among, is_among }
 import ./changes { ChangeFinder }
-import ./genes { Effect, GeneCount, Genotype }
 import ./landscape { Landscape }
 import ./model { Environment, GeneNames }
-import ./paths
 import ./peak_lookup
 import ./peak_wording { ExtraColumn, kind, peak_table, summary }
 import ./peaks { Peak }
-import ./stuck { Stuck }
 import ./survey { Survey }
-import ./wording { RowLimit, changed_gene, format_table, omission, pattern, signed, words }
+import ./wording { RowLimit, changed_gene, pattern, signed, words }
 
 // How much of a peak is also a peak in another environment. Only a plateau can be one in part.
 type Overlap = whole | part | nothing

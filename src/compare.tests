@@ -1,3 +1,4 @@
+import ./genes { Effect, GeneCount, Genotype }
 import ./plain { GenesUpTo }
 import ./plain_reports { World, compare_lines, tidied }
 import ./widths

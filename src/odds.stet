@@ -1,13 +1,12 @@
 // The report on how likely evolution is to end on each peak.
-import ./blocks { Patch }
 import ./chance { Chance, nearest_tenths }
 import ./lineages { Lineages }
 import ./peak_lookup
 import ./peak_wording { ExtraColumn, peak_table_with_note }
-import ./peaks { Peak, are_among, on_one_peak }
+import ./peaks { Peak, on_one_peak }
 import ./shares { Share, add_share, total, total_among, whole }
 import ./survey { Survey }
-import ./wording { RowLimit, counted, format_table, numbers, omission }
+import ./wording { RowLimit, counted, numbers }
 
 // What a section says after "In", once the lineages have climbed.
 pub fn section(survey: Survey, lineages: Lineages, max_rows: RowLimit) -> Text {

@@ -2,7 +2,7 @@
 import unicode
 import ./peaks { Peak }
 import ./survey { Survey }
-import ./wording { Column, counted, format_table, genes_on, numbers, omission, pattern, words }
+import ./wording { Column, counted, format_table, genes_on, omission, pattern }
 
 pub fn summary(survey: Survey) -> Text {
   plateaus = survey.peaks.count(peak => peak.is_plateau())

@@ -1,7 +1,7 @@
 // The report that lists an environment's peaks.
 import ./peak_wording { peak_table_with_note, summary }
 import ./survey { Survey }
-import ./wording { RowLimit, counted, format_table, genes_on, omission, pattern }
+import ./wording { RowLimit, counted, genes_on, pattern }
 
 pub fn report(survey: Survey, max_rows: RowLimit) -> Text {
   shown: List<Size> = List.filled_by(min(max_rows, survey.peaks.size), index => index)

@@ -3,7 +3,7 @@
 import ./csv_header { are_distinct, column_titles, header_line }
 import ./csv_lines { batch_size, format_batch, max_line_size }
 import ./genes { Effect, GeneCount, Genotype, fitness }
-import ./model { Environment, GeneNames, have_own_names, score_name }
+import ./model { Environment, GeneNames }
 import ./score_text { ScoreText, remembered_scores }
 import ./scoring { ChunkNumber, Scorer, chunk_size }
 import ./widths { Score, Width }

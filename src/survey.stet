@@ -1,6 +1,4 @@
-// One environment's peaks, and the facts about them that the reports ask for.
-import ./blocks { Lanes, Patch, block_size, lane_of }
-import ./genes { Genotype }
+// One environment's peaks. peak_lookup.stet finds which of them holds a genotype.
 import ./landscape { Landscape }
 import ./model { GeneNames }
 import ./peaks { Peak, are_apart, are_ranked, is_listed }
