@@ -34,8 +34,8 @@
 - A mistake in the model is reported before a list that would give two columns one name, and so is an unknown or empty name.
 
 ### Reports
-- A plateau counts as one peak, even if it's open. Peaks that tie but aren't neighbors are listed apart.
+- Peaks that tie but aren't neighbors are listed apart.
 - A peak has the same number in every report on its environment. Peaks that tie are in the order of their first combinations in `scores`, where the first gene changes fastest.
 - A plateau is shown with `*` only if everything that fits the pattern is on it. Otherwise one member is shown, as an example.
 - In `compare`, a plateau that keeps only some of its combinations as peaks is listed apart, as partly vanishing or partly new.
-- In `odds`, a lineage stops on an open plateau, as on any other, and the notice of open plateaus follows each section that shows one.
+- In `odds`, the notice of open plateaus follows each section that shows one.
