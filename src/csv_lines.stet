@@ -18,7 +18,7 @@ pub const batch_size = 1 << group_genes
 
 // With even one score, this is also room enough for all three groups.
 pub inline fn max_line_size(score_count: Size) -> Int {
-  max_genes * gene_size + (max_score_size + 1) * score_count
+  max_genes * gene_size + max_score_size * score_count
 }
 
 type GroupText = [u8; group_size]

@@ -1,6 +1,6 @@
 // Finds which peak holds a genotype, as an index into a survey's peaks.
 //
-// There may be half a million peaks, so each report goes through them only once, with no more
+// There may be half a million peaks, so each lookup goes through them only once, with no more
 // memory than its question needs. That takes three ways:
 // - `find_one`, for `climb`, needs no memory, and does the least work for each peak.
 // - `find_several`, for the rows of `compare`, first marks all the genotypes that it's looking for.

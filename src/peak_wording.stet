@@ -21,7 +21,7 @@ pub fn kind(peak: Peak) -> Text {
   "{if peak.is_open { "open " } else { "" }}plateau of {peak.member_count().with_commas()}"
 }
 
-// The columns that every table of peaks has, in order.
+// The usual columns of a table of peaks, in order.
 pub table PeakColumn | title: Str | align: unicode.Align {
   number             | "peak"     | :right
   fitness            | "fitness"  | :right
