@@ -130,7 +130,7 @@ fn print_peaks(file: cli.File, options: PeaksOptions) {
   landscape = Landscape.new(genes.size, environment.effects)
   survey = Survey.new(genes, environment.name, landscape)
   io.with_stdout(add => {
-    add(peaks_report.report(survey, options.max_rows))
+    peaks_report.write(survey, options.max_rows, add)
     if options.members { peaks_report.write_members(survey, options.max_rows, add) }
   })
 }

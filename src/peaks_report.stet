@@ -3,9 +3,10 @@ import ./peak_wording { peak_table_with_note, summary }
 import ./survey { Survey }
 import ./wording { RowLimit, counted, genes_on, pattern }
 
-pub fn report(survey: Survey, max_rows: RowLimit) -> Text {
+pub fn write<E>(survey: Survey, max_rows: RowLimit, add: fn([u8]) fails E) {
   shown: List<Size> = List.filled_by(min(max_rows, survey.peaks.size), index => index)
-  "{summary(survey)}\n" + peak_table_with_note(survey, shown, survey.peaks.size)
+  add("{summary(survey)}\n")
+  add(peak_table_with_note(survey, shown, survey.peaks.size))
 }
 
 // Lists every genotype of each of the highest plateaus.

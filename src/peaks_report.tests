@@ -6,5 +6,7 @@ test "the whole list of peaks matches the plain version" (terrain: Terrain, rows
   world = World { name: "x", gene_count: terrain.gene_count, heights: terrain.heights() }
   landscape = Landscape.of_scores(terrain.gene_count, world.heights)
   survey = Survey.new(plain.gene_names(terrain.gene_count), "x", landscape)
-  expect tidied(report(survey, 1 + Int(rows))) == world.peaks_lines(1 + Int(rows))
+  var output = List<u8>()
+  write(survey, 1 + Int(rows), piece => output.extend(piece))
+  expect tidied(output.utf8_lossy()) == world.peaks_lines(1 + Int(rows))
 }
